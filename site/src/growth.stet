@@ -71,12 +71,18 @@ pub spec fn rock_rule(floor: Int, history: [Sinking]) -> [Block] {
   older + layer_rule(history.size, sea_level(history) - floor - older.size)
 }
 
-// Later ages leave the older rock as it was, and only add younger rock on top of it.
-pub proof fn later_ages_only_add(floor: Int, history: [Sinking], ages: Size) {
-  require ages <= history.size
+// Whether the rock of a history is that of `start`, with only younger rock on top of it.
+pub spec fn is_built_on(floor: Int, history: [Sinking], start: [Sinking]) -> Bool {
+  earlier = rock_rule(floor, start)
+  later = rock_rule(floor, history)
+  earlier.is_prefix_of(later)
+    and every at in earlier.size..later.size { later[at].age > start.size }
+}
 
-  spec earlier = rock_rule(floor, history[..ages])
-  spec later = rock_rule(floor, history)
-  claim earlier.is_prefix_of(later)
-  claim every at in earlier.size..later.size { later[at].age > ages }
+pub proof fn later_ages_only_add(floor: Int, history: [Sinking], start: [Sinking]) {
+  claim if start.is_prefix_of(history) { is_built_on(floor, history, start) }
+
+  if start.size < history.size {
+    later_ages_only_add(floor, history[..history.size - 1], start)
+  }
 }

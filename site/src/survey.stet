@@ -1,0 +1,116 @@
+// What the drill cores say, and what can be deduced from it.
+import ./growth { Block, Material, Sinking, is_built_on, most_sinking, rock, rock_rule, sea_level }
+
+// What could be read from one block of a core. Most blocks come up too broken to give both.
+pub data Sample { age: Int? = none, material: Material? = none }
+
+// A core has a sample for each block of its column, from the floor up.
+pub data Core { column: Size, floor: Int, samples: List<Sample> }
+
+// All the evidence that a deduction may use. `sea` is today's sea level.
+pub data Survey { ages: Size, sea: Int, cores: List<Core> = [] }
+
+pub fn Sample.matches(self, block: Block) -> Bool {
+  (@age is none or @age == block.age) and (@material is none or @material == block.material)
+}
+
+// Whether a whole history would have left today's sea level and every sample.
+pub spec fn explains(history: [Sinking], survey: Survey) -> Bool {
+  history.size == survey.ages
+    and sea_level(history) == survey.sea
+    and every core in survey.cores { explains_core(history, core) }
+}
+
+// This leaves out the core's length, so a deduction can't be relying on that.
+pub spec fn explains_core(history: [Sinking], core: Core) -> Bool {
+  blocks = rock_rule(core.floor, history)
+  every at, sample in core.samples {
+    if at < blocks.size { sample.matches(blocks[at]) } else { sample == Sample {} }
+  }
+}
+
+// The position of the lowest sample that contradicts `start`, which is the first ages of a history.
+// A sample above the rock so far contradicts it by being of an age that's already over.
+pub fn Core.first_clash(self, start: [Sinking]) -> Size? {
+  claim every history: List<Sinking> {
+    if start.is_prefix_of(history) and explains_core(history, self) { result is none }
+  }
+
+  prove every history: List<Sinking> {
+    if start.is_prefix_of(history) { is_built_on(@floor, history, start) }
+  } by {
+    growth.later_ages_only_add(@floor, history, start)
+  }
+
+  blocks = rock(@floor, start)
+  for at, sample in @samples {
+    if blocks.get(at) is some(block) {
+      if not sample.matches(block) { return at }
+    } else if sample.age is some(age) and age <= start.size {
+      return at
+    }
+  }
+
+  none
+}
+
+// Whether the ages after `start` could bring the sea to today's level.
+pub fn Survey.can_reach_sea(self, start: [Sinking]) -> Bool {
+  0 <= @sea - sea_level(start) <= most_sinking * (@ages - start.size)
+}
+
+// Whether a history could begin with `start`, as far as trying `lookahead` more ages can tell.
+pub fn Survey.allows(self, start: [Sinking], lookahead: Size) -> Bool {
+  decreases lookahead
+
+  // A history that explains the evidence is never ruled out.
+  claim every history: List<Sinking> {
+    if start.is_prefix_of(history) and explains(history, self) { result }
+  }
+
+  if not @can_reach_sea(start) { return false }
+  if @cores.any(core => core.first_clash(start) is not none) { return false }
+  if lookahead == 0 or start.size >= @ages { return true }
+  for next in 0..=most_sinking {
+    if @allows(start + [next], lookahead - 1) { return true }
+  }
+
+  false
+}
+
+// The other sinkings that `age` could still have had, for someone who knows the ages before it.
+pub fn Survey.rivals(self, history: [Sinking], age: Size, lookahead: Size) -> List<Sinking> {
+  require 1 <= age <= history.size
+  claim every other: List<Sinking> {
+    if result.is_empty() and history[..age - 1].is_prefix_of(other) and explains(other, self) {
+      history[..age].is_prefix_of(other) or other.size < age
+    }
+  }
+
+  var found = List<Sinking>()
+  for sinking in 0..=most_sinking {
+    if sinking != history[age - 1] and @allows(history[..age - 1] + [sinking], lookahead) {
+      found.push(sinking)
+    }
+  }
+
+  found
+}
+
+// Whether each age's sinking can be deduced in turn, from the oldest.
+pub fn Survey.settles(self, history: [Sinking], lookahead: Size) -> Bool {
+  require history.size == @ages
+  claim every other: List<Sinking> {
+    if result and explains(other, self) { other == history }
+  }
+
+  for age in 1..=history.size {
+    invariant every other: List<Sinking> {
+      if explains(other, self) { history[..age - 1].is_prefix_of(other) }
+    }
+
+    if not @rivals(history, age, lookahead).is_empty() { return false }
+  }
+
+  true
+}
