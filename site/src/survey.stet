@@ -29,6 +29,18 @@ pub spec fn explains_core(history: [Sinking], core: Core) -> Bool {
   }
 }
 
+pub fn Core.is_left_by(self, history: [Sinking]) -> Bool {
+  claim if result { explains_core(history, self) }
+
+  blocks = rock(@floor, history)
+  if blocks.size != @samples.size { return false }
+  for at, sample in @samples {
+    if not sample.matches(blocks[at]) { return false }
+  }
+
+  true
+}
+
 // The position of the lowest sample that contradicts `start`, which is the first ages of a history.
 // A sample above the rock so far contradicts it by being of an age that's already over.
 pub fn Core.first_clash(self, start: [Sinking]) -> Size? {

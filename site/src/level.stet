@@ -1,0 +1,17 @@
+// The three levels of difficulty, and which atolls there are.
+
+// `lookahead` is how many later ages it can take to rule out a wrong sinking. `dated` and `typed`
+// are the percentages of a core's blocks whose age and whose material can be read.
+pub table Level | label: Str | ages: Size | width: Size | lookahead: Size | most_cores: Size
+    | dated: Int | typed: Int {
+  easy   | "Easy"   | 4 | 11 | 0 | 4 | 55 | 60
+  medium | "Medium" | 6 | 13 | 1 | 4 | 30 | 40
+  hard   | "Hard"   | 8 | 15 | 2 | 5 | 20 | 35
+}
+
+pub const last_number = 999
+
+pub type Number = Int where 1 <= it <= last_number
+
+// The same level and number always give the same puzzle.
+pub data Atoll { level: Level, number: Number }

@@ -1,0 +1,84 @@
+import ./growth { Block }
+import ./level { Number, last_number }
+
+// A plain model of the world, which shares no code with growth.stet. It drops one block at a time.
+fn grown(floor: Int, history: [Int]) -> List<Block> {
+  var blocks = List<Block>(), sea = 0
+  for index, sinking in history {
+    sea += sinking
+    if sea - (floor + blocks.size) >= 3 {
+      blocks.push(Block { age: index + 1, material: :sand })
+    } else {
+      while floor + blocks.size < sea { blocks.push(Block { age: index + 1, material: :coral }) }
+    }
+  }
+
+  blocks
+}
+
+fn would_leave(history: [Int], core: Core) -> Bool {
+  blocks = grown(core.floor, history)
+  for at, sample in core.samples {
+    if sample.age is some(age) and blocks.get(at)?.age != age { return false }
+    if sample.material is some(material) and blocks.get(at)?.material != material { return false }
+  }
+
+  true
+}
+
+test "of all the histories that there are, only the setter's would leave its cores" {
+  puzzle = set(Atoll { level: each(Level.easy, Level.medium, Level.hard), number: each(1, 2, 999) })
+  var answers = List<List<Int>>()
+  for code in 0..4.pow(puzzle.ages()) {
+    history = List.filled_by(puzzle.ages(), age => code / 4.pow(age) % 4)
+    if history.sum() != puzzle.survey.sea { continue }
+    if puzzle.survey.cores.all(core => would_leave(history, core)) { answers.push(history) }
+  }
+
+  expect answers == [puzzle.history.map(sinking => Int(sinking))]
+  for column, floor in puzzle.floors { expect puzzle.rock(column) == grown(floor, answers[0]) }
+}
+
+test "every number of every level gives an atoll, with a few cores that stand apart" {
+  set_time_limit(10m)
+  level = each(Level.easy, Level.medium, Level.hard)
+  for number in 1..=last_number {
+    puzzle = set(Atoll { level, number })
+    cores = puzzle.survey.cores
+    expect puzzle.ages() == level.ages and puzzle.floors.size == level.width
+    expect Island { floors: puzzle.floors, history: puzzle.history }.is_atoll()
+    expect 3 <= cores.size <= level.most_cores
+    for at in 1..cores.size { expect cores[at].column > cores[at - 1].column + 1 }
+  }
+}
+
+test "the setter prefers the column that settles an age, and refuses one that tells nothing" {
+  island = Island { floors: [-5, 0, 0], history: [2, 1, 1, 2] }
+  survey = Survey { ages: 4, sea: 6 }
+  deep = Core { column: 0, floor: -5, samples: [Sample { age: 1 }, Sample { age: 2 }] }
+  vague = Core { column: 1, floor: 0, samples: [Sample { material: :coral }] }
+  clear = Core { column: 2, floor: 0, samples: [Sample {}, Sample { age: 1 }] }
+  expect most_telling([deep, vague, clear], survey, island, :easy) == clear
+  expect most_telling([clear, vague, deep], survey, island, :easy) == clear
+  expect most_telling([deep, vague], survey, island, :easy) == vague
+  expect most_telling([deep], survey, island, :easy) is none
+}
+
+test "each core tells something new, and drilling stops once every age is settled" (seed: u16) {
+  var rng = random.new(seed)
+  island = random_atoll(edit rng, :medium)
+  survey = drill(edit rng, island, :medium) else return
+  expect survey.settles(island.history, 1)
+  for count in 0..survey.cores.size {
+    before = doubt(Survey { ..survey, cores: survey.cores[..count] }, island, :medium)
+    after = doubt(Survey { ..survey, cores: survey.cores[..=count] }, island, :medium)
+    expect before.open_ages > 0 and after.rivals < before.rivals
+  }
+}
+
+// Saved games and shared links only hold a level and a number.
+test "a number always gives the same atoll" {
+  expect set(Atoll { level: :easy, number: 1 }).history == [2, 1, 0, 2]
+  expect set(Atoll { level: :medium, number: 1 }).history == [2, 2, 1, 3, 0, 1]
+  expect set(Atoll { level: :hard, number: 1 }).history == [1, 2, 1, 1, 2, 3, 0, 2]
+}
