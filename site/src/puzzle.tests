@@ -1,5 +1,3 @@
-import ./survey { Sample }
-
 fn core(floor: Int, ages: [Int?]) -> Core {
   Core { column: 0, floor, samples: ages.map(age => Sample { age }) }
 }

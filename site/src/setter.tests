@@ -36,7 +36,7 @@ test "of all the histories that there are, only the setter's would leave its cor
   }
 
   expect answers == [puzzle.history.map(sinking => Int(sinking))]
-  for column, floor in puzzle.floors { expect puzzle.rock(column) == grown(floor, answers[0]) }
+  for column, floor in puzzle.floors { expect puzzle.columns[column] == grown(floor, answers[0]) }
 }
 
 test "every number of every level gives an atoll, with a few cores that stand apart" {

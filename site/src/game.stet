@@ -1,0 +1,142 @@
+// A puzzle with the player's work on it: an age on some blocks, and a log of each age's sinking.
+//
+// An age is settled once it and every age before it has the right sinking and just the right
+// blocks. Its rock then sets, and can't be changed.
+import ./growth { Sinking }
+import ./puzzle { Place, Puzzle }
+import ./stack { Stack }
+
+pub type Game {
+  pub readonly puzzle: Puzzle,
+  pub readonly stacks: List<Stack>,
+  pub readonly log: List<Sinking?>,
+}
+  claim @log.size == @puzzle.history.size and @stacks.size == @puzzle.columns.size
+  claim every column, stack in @stacks { stack.ages.size == @puzzle.columns[column].size }
+
+// Why a block can't be changed.
+pub type Refusal =
+  | no_block
+  | dated_by_core(age: Int)
+  | settled(age: Int)
+  | younger_below(Place)
+  | older_above(Place)
+
+// A game begins with just the ages that the cores give.
+pub fn Game.new(take puzzle: Puzzle) -> Game {
+  stacks = puzzle.columns.map(blocks => Stack(blocks.size))
+  var game = Game { puzzle, stacks, log: List.filled(puzzle.ages(), none) }
+  for place in game.puzzle.places() {
+    if game.puzzle.sample(place).age is some(age) {
+      game.stacks[place.column].label(game.puzzle.position(place), age)
+    }
+  }
+
+  game
+}
+
+pub fn Game.age_at(self, place: Place) -> Int? {
+  if @puzzle.block(place) is none { return none }
+  @stacks[place.column].ages[@puzzle.position(place)]
+}
+
+// How many ages are settled.
+pub fn Game.settled(self) -> Size {
+  claim result <= @log.size
+  claim every age in 1..=result { @has_right(age) }
+  claim result == @log.size or not @has_right(result + 1)
+
+  for age in 1..=@log.size {
+    if not @is_right(age) { return age - 1 }
+  }
+
+  @log.size
+}
+
+pub fn Game.is_solved(self) -> Bool {
+  // A game is won when every sinking and every block's age is the true one, and only then.
+  claim result
+    == ((every index, sinking in @puzzle.history { @log[index] == sinking })
+      and every column, blocks in @puzzle.columns {
+        every at, block in blocks { @stacks[column].ages[at] == block.age }
+      })
+
+  @settled() == @log.size
+}
+
+pub spec fn Game.has_right(self, age: Int) -> Bool {
+  1 <= age <= @log.size
+    and @log[age - 1] == @puzzle.history[age - 1]
+    and every column, blocks in @puzzle.columns {
+      every at, block in blocks { (@stacks[column].ages[at] == age) == (block.age == age) }
+    }
+}
+
+fn Game.is_right(self, age: Size) -> Bool {
+  require 1 <= age <= @log.size
+  claim result == @has_right(age)
+
+  if @log[age - 1] != @puzzle.history[age - 1] { return false }
+  for column, blocks in @puzzle.columns {
+    for at, block in blocks {
+      if (@stacks[column].ages[at] == age) != (block.age == age) { return false }
+    }
+  }
+
+  true
+}
+
+// Labels a block with an age, or returns why it can't and changes nothing.
+pub fn Game.date(edit self, place: Place, age: Int) -> Refusal? {
+  require 1 <= age <= @log.size
+  claim if result is none { @age_at(place) == age } else { identical(self, old self) }
+  claim @keeps_what_is_known(old self)
+
+  if @age_at(place) == age { return none }
+  if @lock(place) is some(refusal) { return refusal }
+  if age <= @settled() { return :settled(age) }
+  at = @puzzle.position(place)
+  if @stacks[place.column].obstacle(at, age) is some(other) {
+    obstacle = @puzzle.place(place.column, other)
+    return if other < at { :younger_below(obstacle) } else { :older_above(obstacle) }
+  }
+
+  @stacks[place.column].label(at, age)
+  none
+}
+
+// Clears a block's label, or returns why it can't and changes nothing.
+pub fn Game.erase(edit self, place: Place) -> Refusal? {
+  claim if result is none { @age_at(place) is none } else { identical(self, old self) }
+  claim @keeps_what_is_known(old self)
+
+  if @lock(place) is some(refusal) { return refusal }
+  @stacks[place.column].erase(@puzzle.position(place))
+  none
+}
+
+// Writes or clears an age's sinking, unless the age is settled.
+pub fn Game.write_log(edit self, age: Int, sinking: Sinking?) {
+  require 1 <= age <= @log.size
+  claim @keeps_what_is_known(old self)
+
+  if age > @settled() { @log[age - 1] = sinking }
+}
+
+// No move changes the puzzle, relabels a block that a core has dated, or spoils a settled age.
+pub spec fn Game.keeps_what_is_known(self, before: Game) -> Bool {
+  identical(@puzzle, before.puzzle)
+    and (every age in 1..=before.settled() { @has_right(age) })
+    and every column, stack in before.stacks {
+      every at, label in stack.ages {
+        if @puzzle.sample_at(column, at).age is not none { @stacks[column].ages[at] == label }
+      }
+    }
+}
+
+fn Game.lock(self, place: Place) -> Refusal? {
+  if @puzzle.block(place) is none { return :no_block }
+  if @puzzle.sample(place).age is some(age) { return :dated_by_core(age) }
+  if @age_at(place) is some(age) and age <= @settled() { return :settled(age) }
+  none
+}
