@@ -1,0 +1,21 @@
+.block { --ink: #1d2733 }
+.stone { fill: color-mix(in srgb, var(--age) 50%, #fbf7ee); stroke: #1d273338; stroke-width: 1 }
+.age-0 .stone { fill: #e4ded2 }
+.set .stone { fill: var(--age) }
+
+.block text {
+  fill: var(--ink);
+  font-size: 15px;
+  font-weight: 600;
+  text-anchor: middle;
+  dominant-baseline: central;
+}
+
+.seal { fill: var(--ink) }
+.given text { fill: white; font-size: 13px; font-weight: 700 }
+
+.coral, .sand { fill: none; stroke: var(--ink, currentColor); stroke-linecap: round }
+.coral { stroke-width: 1.7; stroke-linejoin: round }
+.sand { stroke-width: 2.8 }
+
+.casing { fill: none; stroke: #1d2733; stroke-width: 2.5; pointer-events: none }

@@ -1,0 +1,47 @@
+// Where things go in the section's drawing. Its y is 0 at the first sea, and grows downward.
+import ./puzzle { Place, Puzzle }
+
+pub const block_width = 40
+pub const block_height = 34
+
+const sky_height = 82
+const ruler_width = 30
+const tags_width = 34
+
+pub fn left_of(column: Int) -> Int { column * block_width }
+pub fn middle_of(column: Int) -> Int { left_of(column) + block_width / 2 }
+pub fn top_of(row: Int) -> Int { -row * block_height }
+
+// The part of the drawing that always shows. The scenery runs on past it, to fill any window.
+pub data Frame { left: Int, top: Int, width: Int, height: Int }
+
+pub fn frame(puzzle: Puzzle) -> Frame {
+  top = top_of(puzzle.survey.sea) - sky_height
+  Frame {
+    left: -ruler_width,
+    top,
+    width: ruler_width + left_of(puzzle.floors.size) + tags_width,
+    height: top_of(lowest_floor(puzzle) - 1) - top,
+  }
+}
+
+pub fn lowest_floor(puzzle: Puzzle) -> Int { puzzle.floors.min() else 0 }
+
+pub fn column_name(column: Size) -> Text { "{Char(u8('A' + column))}" }
+
+pub fn place_name(place: Place) -> Text { "{column_name(place.column)}{place.row}" }
+
+// The volcano's outline, with flanks that step on down beyond both ends of the section.
+pub fn volcano_path(floors: [Int]) -> Text {
+  flank = 30
+  first = floors.first() else 0
+  last = floors.last() else 0
+  var path = "M{left_of(-flank)} {top_of(first - flank)}"
+  for column in -flank..floors.size + flank {
+    floor = floors.get(column)
+      else (if column < 0 { first + (column - 1) / 2 } else { last - (column - floors.size + 2) / 2 })
+    path.add("V{top_of(floor)}H{left_of(column + 1)}")
+  }
+
+  path + "V{top_of(first - flank)}Z"
+}

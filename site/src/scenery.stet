@@ -1,0 +1,68 @@
+// The parts of the section that are only there to look at: sky, sea, volcano and drilling rigs.
+import ./layout { block_width, left_of, middle_of, top_of, volcano_path }
+
+// This is far enough past the frame to fill any window.
+const far = 1400
+
+// The sky and the water, drawn with the surface at y = 0.
+pub view Ocean(width: Int) {
+  <defs>
+    <linearGradient id="sky" gradientUnits="userSpaceOnUse" x1="0" y1="-190" x2="0" y2="0">
+      <stop offset="0" class="sky-high"/>
+      <stop offset="1" class="sky-low"/>
+    </linearGradient>
+    <linearGradient id="water" gradientUnits="userSpaceOnUse" x1="0" y1="0" x2="0" y2="520">
+      <stop offset="0" class="water-high"/>
+      <stop offset="0.3" class="water-middle"/>
+      <stop offset="1" class="water-low"/>
+    </linearGradient>
+    <linearGradient id="ray" x1="0" y1="0" x2="0" y2="1">
+      <stop offset="0" stop-color="white" stop-opacity="0.16"/>
+      <stop offset="1" stop-color="white" stop-opacity="0"/>
+    </linearGradient>
+  </defs>
+  <rect x={-far} y={-far} width={3 * far} height={far + 1} fill="url(#sky)"/>
+  <circle class="sun" cx={width + 70} cy="-52" r="20"/>
+  <Cloud x={-120} y={-48}/>
+  <Cloud x={width / 2 - 30} y={-58}/>
+  <Cloud x={width + 60} y={-30}/>
+  <rect x={-far} y="0" width={3 * far} height={far} fill="url(#water)"/>
+  for x in [-230, -90, width / 2, width + 60, width + 210] {
+    <path d="M{x} 0h34l-50 300h-90z" fill="url(#ray)"/>
+  }
+  <path class="waves" d="M{-far} 0q10 -4 20 0{"t20 0".repeat(3 * far / 20)}"/>
+  <Shoal x={-130} y={70}/>
+  <Shoal x={width + 90} y={120}/>
+}
+
+view Cloud(x: Int, y: Int) {
+  <path class="cloud" d="M{x} {y}a9 9 0 0 1 7 -13a15 15 0 0 1 28 -3a11 11 0 0 1 17 6a6 6 0 0 1 3 10z"/>
+}
+
+view Shoal(x: Int, y: Int) {
+  <g class="shoal">
+    for i, (dx, dy) in [(0, 0), (22, 9), (6, 20), (40, -3), (34, 23)] key i {
+      <path d="M{x + dx} {y + dy}q6 -5 12 0l4 -3v6l-4 -3q-6 5 -12 0z"/>
+    }
+  </g>
+}
+
+pub view Volcano(floors: List<Int>) {
+  <defs>
+    <pattern id="basalt" width="40" height="34" patternUnits="userSpaceOnUse">
+      <rect class="basalt" width="40" height="34"/>
+      <path class="basalt-marks" d="M7 8l3 5l3 -5M27 23l3 5l3 -5"/>
+    </pattern>
+  </defs>
+  <path class="volcano" d={volcano_path(floors)} fill="url(#basalt)"/>
+}
+
+// A derrick floats at the surface, with its pipe reaching down to the top of the rock.
+pub view Rig(column: Size, sea: Int, top: Int) {
+  <g class="rig" transform="translate({middle_of(column)} {top_of(sea)})">
+    <path class="pipe" d="M0 -44V{top_of(top) - top_of(sea)}"/>
+    <path class="derrick" d="M-11 -6L-3 -46h6L11 -6M-9 -18h18M-6 -32h12M-11 -6L9 -18L-6 -32L3 -46"/>
+    <path class="hull" d="M-18 -7h36l-4 7h-28z"/>
+    <path class="flag" d="M0 -46v-13l12 4l-12 4"/>
+  </g>
+}

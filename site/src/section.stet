@@ -1,0 +1,58 @@
+// The side view of the island, in which the puzzle is played.
+import ./blocks { BlockView, Casing, Face }
+import ./game { Game }
+import ./layout { block_height, column_name, left_of, lowest_floor, middle_of, top_of }
+import ./puzzle { Place, Puzzle }
+import ./scenery { Ocean, Rig, Volcano }
+
+pub view Section(game: Game) {
+  live puzzle = game.puzzle
+  live frame = layout.frame(@puzzle)
+  live settled = game.settled()
+
+  <div class="stage">
+    <svg
+      id="section"
+      viewBox="{@frame.left} {@frame.top} {@frame.width} {@frame.height}"
+      style.--width={@frame.width}
+      style.--height={@frame.height}
+      role="group"
+      aria-label="Cross section"
+    >
+      <g transform="translate(0 {top_of(@puzzle.survey.sea)})">
+        <Ocean width={left_of(@puzzle.floors.size)}/>
+      </g>
+      <Volcano floors={@puzzle.floors}/>
+      <Rulers puzzle={@puzzle}/>
+      for place in @puzzle.places() key (place.column, place.row) {
+        <BlockView place={place} face={face(game, place, @settled)}/>
+      }
+      for core in @puzzle.survey.cores key core.column {
+        <Casing core={core}/>
+        <Rig column={core.column} sea={@puzzle.survey.sea} top={core.floor + core.samples.size}/>
+      }
+    </svg>
+  </div>
+}
+
+fn face(game: Game, place: Place, settled: Size) -> Face {
+  age = game.age_at(place)
+  sample = game.puzzle.sample(place)
+  is_set = age is some(number) and number <= settled
+  material = if is_set { game.puzzle.block(place)?.material } else { sample.material }
+  Face { age, material, sample, is_set }
+}
+
+// The rows' numbers and the columns' letters.
+view Rulers(puzzle: Puzzle) {
+  <g class="rulers" aria-hidden="true">
+    for row in lowest_floor(puzzle) + 1..=puzzle.survey.sea {
+      <text x="-15" y={top_of(row) + block_height / 2}>"{row}"</text>
+    }
+    for column in 0..puzzle.floors.size {
+      <text x={middle_of(column)} y={top_of(lowest_floor(puzzle)) + block_height / 2}>
+        {column_name(column)}
+      </text>
+    }
+  </g>
+}
