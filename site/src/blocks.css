@@ -19,3 +19,6 @@
 .sand { stroke-width: 2.8 }
 
 .casing { fill: none; stroke: #1d2733; stroke-width: 2.5; pointer-events: none }
+
+.block { cursor: crosshair }
+.block.set, .block.given { cursor: default }

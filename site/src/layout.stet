@@ -45,3 +45,13 @@ pub fn volcano_path(floors: [Int]) -> Text {
 
   path + "V{top_of(first - flank)}Z"
 }
+
+// The place under a point, which is given in fractions of the frame's width and height. It's none
+// to the left of the first column.
+pub fn Frame.place_at(self, across: F64, down: F64) -> Place? {
+  x = F64(@left) + across * F64(@width)
+  y = F64(@top) + down * F64(@height)
+  column = try (x / F64(block_width)).floor().to_int()
+  row = try (-y / F64(block_height)).ceil().to_int()
+  Place { column: try Size.of(column), row }
+}

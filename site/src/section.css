@@ -12,6 +12,8 @@
 svg {
   width: min(100cqw, 100cqh * var(--width) / var(--height), var(--width) * 1.6px);
   overflow: visible;
+  /* One finger paints, and two zoom in on the small blocks of a phone. */
+  touch-action: pinch-zoom;
 }
 
 .rulers text {

@@ -2,13 +2,17 @@
 import ./blocks { BlockView, Casing, Face }
 import ./game { Game }
 import ./layout { block_height, column_name, left_of, lowest_floor, middle_of, top_of }
+import ./play { play }
 import ./puzzle { Place, Puzzle }
 import ./scenery { Ocean, Rig, Volcano }
 
-pub view Section(game: Game) {
-  live puzzle = game.puzzle
+pub view Section(session: play) {
+  live puzzle = session.game.puzzle
   live frame = layout.frame(@puzzle)
-  live settled = game.settled()
+
+  fn place_under(pointer: PointerEvent) -> Place? {
+    @frame.place_at(pointer.x / pointer.width, pointer.y / pointer.height)
+  }
 
   <div class="stage">
     <svg
@@ -18,6 +22,10 @@ pub view Section(game: Game) {
       style.--height={@frame.height}
       role="group"
       aria-label="Cross section"
+      on.pointerdown={if event.button == 0 { session.begin_stroke(event.id, place_under(event)) }}
+      on.pointermove={session.extend_stroke(event.id, place_under(event))}
+      on.pointerup={session.end_stroke(event.id)}
+      on.pointercancel={session.cancel_stroke(event.id)}
     >
       <g transform="translate(0 {top_of(@puzzle.survey.sea)})">
         <Ocean width={left_of(@puzzle.floors.size)}/>
@@ -25,7 +33,7 @@ pub view Section(game: Game) {
       <Volcano floors={@puzzle.floors}/>
       <Rulers puzzle={@puzzle}/>
       for place in @puzzle.places() key (place.column, place.row) {
-        <BlockView place={place} face={face(game, place, @settled)}/>
+        <BlockView place={place} face={face(session.game, place, session.settled)}/>
       }
       for core in @puzzle.survey.cores key core.column {
         <Casing core={core}/>

@@ -1,0 +1,92 @@
+// The state of one atoll while it's being played.
+import extra/undo
+import ./game { Game, Refusal }
+import ./level { Atoll }
+import ./puzzle { Place }
+import ./setter
+import ./stroke { Brush, Stroke }
+import ./words
+
+pub helper play(atoll: Atoll) {
+  pub var game = Game(setter.set(atoll))
+  pub var is_erasing = false
+  // Why the last move was refused.
+  pub var notice: Text? = none
+
+  var chosen_age = 1
+  var stroke: Stroke? = none
+  var history = undo.History<Game>.new()
+
+  pub live settled = @game.settled()
+  pub live can_undo = @history.can_undo()
+  pub live can_redo = @history.can_redo()
+
+  // The brush moves on by itself when its age is settled.
+  pub live age = max(@chosen_age, @settled + 1).clamp(1, @game.puzzle.ages())
+
+  live brush: Brush = if @is_erasing { :eraser } else { :age(@age) }
+
+  pub fn choose_age(chosen: Int) {
+    @chosen_age = chosen
+    @is_erasing = false
+    @notice = none
+  }
+
+  pub fn toggle_eraser() { @is_erasing = not @is_erasing }
+
+  pub fn begin_stroke(pointer: Int, place: Place?) {
+    // A second finger is ignored, but the same pointer again means that its release was missed.
+    if @stroke is some(stroke) and stroke.pointer != pointer { return }
+    end_stroke(pointer)
+    held = @brush
+    @stroke = Stroke { pointer, brush: held, before: @game, last: place }
+    report(if place is some(start) { held.apply(edit @game, start) } else { none })
+  }
+
+  pub fn extend_stroke(pointer: Int, place: Place?) {
+    var moved = @stroke else return
+    if moved.pointer != pointer or moved.last == place { return }
+    refusal = moved.extend(edit @game, place)
+    @stroke = moved
+    if refusal is not none { report(refusal) }
+  }
+
+  pub fn end_stroke(pointer: Int) {
+    ended = take_stroke(pointer) else return
+    if ended.finish(edit @game) is some(refusal) { report(refusal) }
+    record(ended.before)
+  }
+
+  // The browser has taken the gesture for itself, as it does to scroll.
+  pub fn cancel_stroke(pointer: Int) {
+    if take_stroke(pointer) is some(canceled) { @game = canceled.before }
+  }
+
+  pub fn go_back() {
+    interrupt()
+    @history.undo(edit @game)
+  }
+
+  pub fn go_forward() {
+    interrupt()
+    @history.redo(edit @game)
+  }
+
+  fn take_stroke(pointer: Int) -> Stroke? {
+    if @stroke?.pointer == pointer { @stroke.take() } else { none }
+  }
+
+  // Any other move ends a stroke that's under way, and keeps what it has painted.
+  fn interrupt() {
+    if @stroke.take() is some(ended) { record(ended.before) }
+    @notice = none
+  }
+
+  fn record(before: Game) {
+    if before != @game { @history.record(before) }
+  }
+
+  fn report(refusal: Refusal?) {
+    @notice = if refusal is some(reason) { words.about_refusal(reason) } else { none }
+  }
+}

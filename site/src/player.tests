@@ -1,0 +1,33 @@
+// Steps that the page tests share.
+import test_tabs { BrowserTab, css }
+import ./examples { spot }
+
+// The target for a block such as "C2".
+pub fn block(name: Str) -> Text { css("#block-{spot(name).column}-{spot(name).row}") }
+
+// What the named blocks show, with a dash for a blank one.
+pub fn labels(tab: BrowserTab, names: Str) -> Text {
+  shown = names.words().list().map(name => tab.texts(block(name)).join(""))
+  shown.map(text => if text.is_empty() { "-" } else { text }).join(" ")
+}
+
+// Moves the mouse to the middle of a block, or of the water where one would be.
+pub fn point_at(tab: BrowserTab, name: Str) {
+  (x, y) = middle(name)
+  tab.point_at(css("#section"), x, y)
+}
+
+pub fn middle(name: Str) -> (F64, F64) {
+  (F64(spot(name).column * 40 + 20), F64(17 - spot(name).row * 34))
+}
+
+pub fn drag_through(tab: BrowserTab, names: Str) {
+  for index, name in names.words().list() {
+    point_at(tab, name)
+    if index == 0 { tab.pointer_down() }
+  }
+
+  tab.pointer_up()
+}
+
+pub fn status(tab: BrowserTab) -> Text { tab.texts(css(".coach [role=status]")).join(" ") }

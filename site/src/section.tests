@@ -1,0 +1,103 @@
+import test_tabs { BrowserTab, css, open_blank_tab, open_tab }
+import ./player { block, drag_through, labels, middle, point_at, status }
+
+with test_tabs
+
+test "a click dates a block, and a second click clears it" {
+  tab = open_tab("/")
+  tab.click("Paint age 2")
+  tab.click(block("B3"))
+  expect labels(tab, "B2 B3 B4 A1") == "- 2 - -"
+  tab.click(block("B3"))
+  expect labels(tab, "B3") == "-"
+}
+
+test "a fast drag dates every block on its way, skips a core's dates, and is one step to undo" {
+  tab = open_tab("/")
+  tab.click("Paint age 3")
+  drag_through(tab, "A4 J4")
+  expect labels(tab, "B4 C4 D4 H4 I4 B5 B3") == "3 4 3 3 4 - -"
+  tab.click("Undo")
+  expect labels(tab, "B4 C4 D4 H4") == "- 4 - -" and tab.is_disabled("Undo")
+  tab.click("Redo")
+  expect labels(tab, "B4 C4 D4 H4") == "3 4 3 3" and tab.is_disabled("Redo")
+}
+
+test "a drag that starts on a block of the brush's age keeps that block" {
+  tab = open_tab("/")
+  tab.click(block("B1"))
+  drag_through(tab, "B1 B2 B1")
+  expect labels(tab, "B1 B2") == "1 1"
+}
+
+test "the page refuses to put younger rock under older, and says which block is in the way" {
+  tab = open_tab("/")
+  tab.click("Paint age 3")
+  tab.click(block("C1"))
+  expect labels(tab, "C1") == "-" and tab.is_disabled("Undo")
+  expect status(tab) == "Younger rock never lies under older rock, and C3 above it is older."
+  tab.click("Paint age 1")
+  drag_through(tab, "H5 I5")
+  expect labels(tab, "H5 I5") == "1 -"
+  expect status(tab) == "Younger rock never lies under older rock, and I4 below it is younger."
+}
+
+test "the eraser clears the player's dates and not a core's" {
+  tab = open_tab("/")
+  tab.click("Paint age 2")
+  drag_through(tab, "B3 D3")
+  tab.click("Erase")
+  drag_through(tab, "C3 D3")
+  expect labels(tab, "B3 C3 D3") == "2 2 -"
+  expect status(tab) == "The core has already dated that block to age 2."
+}
+
+test "the mouse paints nothing once it's let go, or with its other button" {
+  tab = open_tab("/")
+  drag_through(tab, "B1")
+  point_at(tab, "B2")
+  tab.right_click(block("A0"))
+  expect labels(tab, "B1 B2 A0") == "1 - -"
+}
+
+fn touch(tab: BrowserTab, name: Str, finger: Int) {
+  (x, y) = middle(name)
+  tab.finger_down(css("#section"), x, y, finger: finger)
+}
+
+fn slide(tab: BrowserTab, name: Str, finger: Int) {
+  (x, y) = middle(name)
+  tab.finger_move(css("#section"), x, y, finger: finger)
+}
+
+fn open_touch_screen() -> BrowserTab {
+  tab = open_blank_tab()
+  tab.add_touch_screen()
+  tab.visit("/")
+  tab
+}
+
+test "a finger paints while a second one taps, and an interrupted touch paints nothing" {
+  tab = open_touch_screen()
+  touch(tab, "B1", 1)
+  touch(tab, "K0", 2)
+  tab.finger_up(finger: 2)
+  slide(tab, "B3", 1)
+  tab.finger_up(finger: 1)
+  expect labels(tab, "B1 B2 B3 K0") == "1 1 1 -"
+  touch(tab, "A-2", 1)
+  slide(tab, "A0", 1)
+  expect labels(tab, "A-2 A-1 A0") == "1 1 1"
+  tab.cancel_touch()
+  expect labels(tab, "A-2 A-1 A0 B1") == "- - - 1"
+}
+
+test "a pinch paints nothing" {
+  tab = open_touch_screen()
+  touch(tab, "E0", 1)
+  touch(tab, "G0", 2)
+  slide(tab, "K0", 2)
+  tab.finger_up(finger: 1)
+  tab.finger_up(finger: 2)
+  expect labels(tab, "E0 G0 J0 K0") == "- - - -"
+}

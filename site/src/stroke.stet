@@ -1,0 +1,56 @@
+// One press or drag of the brush across the section.
+import ./game { Game, Refusal }
+import ./puzzle { Place }
+
+pub type Brush = age(Int) | eraser
+
+pub fn Brush.apply(self, edit game: Game, place: Place) -> Refusal? {
+  match self {
+    :age(age) => game.date(place, age)
+    :eraser => game.erase(place)
+  }
+}
+
+pub data Stroke {
+  // Which finger or mouse is making it.
+  pointer: Int,
+  brush: Brush,
+  // The game as it was, for Undo and for a stroke that's called off.
+  before: Game,
+  last: Place?,
+  has_moved: Bool = false,
+}
+
+// Paints as far as a place, which is none outside the section. A drag is expected to cross cores,
+// settled rock and water, so this only reports a block that would be out of order.
+pub fn Stroke.extend(edit self, edit game: Game, to: Place?) -> Refusal? {
+  if to == @last { return none }
+  from = replace(edit @last, to)
+  @has_moved = true
+  end = try to
+  var reported: Refusal? = none
+  for place in line(from else end, end) {
+    refusal = @brush.apply(edit game, place)
+    if refusal is some(:younger_below(_) | :older_above(_)) { reported = refusal }
+  }
+
+  reported
+}
+
+// A tap on a block that already had the brush's age takes that age off.
+pub fn Stroke.finish(self, edit game: Game) -> Refusal? {
+  place = try @last
+  if @has_moved or @brush != :age(try @before.age_at(place)) { return none }
+  game.erase(place)
+}
+
+// The places on a straight line, with both ends. A fast drag jumps several blocks at a time.
+fn line(from: Place, to: Place) -> List<Place> {
+  across = Int(to.column) - from.column
+  up = to.row - from.row
+  steps = max(1, max(across.abs(), up.abs()))
+  List.filled_by(steps + 1, step => Place {
+    column: from.column + (2 * across * step + steps).floor_div(2 * steps),
+    row: from.row + (2 * up * step + steps).floor_div(2 * steps),
+  })
+}
