@@ -1,6 +1,7 @@
 .block { --ink: #1d2733 }
 .stone { fill: color-mix(in srgb, var(--age) 50%, #fbf7ee); stroke: #1d273338; stroke-width: 1 }
 .age-0 .stone { fill: #e4ded2 }
+.age-0.shallow .stone { fill: #cfe9ea }
 .set .stone { fill: var(--age) }
 
 .block text {
@@ -22,3 +23,16 @@
 
 .block { cursor: crosshair }
 .block.set, .block.given { cursor: default }
+
+.set.sandy .stone { fill: color-mix(in srgb, var(--age) 86%, #8d7f68) }
+.set:not(.given) { --ink: color-mix(in srgb, var(--age) 25%, #1d2733) }
+
+/* An age sets in a wave from left to right. */
+@media (prefers-reduced-motion: no-preference) {
+  .set .stone { animation: set 0.7s calc(var(--column) * 45ms) backwards }
+}
+
+@keyframes set {
+  from { fill: color-mix(in srgb, var(--age) 50%, #fbf7ee) }
+  35% { fill: white }
+}

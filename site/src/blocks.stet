@@ -14,14 +14,17 @@ pub fn Face.description(self) -> Text {
   age + material + source
 }
 
-pub view BlockView(place: Place, face: Face) {
+pub view BlockView(place: Place, face: Face, is_in_shallows: Bool) {
   <g
     id="block-{place.column}-{place.row}"
     class="block age-{face.age else 0}"
     class.set={face.is_set}
+    class.sandy={face.material == :sand}
+    class.shallow={is_in_shallows}
     class.given={face.sample.age is not none}
     role="img"
     aria-label="{place_name(place)}: {face.description()}"
+    style.--column={place.column}
     transform="translate({left_of(place.column)} {top_of(place.row)})"
   >
     <rect class="stone" width={block_width} height={block_height}/>

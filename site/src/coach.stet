@@ -1,10 +1,17 @@
 // The strip under the section, with what to do next and the tools for doing it.
 import icons { Icon }
 import ./play { play }
+import ./words
 
 pub view Coach(session: play) {
   <div class="coach">
-    <p role="status" class.refused={session.notice is not none}>{session.notice else ""}</p>
+    <p role="status" class.refused={session.notice is not none}>
+      if session.notice is some(notice) {
+        {notice}
+      } else {
+        <strong>{words.progress(session.game)}</strong>" {words.next_step(session.game)}"
+      }
+    </p>
     <Tools session={session}/>
   </div>
 }

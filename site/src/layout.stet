@@ -5,8 +5,8 @@ pub const block_width = 40
 pub const block_height = 34
 
 const sky_height = 82
-const ruler_width = 30
-const tags_width = 34
+const ruler_width = 32
+const tags_width = 42
 
 pub fn left_of(column: Int) -> Int { column * block_width }
 pub fn middle_of(column: Int) -> Int { left_of(column) + block_width / 2 }

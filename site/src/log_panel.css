@@ -20,3 +20,27 @@ li.held { background: color-mix(in srgb, var(--age) 28%, transparent) }
 }
 
 .held .brush { box-shadow: 0 0 0 2px var(--foreground) }
+
+header { display: flex; align-items: baseline; justify-content: space-between; margin: 0 6px 6px }
+h2 { margin: 0; font-size: 1.1rem }
+.total { margin: 0; font-size: 0.85rem; font-variant-numeric: tabular-nums }
+.total:not(.danger) { color: var(--muted-foreground) }
+
+.amounts { display: flex; flex: 1; gap: 4px }
+
+.amounts button {
+  display: block;
+  flex: 1;
+  height: 2rem;
+  border-radius: 8px;
+  background: var(--card);
+  box-shadow: inset 0 0 0 1px var(--border);
+  font-weight: 550;
+  text-align: center;
+}
+
+.amounts button:enabled:hover { box-shadow: inset 0 0 0 2px var(--foreground) }
+.amounts button[aria-pressed="true"] { background: var(--foreground); color: var(--card); opacity: 1 }
+.settled .amounts button[aria-pressed="false"] { box-shadow: none; opacity: 0.25 }
+
+.tick { display: flex; flex: none; width: 1.1rem; color: light-dark(#1c7c3c, #7cd992) }

@@ -1,8 +1,25 @@
 // The log, which has a row for each age. A row is also where its brush is picked up.
+import icons { Icon }
+import ./growth { most_sinking }
 import ./play { play }
+import ./sea_marks { logged_total }
 
 pub view LogPanel(session: play) {
+  live today = session.game.puzzle.survey.sea
+  live total = logged_total(session.game.log)
+  live is_wrong = @total > @today or @total < @today and not session.game.log.has(none)
+
   <section class="log" aria-label="Sinking log">
+    <header>
+      <h2>"How far did it sink?"</h2>
+      <p
+        class="total"
+        class.danger={@is_wrong}
+        data-tip="Today's sea is {@today} blocks above the first."
+      >
+        "{@total} of {@today} blocks"
+      </p>
+    </header>
     <ol>
       for age in 1..=session.game.puzzle.ages() { <LogRow session={session} age={age}/> }
     </ol>
@@ -11,9 +28,9 @@ pub view LogPanel(session: play) {
 
 view LogRow(session: play, age: Int) {
   live is_settled = age <= session.settled
-  live is_held = age == session.age and not session.is_erasing and not @is_settled
+  live is_held = session.held_age == age
 
-  <li class="age-{age}" class.held={@is_held}>
+  <li class="age-{age}" class.held={@is_held} class.settled={@is_settled}>
     <button
       class="plain brush"
       aria-label="Paint age {age}"
@@ -23,5 +40,23 @@ view LogRow(session: play, age: Int) {
     >
       <span class="word">"Age "</span>"{age}"
     </button>
+    <div class="amounts" role="group" aria-label="Sinking in age {age}">
+      for sinking in 0..=most_sinking {
+        <button
+          class="plain"
+          aria-label="Age {age} sank {sinking}"
+          aria-pressed={session.game.log[age - 1] == sinking}
+          disabled={@is_settled}
+          on.click={session.log_sinking(age, sinking)}
+        >
+          "{sinking}"
+        </button>
+      }
+    </div>
+    <span class="tick">
+      if @is_settled {
+        <Icon name={icons.check}/><span class="sr-only">"Settled"</span>
+      }
+    </span>
   </li>
 }

@@ -1,6 +1,7 @@
 // The state of one atoll while it's being played.
 import extra/undo
 import ./game { Game, Refusal }
+import ./growth { Sinking }
 import ./level { Atoll }
 import ./puzzle { Place }
 import ./setter
@@ -18,11 +19,13 @@ pub helper play(atoll: Atoll) {
   var history = undo.History<Game>.new()
 
   pub live settled = @game.settled()
+  pub live is_solved = @game.is_solved()
   pub live can_undo = @history.can_undo()
   pub live can_redo = @history.can_redo()
 
   // The brush moves on by itself when its age is settled.
-  pub live age = max(@chosen_age, @settled + 1).clamp(1, @game.puzzle.ages())
+  live age = max(@chosen_age, @settled + 1).clamp(1, @game.puzzle.ages())
+  pub live held_age = if @is_erasing or @is_solved { none } else { some(@age) }
 
   live brush: Brush = if @is_erasing { :eraser } else { :age(@age) }
 
@@ -33,6 +36,15 @@ pub helper play(atoll: Atoll) {
   }
 
   pub fn toggle_eraser() { @is_erasing = not @is_erasing }
+
+  // Choosing the number that's already in the log takes it out.
+  pub fn log_sinking(logged_age: Int, sinking: Sinking) {
+    interrupt()
+    choose_age(logged_age)
+    before = @game
+    @game.write_log(logged_age, if before.log[logged_age - 1] == sinking { none } else { sinking })
+    record(before)
+  }
 
   pub fn begin_stroke(pointer: Int, place: Place?) {
     // A second finger is ignored, but the same pointer again means that its release was missed.

@@ -1,6 +1,6 @@
 // Steps that the page tests share.
 import test_tabs { BrowserTab, css }
-import ./examples { spot }
+import ./examples { blocks_by_age, spot }
 
 // The target for a block such as "C2".
 pub fn block(name: Str) -> Text { css("#block-{spot(name).column}-{spot(name).row}") }
@@ -31,3 +31,11 @@ pub fn drag_through(tab: BrowserTab, names: Str) {
 }
 
 pub fn status(tab: BrowserTab) -> Text { tab.texts(css(".coach [role=status]")).join(" ") }
+
+// Logs an age of the first atoll rightly, and clicks each of its blocks that's blank.
+pub fn settle(tab: BrowserTab, age: Int) {
+  tab.click("Age {age} sank {[2, 1, 0, 2][age - 1]}")
+  for name in blocks_by_age[age - 1].words() {
+    if labels(tab, name) == "-" { tab.click(block(name)) }
+  }
+}

@@ -22,10 +22,10 @@ pub view Ocean(width: Int) {
     </linearGradient>
   </defs>
   <rect x={-far} y={-far} width={3 * far} height={far + 1} fill="url(#sky)"/>
-  <circle class="sun" cx={width + 70} cy="-52" r="20"/>
-  <Cloud x={-120} y={-48}/>
-  <Cloud x={width / 2 - 30} y={-58}/>
-  <Cloud x={width + 60} y={-30}/>
+  <circle class="sun" cx={width - 4} cy="-50" r="20"/>
+  <Cloud x={-70} y={-36}/>
+  <Cloud x={width / 2 - 30} y={-48}/>
+  <Cloud x={width + 2} y={-26}/>
   <rect x={-far} y="0" width={3 * far} height={far} fill="url(#water)"/>
   for x in [-230, -90, width / 2, width + 60, width + 210] {
     <path d="M{x} 0h34l-50 300h-90z" fill="url(#ray)"/>

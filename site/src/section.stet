@@ -1,14 +1,22 @@
 // The side view of the island, in which the puzzle is played.
 import ./blocks { BlockView, Casing, Face }
 import ./game { Game }
+import ./growth { shallow }
 import ./layout { block_height, column_name, left_of, lowest_floor, middle_of, top_of }
 import ./play { play }
 import ./puzzle { Place, Puzzle }
 import ./scenery { Ocean, Rig, Volcano }
+import ./sea_lines { SeaLines }
+import ./sea_marks { logged_level }
 
 pub view Section(session: play) {
   live puzzle = session.game.puzzle
   live frame = layout.frame(@puzzle)
+  live held_level = if session.held_age is some(age) {
+    logged_level(session.game.log, @puzzle.survey.sea, age)
+  } else {
+    none
+  }
 
   fn place_under(pointer: PointerEvent) -> Place? {
     @frame.place_at(pointer.x / pointer.width, pointer.y / pointer.height)
@@ -33,8 +41,9 @@ pub view Section(session: play) {
       <Volcano floors={@puzzle.floors}/>
       <Rulers puzzle={@puzzle}/>
       for place in @puzzle.places() key (place.column, place.row) {
-        <BlockView place={place} face={face(session.game, place, session.settled)}/>
+        <BlockView place={place} face={face(session.game, place, session.settled)} is_in_shallows={@held_level is some(level) and level - shallow < place.row <= level}/>
       }
+      <SeaLines game={session.game} held_level={@held_level}/>
       for core in @puzzle.survey.cores key core.column {
         <Casing core={core}/>
         <Rig column={core.column} sea={@puzzle.survey.sea} top={core.floor + core.samples.size}/>
