@@ -30,8 +30,6 @@ body { background: light-dark(#f8f3e8, #11181f) }
   padding: 12px 20px 16px;
 }
 
-.masthead h1 { margin: 0; font-size: 1.55rem }
-
 .desk { display: grid; grid-template-columns: minmax(0, 1fr) 21rem; gap: 12px }
 .drawing { display: grid; grid-template-rows: minmax(0, 1fr) auto; gap: 12px }
 .margin { display: flex; flex-direction: column; gap: 12px; min-height: 0 }

@@ -1,4 +1,5 @@
-import test_tabs { css, open_tab }
+import test_tabs { css, open_blank_tab, open_tab, role }
+import ./player { block, drag_through, labels, point_at, settle, status }
 
 with test_tabs
 
@@ -9,4 +10,78 @@ test "the section starts as blank rock, with what the cores show" {
   expect tab.attribute(css("#block-6--1"), "aria-label") == "G-1: age 1, sand, in a core"
   expect tab.attribute(css("#block-2-2"), "aria-label") == "C2: undated, coral, in a core"
   expect tab.attribute(css("#block-1-2"), "aria-label") == "B2: undated"
+}
+
+test "each level has its own size, and the address says which atoll is open" {
+  tab = open_tab("/")
+  expect tab.is_disabled("Previous atoll")
+  tab.click("Hard")
+  expect tab.count(css(".log li")) == 8 and tab.texts(css(".total")) == ["0 of 12 blocks"]
+  tab.click("Next atoll")
+  expect tab.address() == "/?atoll=hard-2" and tab.texts(css(".which")) == ["No. 2"]
+  expect tab.title() == "Hard no. 2 · Cores From an Atoll"
+  tab.visit("/?atoll=medium-999")
+  expect tab.count(css(".log li")) == 6 and tab.is_disabled("Next atoll")
+}
+
+test "a bare or mistaken address opens the atoll that was played last" {
+  tab = open_tab("/?atoll=medium-7")
+  tab.close()
+  again = open_tab(each("/", "/?atoll=medium-0", "/?atoll=nowhere"))
+  expect again.title() == "Medium no. 7 · Cores From an Atoll"
+}
+
+test "each atoll keeps its own work, through a reload and a trip to another" {
+  tab = open_tab("/")
+  tab.click("Age 2 sank 1")
+  drag_through(tab, "B3 D3")
+  tab.click("Next atoll")
+  expect labels(tab, "B3") == "-" and tab.texts(css(".total")) == ["0 of 5 blocks"]
+  tab.click("Previous atoll")
+  tab.reload()
+  expect labels(tab, "B3 D3") == "2 2" and tab.texts(css(".total")) == ["1 of 5 blocks"]
+}
+
+test "starting over clears the work, and can be undone" {
+  tab = open_tab("/")
+  settle(tab, 1)
+  tab.click("Start over")
+  expect labels(tab, "B1 I2") == "- 1" and tab.texts(css(".total")) == ["0 of 5 blocks"]
+  tab.click("Undo")
+  tab.reload()
+  expect tab.count(css(".block.set")) == 11
+}
+
+test "a solved atoll is ticked, and its level then opens at the next one" {
+  tab = open_tab("/")
+  expect not tab.is_visible(role(:img, "Solved"))
+  for age in 1..=4 { settle(tab, age) }
+  expect tab.is_visible(role(:img, "Solved"))
+  expect tab.attribute("Sail on", "href") == "?atoll=easy-2"
+  tab.click("Medium")
+  tab.click("Easy")
+  expect tab.address() == "/?atoll=easy-2" and not tab.is_visible(role(:img, "Solved"))
+}
+
+test "two tabs share one game, even while one of them is in the middle of a stroke" {
+  first = open_tab("/")
+  second = open_tab("/")
+  first.click(block("B1"))
+  point_at(first, "A-2")
+  first.pointer_down()
+  second.click(block("B2"))
+  first.pointer_up()
+  expect labels(first, "B1 B2 A-2") == "1 1 -" and labels(second, "B1 B2 A-2") == "1 1 -"
+  expect first.is_disabled("Undo")
+  second.click("Hard")
+  expect first.title() == "Easy no. 1 · Cores From an Atoll"
+}
+
+test "the game can be played when its save is damaged and storage is full" {
+  tab = open_blank_tab()
+  tab.store(:local, "notes/easy-1", "not JSON")
+  tab.visit("/")
+  tab.set_storage_full(true)
+  settle(tab, 1)
+  expect status(tab).starts_with("Age 1 is settled.")
 }

@@ -1,9 +1,11 @@
 // The strip under the section, with what to do next and the tools for doing it.
 import icons { Icon }
+import ./level { Atoll }
 import ./play { play }
+import ./voyage
 import ./words
 
-pub view Coach(session: play) {
+pub view Coach(session: play, atoll: Atoll) {
   <div class="coach">
     <p role="status" class.refused={session.notice is not none}>
       if session.notice is some(notice) {
@@ -12,32 +14,28 @@ pub view Coach(session: play) {
         <strong>{words.progress(session.game)}</strong>" {words.next_step(session.game)}"
       }
     </p>
-    <Tools session={session}/>
+    <div class="tools" role="group" aria-label="Tools">
+      if not session.is_solved { <Tools session={session}/> }
+      <IconButton label="Start over" on.click={session.start_over()}><Icon name={icons.rotate_ccw}/></IconButton>
+      if session.is_solved and atoll.plus(1) is some(next) {
+        <a class="button primary" href={voyage.address(next)}>"Sail on"<Icon name={icons.sailboat}/></a>
+      }
+    </div>
   </div>
 }
 
 view Tools(session: play) {
-  <div class="tools" role="group" aria-label="Tools">
-    <button class="ghost" aria-pressed={session.is_erasing} on.click={session.toggle_eraser()}>
-      <Icon name={icons.eraser}/>"Erase"
-    </button>
-    <button
-      class="ghost icon"
-      aria-label="Undo"
-      data-tip="Undo"
-      disabled={not session.can_undo}
-      on.click={session.go_back()}
-    >
-      <Icon name={icons.undo_2}/>
-    </button>
-    <button
-      class="ghost icon"
-      aria-label="Redo"
-      data-tip="Redo"
-      disabled={not session.can_redo}
-      on.click={session.go_forward()}
-    >
-      <Icon name={icons.redo_2}/>
-    </button>
-  </div>
+  <button class="ghost" aria-pressed={session.is_erasing} on.click={session.toggle_eraser()}>
+    <Icon name={icons.eraser}/>"Erase"
+  </button>
+  <IconButton label="Undo" disabled={not session.can_undo} on.click={session.go_back()}>
+    <Icon name={icons.undo_2}/>
+  </IconButton>
+  <IconButton label="Redo" disabled={not session.can_redo} on.click={session.go_forward()}>
+    <Icon name={icons.redo_2}/>
+  </IconButton>
+}
+
+view IconButton(label: Str, children: view(), ...button) {
+  <button class="ghost icon" aria-label={label} data-tip={label} ...>children()</button>
 }

@@ -15,3 +15,21 @@ pub type Number = Int where 1 <= it <= last_number
 
 // The same level and number always give the same puzzle.
 pub data Atoll { level: Level, number: Number }
+
+pub const first_atoll = Atoll { level: :easy, number: 1 }
+
+// An atoll's name in addresses and in storage, such as "hard-12".
+pub fn Atoll.code(self) -> Text { "{@level.name}-{@number}" }
+
+pub fn Atoll.from_code(code: Str) -> Atoll? {
+  (level, number) = code.cut('-')
+  Atoll { level: try Level.from_name(level), number: try Number.of(try (try number).to_int()) }
+}
+
+// The atoll so many numbers on in the same level, if there's one.
+pub fn Atoll.plus(self, steps: Int) -> Atoll? {
+  Atoll { level: @level, number: try Number.of(@number + steps) }
+}
+
+expect Atoll.from_code("hard-12")?.code() == "hard-12"
+expect Atoll.from_code(each("", "hard", "hard-0", "hard-1000", "steep-1", "easy-x")) is none

@@ -1,15 +1,20 @@
 // The state of one atoll while it's being played.
 import extra/undo
+import storage
 import ./game { Game, Refusal }
 import ./growth { Sinking }
 import ./level { Atoll }
+import ./notes { Notes }
 import ./puzzle { Place }
 import ./setter
 import ./stroke { Brush, Stroke }
+import ./voyage
 import ./words
 
 pub helper play(atoll: Atoll) {
-  pub var game = Game(setter.set(atoll))
+  live saved = storage.slot("notes/{atoll.code()}", Notes {}, on.outside_change: follow_other_tab())
+
+  pub var game = @saved.value.resume(setter.set(atoll))
   pub var is_erasing = false
   // Why the last move was refused.
   pub var notice: Text? = none
@@ -28,6 +33,8 @@ pub helper play(atoll: Atoll) {
   pub live held_age = if @is_erasing or @is_solved { none } else { some(@age) }
 
   live brush: Brush = if @is_erasing { :eraser } else { :age(@age) }
+
+  task remember_visit { voyage.visit(atoll) }
 
   pub fn choose_age(chosen: Int) {
     @chosen_age = chosen
@@ -76,12 +83,18 @@ pub helper play(atoll: Atoll) {
 
   pub fn go_back() {
     interrupt()
-    @history.undo(edit @game)
+    if @history.undo(edit @game) { save() }
   }
 
   pub fn go_forward() {
     interrupt()
-    @history.redo(edit @game)
+    if @history.redo(edit @game) { save() }
+  }
+
+  pub fn start_over() {
+    interrupt()
+    choose_age(1)
+    record(replace(edit @game, Game(@game.puzzle)))
   }
 
   fn take_stroke(pointer: Int) -> Stroke? {
@@ -95,7 +108,22 @@ pub helper play(atoll: Atoll) {
   }
 
   fn record(before: Game) {
-    if before != @game { @history.record(before) }
+    if before == @game { return }
+    @history.record(before)
+    save()
+  }
+
+  fn save() {
+    @saved.set(Notes.of(@game))
+    if @is_solved { voyage.mark_solved(atoll) }
+  }
+
+  // Undo would erase the other tab's work, so the history goes.
+  fn follow_other_tab() {
+    @game = @saved.value.resume(@game.puzzle)
+    @stroke = none
+    @notice = none
+    @history.clear()
   }
 
   fn report(refusal: Refusal?) {
