@@ -36,3 +36,11 @@
   from { fill: color-mix(in srgb, var(--age) 50%, #fbf7ee) }
   35% { fill: white }
 }
+
+.marker { fill: none; stroke: #e3182f; stroke-width: 3.5; pointer-events: none }
+
+@media (prefers-reduced-motion: no-preference) {
+  .marker { animation: throb 0.5s 4 alternate }
+}
+
+@keyframes throb { to { stroke-width: 8; stroke-opacity: 0.6 } }

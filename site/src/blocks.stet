@@ -49,6 +49,19 @@ pub view MaterialMark(material: Material) {
   }
 }
 
+// A ring that draws the eye to a block that the page is talking about.
+pub view Marker(place: Place) {
+  <rect
+    class="marker"
+    data-place={place_name(place)}
+    x={left_of(place.column)}
+    y={top_of(place.row)}
+    width={block_width}
+    height={block_height}
+    rx="4"
+  />
+}
+
 // The steel tube around a core.
 pub view Casing(core: Core) {
   <rect

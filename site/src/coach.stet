@@ -7,9 +7,9 @@ import ./words
 
 pub view Coach(session: play, atoll: Atoll) {
   <div class="coach">
-    <p role="status" class.refused={session.notice is not none}>
+    <p role="status" class.refused={session.notice?.is_refusal == true}>
       if session.notice is some(notice) {
-        {notice}
+        {notice.text}
       } else {
         <strong>{words.progress(session.game)}</strong>" {words.next_step(session.game)}"
       }
@@ -25,6 +25,7 @@ pub view Coach(session: play, atoll: Atoll) {
 }
 
 view Tools(session: play) {
+  <button class="ghost" on.click={session.give_hint()}><Icon name={icons.lightbulb}/>"Hint"</button>
   <button class="ghost" aria-pressed={session.is_erasing} on.click={session.toggle_eraser()}>
     <Icon name={icons.eraser}/>"Erase"
   </button>

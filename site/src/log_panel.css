@@ -44,3 +44,7 @@ h2 { margin: 0; font-size: 1.1rem }
 .settled .amounts button[aria-pressed="false"] { box-shadow: none; opacity: 0.25 }
 
 .tick { display: flex; flex: none; width: 1.1rem; color: light-dark(#1c7c3c, #7cd992) }
+
+.amounts button.crossed-out {
+  background-image: linear-gradient(to top right, #0000 47%, #d8462f 48% 52%, #0000 53%);
+}

@@ -44,6 +44,7 @@ view LogRow(session: play, age: Int) {
       for sinking in 0..=most_sinking {
         <button
           class="plain"
+          class.crossed-out={(session.crossed_out.get(age) else []).has(sinking)}
           aria-label="Age {age} sank {sinking}"
           aria-pressed={session.game.log[age - 1] == sinking}
           disabled={@is_settled}

@@ -3,21 +3,23 @@ import extra/undo
 import storage
 import ./game { Game, Refusal }
 import ./growth { Sinking }
+import ./hints { next_hint }
 import ./level { Atoll }
 import ./notes { Notes }
 import ./puzzle { Place }
 import ./setter
 import ./stroke { Brush, Stroke }
 import ./voyage
-import ./words
+import ./words { Notice }
 
 pub helper play(atoll: Atoll) {
   live saved = storage.slot("notes/{atoll.code()}", Notes {}, on.outside_change: follow_other_tab())
 
   pub var game = @saved.value.resume(setter.set(atoll))
   pub var is_erasing = false
-  // Why the last move was refused.
-  pub var notice: Text? = none
+  pub var notice: Notice? = none
+  // The sinkings that hints have ruled out, by age.
+  pub var crossed_out = Map<Int, List<Sinking>>()
 
   var chosen_age = 1
   var stroke: Stroke? = none
@@ -81,6 +83,15 @@ pub helper play(atoll: Atoll) {
     if take_stroke(pointer) is some(canceled) { @game = canceled.before }
   }
 
+  pub fn give_hint() {
+    interrupt()
+    open_age = @settled + 1
+    hint = next_hint(@game, @crossed_out.get(open_age) else []) else return
+    if hint is :rule_out(sinking, _) { @crossed_out.get_or_insert(open_age, []).push(sinking) }
+    choose_age(open_age)
+    @notice = Notice { text: words.about_hint(hint, @game), places: hint.places() }
+  }
+
   pub fn go_back() {
     interrupt()
     if @history.undo(edit @game) { save() }
@@ -94,6 +105,7 @@ pub helper play(atoll: Atoll) {
   pub fn start_over() {
     interrupt()
     choose_age(1)
+    @crossed_out.clear()
     record(replace(edit @game, Game(@game.puzzle)))
   }
 
@@ -127,6 +139,6 @@ pub helper play(atoll: Atoll) {
   }
 
   fn report(refusal: Refusal?) {
-    @notice = if refusal is some(reason) { words.about_refusal(reason) } else { none }
+    @notice = if refusal is some(reason) { words.refusal_notice(reason) } else { none }
   }
 }

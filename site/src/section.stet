@@ -1,5 +1,5 @@
 // The side view of the island, in which the puzzle is played.
-import ./blocks { BlockView, Casing, Face }
+import ./blocks { BlockView, Casing, Face, Marker }
 import ./game { Game }
 import ./growth { shallow }
 import ./layout { block_height, column_name, left_of, lowest_floor, middle_of, top_of }
@@ -48,6 +48,7 @@ pub view Section(session: play) {
         <Casing core={core}/>
         <Rig column={core.column} sea={@puzzle.survey.sea} top={core.floor + core.samples.size}/>
       }
+      for place in session.notice?.places else [] key (place.column, place.row) { <Marker place={place}/> }
     </svg>
   </div>
 }

@@ -1,10 +1,24 @@
 // The sentences that the page says about a game.
 import ./game { Game, Refusal }
-import ./growth { sea_level }
-import ./layout { place_name }
+import ./growth { sea_level, shallow }
+import ./hints { Hint, Objection }
+import ./layout { column_name, place_name }
+import ./puzzle { Place, Puzzle }
+import ./survey { Sample }
 
-// A sentence for the player, which lasts until their next move.
-pub fn about_refusal(refusal: Refusal) -> Text? {
+// Something that's said until the player's next move, with the blocks to mark meanwhile.
+pub data Notice { text: Text, places: List<Place> = [], is_refusal: Bool = false }
+
+pub fn refusal_notice(refusal: Refusal) -> Notice? {
+  places: List<Place> = match refusal {
+    :younger_below(place) | :older_above(place) => [place]
+    else => []
+  }
+
+  Notice { text: try about_refusal(refusal), places, is_refusal: true }
+}
+
+fn about_refusal(refusal: Refusal) -> Text? {
   rule = "Younger rock never lies under older rock"
   match refusal {
     :no_block => none
@@ -34,4 +48,44 @@ pub fn next_step(game: Game) -> Text {
     else return "Work out from the cores how far the island sank in age {age}, and put that in the log."
   row = sea_level(puzzle.history[..age - 1]) + sinking
   "By your log, the sea of age {age} reached the top of row {row}. Paint the blocks that it left. They set once they and the log are right."
+}
+
+pub fn about_hint(hint: Hint, game: Game) -> Text {
+  age = game.settled() + 1
+  match hint {
+    :rule_out(sinking, objection) =>
+      "The island can't have sunk {sinking} in age {age}. {about_objection(objection, game.puzzle, age)}"
+    :only_one_left(sinking) => "That leaves one answer: the island sank {sinking} in age {age}."
+    :column(column, depth, _) =>
+      "In age {age}, column {column_name(column)} {about_depth(depth)}. Change the marked blocks to match."
+  }
+}
+
+fn about_objection(objection: Objection, puzzle: Puzzle, age: Int) -> Text {
+  sea = puzzle.survey.sea
+  match objection {
+    :above_todays_sea => "That would make more than the {sea} blocks that it has sunk in all."
+    :short_of_todays_sea => "The log could then never add up to {sea} blocks."
+    :sample(place, none) =>
+      "That age's rock would stop short of {place_name(place)}, which a core dates to it."
+    :sample(place, some(block)) =>
+      "That would make {place_name(place)} {block.material.name} of age {age}, but a core shows {about_sample(puzzle.sample(place))}."
+    :later(ages, places) => {
+      next = if ages == 1 { "age {age + 1}" } else { "ages {age + 1} to {age + ages}" }
+      names = places.map(place => place_name(place)).join(" or ")
+      "Try each sinking for {next}: any that could still add up to {sea} would contradict {names}."
+    }
+  }
+}
+
+fn about_sample(sample: Sample) -> Text {
+  material = sample.material?.name else "rock"
+  if sample.age is some(age) { "{material} of age {age}" } else { material }
+}
+
+fn about_depth(depth: Int) -> Text {
+  if depth <= 0 { return "wasn't under water, so it gained nothing" }
+  under = "was under {depth.with_noun("block", "blocks")} of water"
+  if depth <= shallow { return "{under}, so coral built up to the surface" }
+  "{under}, too deep for coral, so it gained one block of sand"
 }
