@@ -4,6 +4,7 @@ import widgets/tooltips
 import ./coach { Coach }
 import ./level { Atoll }
 import ./log_panel { LogPanel }
+import ./lookout { Lookout }
 import ./masthead { Masthead }
 import ./play { play }
 import ./section { Section }
@@ -29,7 +30,10 @@ view AtollPage(atoll: Atoll) {
         <Section session={@session}/>
         <Coach session={@session} atoll={atoll}/>
       </div>
-      <div class="margin"><LogPanel session={@session}/></div>
+      <div class="margin">
+        <Lookout session={@session} atoll={atoll}/>
+        <LogPanel session={@session}/>
+      </div>
     </main>
     <tooltips.Tooltips/>
   </div>

@@ -26,3 +26,6 @@
 
 @keyframes drift { to { translate: 40px 0 } }
 @keyframes swim { to { translate: -36px 10px } }
+
+.trunk { fill: none; stroke: #7a5433; stroke-width: 3; stroke-linecap: round }
+.fronds { fill: #2f8f4b; stroke: #2f8f4b; stroke-width: 1.6; stroke-linejoin: round }

@@ -66,3 +66,14 @@ pub view Rig(column: Size, sea: Int, top: Int) {
     <path class="flag" d="M0 -46v-13l12 4l-12 4"/>
   </g>
 }
+
+// A coconut palm, with its foot at the origin.
+pub view Palm(leans_left: Bool) {
+  <g class="palm" transform="scale({if leans_left { -1 } else { 1 }} 1)">
+    <path class="trunk" d="M0 0Q-1 -18 6 -33"/>
+    <path
+      class="fronds"
+      d="M6 -33q-12 -7 -21 4q11 -5 21 -4q-8 -14 -18 -9q11 1 18 9q2 -14 14 -12q-10 3 -14 12q14 -8 21 3q-10 -4 -21 -3q12 2 12 14q-4 -10 -12 -14q-11 2 -12 13q5 -9 12 -13z"
+    />
+  </g>
+}
