@@ -30,7 +30,11 @@
 /* An age sets in a wave from left to right. */
 @media (prefers-reduced-motion: no-preference) {
   .set .stone { animation: set 0.7s calc(var(--column) * 45ms) backwards }
+  /* In a replay, an age's blocks wait for the island to sink. */
+  .growing { animation: grow 0.5s calc(0.7s + var(--column) * 25ms) backwards }
 }
+
+@keyframes grow { from { opacity: 0; translate: 0 10px } }
 
 @keyframes set {
   from { fill: color-mix(in srgb, var(--age) 50%, #fbf7ee) }

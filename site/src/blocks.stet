@@ -14,13 +14,16 @@ pub fn Face.description(self) -> Text {
   age + material + source
 }
 
-pub view BlockView(place: Place, face: Face, is_in_shallows: Bool) {
+pub fn Face.was_there_after(self, age: Int) -> Bool { @is_set and @age is some(own) and own <= age }
+
+pub view BlockView(place: Place, face: Face, is_in_shallows: Bool, is_growing: Bool) {
   <g
     id="block-{place.column}-{place.row}"
     class="block age-{face.age else 0}"
     class.set={face.is_set}
     class.sandy={face.material == :sand}
     class.shallow={is_in_shallows}
+    class.growing={is_growing}
     class.given={face.sample.age is not none}
     role="img"
     aria-label="{place_name(place)}: {face.description()}"

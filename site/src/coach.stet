@@ -7,15 +7,22 @@ import ./words
 
 pub view Coach(session: play, atoll: Atoll) {
   <div class="coach">
-    <p role="status" class.refused={session.notice?.is_refusal == true}>
-      if session.notice is some(notice) {
-        {notice.text}
+    <p role="status" >
+      if session.past.age is some(age) {
+        <strong>if age == 0 { "The start." } else { "Age {age}." }</strong>
+        " {words.about_age(session.game.puzzle, age)}"
+      } else if session.notice is some(notice) {
+        <span class.refused={notice.is_refusal}>{notice.text}</span>
       } else {
         <strong>{words.progress(session.game)}</strong>" {words.next_step(session.game)}"
       }
     </p>
     <div class="tools" role="group" aria-label="Tools">
-      if not session.is_solved { <Tools session={session}/> }
+      if session.past.age is not none and not session.is_solved {
+        <button on.click={session.past.show(none)}>"Back to the cores"</button>
+      } else if not session.is_solved {
+        <Tools session={session}/>
+      }
       <IconButton label="Start over" on.click={session.start_over()}><Icon name={icons.rotate_ccw}/></IconButton>
       if session.is_solved and atoll.plus(1) is some(next) {
         <a class="button primary" href={voyage.address(next)}>"Sail on"<Icon name={icons.sailboat}/></a>

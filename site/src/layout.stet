@@ -5,6 +5,7 @@ pub const block_width = 40
 pub const block_height = 34
 
 const sky_height = 82
+const palm_height = 50
 const ruler_width = 32
 const tags_width = 42
 
@@ -25,6 +26,18 @@ pub fn frame(puzzle: Puzzle) -> Frame {
   }
 }
 
+// How far to zoom out to see the young volcano's summit, which stood above today's sky.
+pub fn zoom_for_summit(puzzle: Puzzle) -> F64 {
+  summit = (puzzle.floors.max() else 0) * block_height + palm_height
+  height = frame(puzzle).height
+  F64(height) / F64(height + max(0, summit - sky_height))
+}
+
+// The move that keeps the middle of the frame's bottom edge in place during a zoom.
+pub fn Frame.shift_for(self, zoom: F64) -> (F64, F64) {
+  ((1.0 - zoom) * F64(@left + @width / 2), (1.0 - zoom) * F64(@top + @height))
+}
+
 pub fn lowest_floor(puzzle: Puzzle) -> Int { puzzle.floors.min() else 0 }
 
 pub fn column_name(column: Size) -> Text { "{Char(u8('A' + column))}" }
@@ -38,8 +51,7 @@ pub fn volcano_path(floors: [Int]) -> Text {
   last = floors.last() else 0
   var path = "M{left_of(-flank)} {top_of(first - flank)}"
   for column in -flank..floors.size + flank {
-    floor = floors.get(column)
-      else (if column < 0 { first + (column - 1) / 2 } else { last - (column - floors.size + 2) / 2 })
+    floor = floors.get(column) else (if column < 0 { first + column } else { last + floors.size - 1 - column })
     path.add("V{top_of(floor)}H{left_of(column + 1)}")
   }
 

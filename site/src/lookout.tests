@@ -1,5 +1,5 @@
-import test_tabs { BrowserTab, css, open_tab }
-import ./player { settle }
+import test_tabs { BrowserTab, css, open_tab, wait }
+import ./player { block, labels, point_at, settle, status }
 
 with test_tabs
 
@@ -17,4 +17,62 @@ test "the picture from the air follows the settled ages, from a volcano to an at
   expect tab.count(css(".terrace.land")) == 0 and tab.count(css(".picture .palm")) == 0
   for age in 2..=4 { settle(tab, age) }
   expect tab.count(css(".picture .palm")) == 12
+}
+
+fn lift(tab: BrowserTab) -> Text { tab.attribute(css(".island"), "style") else "" }
+
+test "a win plays the whole story, and comes back to today" {
+  tab = open_tab("/")
+  tab.set_frame_rate(4)
+  for age in 1..=4 { settle(tab, age) }
+  var seen = List<Text>()
+  wait(2.5s)
+  for _ in 0..6 {
+    seen.push("{tab.count(css(".block"))}: {status(tab)}")
+    wait(1.8s)
+  }
+
+  expect seen == [
+    "0: The start. A dead volcano stands in the sea, with a flooded crater.",
+    "11: Age 1. The island sinks 2 blocks, and gains 5 blocks of coral and 6 blocks of sand.",
+    "22: Age 2. The island sinks 1 block, and gains 5 blocks of coral and 6 blocks of sand.",
+    "28: Age 3. The island stands still, and gains no coral and 6 blocks of sand.",
+    "44: Age 4. The island sinks 2 blocks, and gains 10 blocks of coral and 6 blocks of sand.",
+    "44: Every block is dated! In 4 ages the island sank 5 blocks, and left an atoll.",
+  ]
+  expect tab.count(css(".greenery")) == 5 and tab.count(css(".rig")) == 0
+}
+
+test "looking back shows only settled rock, on an island that stands higher" {
+  tab = open_tab("/")
+  for age in 1..=2 { settle(tab, age) }
+  tab.click(block("A0"))
+  tab.type("Age to look at", "1")
+  expect tab.count(css(".block")) == 11 and lift(tab).contains("-102px")
+  expect caption(tab).starts_with("After age 1.")
+  tab.click("Back to the cores")
+  expect labels(tab, "A0") == "3" and not lift(tab).contains("-102px")
+}
+
+test "a replay can be paused, and a press on the section ends it without painting" {
+  tab = open_tab("/")
+  settle(tab, 1)
+  tab.click("Watch")
+  wait(100ms)
+  tab.click("Pause")
+  wait(4s)
+  expect status(tab).starts_with("The start.")
+  point_at(tab, "B3")
+  tab.pointer_down()
+  point_at(tab, "B4")
+  tab.pointer_up()
+  expect labels(tab, "B3 B4") == "- -"
+}
+
+test "starting over just after a win calls off its replay" {
+  tab = open_tab("/")
+  for age in 1..=4 { settle(tab, age) }
+  tab.click("Start over")
+  wait(3s)
+  expect tab.count(css(".block")) == 44 and status(tab).starts_with("Date every block")
 }

@@ -7,6 +7,8 @@ import ./hints { next_hint }
 import ./level { Atoll }
 import ./notes { Notes }
 import ./puzzle { Place }
+import ./replay { replay }
+import ./sea_marks { logged_level }
 import ./setter
 import ./stroke { Brush, Stroke }
 import ./voyage
@@ -27,28 +29,36 @@ pub helper play(atoll: Atoll) {
 
   pub live settled = @game.settled()
   pub live is_solved = @game.is_solved()
+  pub live past = replay(@settled)
   pub live can_undo = @history.can_undo()
   pub live can_redo = @history.can_redo()
 
   // The brush moves on by itself when its age is settled.
   live age = max(@chosen_age, @settled + 1).clamp(1, @game.puzzle.ages())
   pub live held_age = if @is_erasing or @is_solved { none } else { some(@age) }
+  pub live held_level = if @held_age is some(held) {
+    logged_level(@game.log, @game.puzzle.survey.sea, held)
+  } else {
+    none
+  }
 
   live brush: Brush = if @is_erasing { :eraser } else { :age(@age) }
 
   task remember_visit { voyage.visit(atoll) }
 
   pub fn choose_age(chosen: Int) {
+    interrupt()
     @chosen_age = chosen
     @is_erasing = false
-    @notice = none
   }
 
-  pub fn toggle_eraser() { @is_erasing = not @is_erasing }
+  pub fn toggle_eraser() {
+    interrupt()
+    @is_erasing = not @is_erasing
+  }
 
   // Choosing the number that's already in the log takes it out.
   pub fn log_sinking(logged_age: Int, sinking: Sinking) {
-    interrupt()
     choose_age(logged_age)
     before = @game
     @game.write_log(logged_age, if before.log[logged_age - 1] == sinking { none } else { sinking })
@@ -56,6 +66,9 @@ pub helper play(atoll: Atoll) {
   }
 
   pub fn begin_stroke(pointer: Int, place: Place?) {
+    // The blocks aren't where the pointer is during a replay, so a press only ends that.
+    if @past.age is not none or @is_solved { return @past.show(none) }
+
     // A second finger is ignored, but the same pointer again means that its release was missed.
     if @stroke is some(stroke) and stroke.pointer != pointer { return }
     end_stroke(pointer)
@@ -103,7 +116,6 @@ pub helper play(atoll: Atoll) {
   }
 
   pub fn start_over() {
-    interrupt()
     choose_age(1)
     @crossed_out.clear()
     record(replace(edit @game, Game(@game.puzzle)))
@@ -113,8 +125,9 @@ pub helper play(atoll: Atoll) {
     if @stroke?.pointer == pointer { @stroke.take() } else { none }
   }
 
-  // Any other move ends a stroke that's under way, and keeps what it has painted.
+  // Any other move ends a replay, and a stroke that's under way, which keeps what it has painted.
   fn interrupt() {
+    @past.show(none)
     if @stroke.take() is some(ended) { record(ended.before) }
     @notice = none
   }
@@ -123,6 +136,9 @@ pub helper play(atoll: Atoll) {
     if before == @game { return }
     @history.record(before)
     save()
+
+    // The wait lets the last age finish setting.
+    if @is_solved { @past.run(2s) }
   }
 
   fn save() {
@@ -134,7 +150,7 @@ pub helper play(atoll: Atoll) {
   fn follow_other_tab() {
     @game = @saved.value.resume(@game.puzzle)
     @stroke = none
-    @notice = none
+    interrupt()
     @history.clear()
   }
 

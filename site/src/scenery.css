@@ -29,3 +29,4 @@
 
 .trunk { fill: none; stroke: #7a5433; stroke-width: 3; stroke-linecap: round }
 .fronds { fill: #2f8f4b; stroke: #2f8f4b; stroke-width: 1.6; stroke-linejoin: round }
+.turf { fill: #5faa54 }

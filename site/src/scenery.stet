@@ -1,5 +1,5 @@
 // The parts of the section that are only there to look at: sky, sea, volcano and drilling rigs.
-import ./layout { block_width, left_of, middle_of, top_of, volcano_path }
+import ./layout { middle_of, top_of, volcano_path }
 
 // This is far enough past the frame to fill any window.
 const far = 1400
@@ -64,6 +64,16 @@ pub view Rig(column: Size, sea: Int, top: Int) {
     <path class="derrick" d="M-11 -6L-3 -46h6L11 -6M-9 -18h18M-6 -32h12M-11 -6L9 -18L-6 -32L3 -46"/>
     <path class="hull" d="M-18 -7h36l-4 7h-28z"/>
     <path class="flag" d="M0 -46v-13l12 4l-12 4"/>
+  </g>
+}
+
+// What grows on a column that's out of the water.
+pub view Greenery(column: Size, top: Int) {
+  <g class="greenery" transform="translate({middle_of(column)} {top_of(top)})">
+    <g transform="translate({column * 7 % 11 - 5} -2) scale({0.7 + F64(column * 5 % 4) / 10.0})">
+      <Palm leans_left={column % 3 == 0}/>
+    </g>
+    <path class="turf" d="M-20 2v-4q10 -5 20 -2q10 -3 20 2v4z"/>
   </g>
 }
 

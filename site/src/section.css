@@ -28,3 +28,7 @@ svg {
   text-anchor: middle;
   dominant-baseline: central;
 }
+
+@media (prefers-reduced-motion: no-preference) {
+  .camera, .island { transition: translate 0.8s ease-in-out, scale 0.8s ease-in-out }
+}

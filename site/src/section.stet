@@ -1,22 +1,16 @@
-// The side view of the island, in which the puzzle is played.
+// The side view of the island, in which the puzzle is played and its past is replayed.
 import ./blocks { BlockView, Casing, Face, Marker }
 import ./game { Game }
-import ./growth { shallow }
+import ./growth { sea_level, shallow, top }
 import ./layout { block_height, column_name, left_of, lowest_floor, middle_of, top_of }
 import ./play { play }
 import ./puzzle { Place, Puzzle }
-import ./scenery { Ocean, Rig, Volcano }
+import ./scenery { Greenery, Ocean, Rig, Volcano }
 import ./sea_lines { SeaLines }
-import ./sea_marks { logged_level }
 
 pub view Section(session: play) {
   live puzzle = session.game.puzzle
   live frame = layout.frame(@puzzle)
-  live held_level = if session.held_age is some(age) {
-    logged_level(session.game.log, @puzzle.survey.sea, age)
-  } else {
-    none
-  }
 
   fn place_under(pointer: PointerEvent) -> Place? {
     @frame.place_at(pointer.x / pointer.width, pointer.y / pointer.height)
@@ -35,22 +29,52 @@ pub view Section(session: play) {
       on.pointerup={session.end_stroke(event.id)}
       on.pointercancel={session.cancel_stroke(event.id)}
     >
-      <g transform="translate(0 {top_of(@puzzle.survey.sea)})">
-        <Ocean width={left_of(@puzzle.floors.size)}/>
+      zoom = if session.past.age is none { 1.0 } else { layout.zoom_for_summit(@puzzle) }
+      (x, y) = @frame.shift_for(zoom)
+      <g class="camera" style.translate="{x}px {y}px" style.scale={zoom}>
+        <g transform="translate(0 {top_of(@puzzle.survey.sea)})">
+          <Ocean width={left_of(@puzzle.floors.size)}/>
+        </g>
+        <Island session={session}/>
       </g>
-      <Volcano floors={@puzzle.floors}/>
-      <Rulers puzzle={@puzzle}/>
-      for place in @puzzle.places() key (place.column, place.row) {
-        <BlockView place={place} face={face(session.game, place, session.settled)} is_in_shallows={@held_level is some(level) and level - shallow < place.row <= level}/>
-      }
-      <SeaLines game={session.game} held_level={@held_level}/>
-      for core in @puzzle.survey.cores key core.column {
-        <Casing core={core}/>
-        <Rig column={core.column} sea={@puzzle.survey.sea} top={core.floor + core.samples.size}/>
-      }
-      for place in session.notice?.places else [] key (place.column, place.row) { <Marker place={place}/> }
     </svg>
   </div>
+}
+
+// The sea stays where it is, so in the past the island stands higher by all that it has sunk since.
+view Island(session: play) {
+  live puzzle = session.game.puzzle
+  live ages = session.past.age else @puzzle.ages()
+  live history = @puzzle.history[..@ages].list()
+  live sea = sea_level(@history)
+
+  <g class="island" style.translate="0 {top_of(@puzzle.survey.sea - @sea)}px">
+    <Volcano floors={@puzzle.floors}/>
+    <Blocks session={session}/>
+    if session.past.age is none and not session.is_solved {
+      <Fieldwork session={session}/>
+    } else {
+      for column, floor in @puzzle.floors key column {
+        summit = top(floor, @history)
+        if summit > @sea or summit == @sea and @ages == @puzzle.ages() {
+          <Greenery column={column} top={summit}/>
+        }
+      }
+    }
+  </g>
+}
+
+view Blocks(session: play) {
+  for place in session.game.puzzle.places() key (place.column, place.row) {
+    look = face(session.game, place, session.settled)
+    if session.past.age is some(shown) and not look.was_there_after(shown) { continue }
+    <BlockView
+      place={place}
+      face={look}
+      is_in_shallows={session.held_level is some(level) and level - shallow < place.row <= level}
+      is_growing={session.past.age is not none and look.age == session.past.age}
+    />
+  }
 }
 
 fn face(game: Game, place: Place, settled: Size) -> Face {
@@ -59,6 +83,21 @@ fn face(game: Game, place: Place, settled: Size) -> Face {
   is_set = age is some(number) and number <= settled
   material = if is_set { game.puzzle.block(place)?.material } else { sample.material }
   Face { age, material, sample, is_set }
+}
+
+// All that's only drawn while there's still dating to do.
+view Fieldwork(session: play) {
+  live puzzle = session.game.puzzle
+
+  <Rulers puzzle={@puzzle}/>
+  <SeaLines game={session.game} held_level={session.held_level}/>
+  for core in @puzzle.survey.cores key core.column {
+    <Casing core={core}/>
+    <Rig column={core.column} sea={@puzzle.survey.sea} top={core.floor + core.samples.size}/>
+  }
+  for place in session.notice?.places else [] key (place.column, place.row) {
+    <Marker place={place}/>
+  }
 }
 
 // The rows' numbers and the columns' letters.

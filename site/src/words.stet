@@ -89,3 +89,14 @@ fn about_depth(depth: Int) -> Text {
   if depth <= shallow { return "{under}, so coral built up to the surface" }
   "{under}, too deep for coral, so it gained one block of sand"
 }
+
+// What happened in a settled age, where 0 stands for the time before them all.
+pub fn about_age(puzzle: Puzzle, age: Size) -> Text {
+  if age == 0 { return "A dead volcano stands in the sea, with a flooded crater." }
+  blocks = puzzle.columns.flat_map(column => column.filter(block => block.age == age))
+  coral = blocks.count(block => block.material == :coral)
+  sinking = puzzle.history[age - 1]
+  moves = if sinking == 0 { "stands still" } else { "sinks {sinking.with_noun("block", "blocks")}" }
+  grows = if coral == 0 { "no coral" } else { "{coral.with_noun("block", "blocks")} of coral" }
+  "The island {moves}, and gains {grows} and {(blocks.size - coral).with_noun("block", "blocks")} of sand."
+}
