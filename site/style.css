@@ -33,3 +33,10 @@ body { background: light-dark(#f8f3e8, #11181f) }
 .desk { display: grid; grid-template-columns: minmax(0, 1fr) 21rem; gap: 12px }
 .drawing { display: grid; grid-template-rows: minmax(0, 1fr) auto; gap: 12px }
 .margin { display: flex; flex-direction: column; gap: 12px; min-height: 0 }
+
+/* A narrow screen has one column, with the log right under the section that it's used with. */
+@media (max-width: 860px) {
+  .page { height: auto; padding: 8px 8px 16px; gap: 8px }
+  .desk, .drawing, .margin { gap: 8px }
+  .desk, .drawing { display: flex; flex-direction: column }
+}

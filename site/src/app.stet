@@ -1,7 +1,10 @@
 // The page, which shows the atoll that its address names, or else the last one that was played.
 import router
+import widgets/shortcuts
 import widgets/tooltips
 import ./coach { Coach }
+import ./commands { Action }
+import ./help { HelpDialog, RulesCard }
 import ./level { Atoll }
 import ./log_panel { LogPanel }
 import ./lookout { Lookout }
@@ -20,9 +23,24 @@ view Page() {
 }
 
 view AtollPage(atoll: Atoll) {
-  live session = play(atoll)
+  var is_helping = false
+  var listener = shortcuts.Listener()
 
-  <div class="page">
+  live session = play(atoll)
+  live keys = commands.general + commands.for_ages(atoll.level.ages)
+
+  fn run(chosen: Action) {
+    match chosen {
+      :pick_age(age) => @session.choose_age(age)
+      :erase => @session.toggle_eraser()
+      :hint => @session.give_hint()
+      :undo => @session.go_back()
+      :redo => @session.go_forward()
+      :help => @is_helping = true
+    }
+  }
+
+  <div class="page" on.keydown={if @listener.press(event, @keys) is some(chosen) { run(chosen) }}>
     <title>"{atoll.level.label} no. {atoll.number} · Cores From an Atoll"</title>
     <Masthead atoll={atoll}/>
     <main class="desk">
@@ -33,8 +51,10 @@ view AtollPage(atoll: Atoll) {
       <div class="margin">
         <Lookout session={@session} atoll={atoll}/>
         <LogPanel session={@session}/>
+        <RulesCard on.more={@is_helping = true}/>
       </div>
     </main>
+    if @is_helping { <HelpDialog on.close={@is_helping = false}/> }
     <tooltips.Tooltips/>
   </div>
 }

@@ -48,3 +48,5 @@
 }
 
 @keyframes throb { to { stroke-width: 8; stroke-opacity: 0.6 } }
+
+.cursor { fill: none; stroke: #1646d8; stroke-width: 4; pointer-events: none }

@@ -16,9 +16,11 @@ pub fn Face.description(self) -> Text {
 
 pub fn Face.was_there_after(self, age: Int) -> Bool { @is_set and @age is some(own) and own <= age }
 
+pub fn block_id(place: Place) -> HtmlName { "block-{place.column}-{place.row}" }
+
 pub view BlockView(place: Place, face: Face, is_in_shallows: Bool, is_growing: Bool) {
   <g
-    id="block-{place.column}-{place.row}"
+    id={block_id(place)}
     class="block age-{face.age else 0}"
     class.set={face.is_set}
     class.sandy={face.material == :sand}
@@ -63,6 +65,11 @@ pub view Marker(place: Place) {
     height={block_height}
     rx="4"
   />
+}
+
+// The keyboard's place in the section.
+pub view Cursor(place: Place) {
+  <rect class="cursor" x={left_of(place.column)} y={top_of(place.row)} width={block_width} height={block_height} rx="4"/>
 }
 
 // The steel tube around a core.

@@ -14,3 +14,9 @@ p { flex: 1; max-height: 100%; margin: 0; overflow-y: auto; line-height: 1.4 }
 .refused { color: light-dark(#a8321c, #ffab99) }
 
 .tools { display: flex; gap: 2px }
+
+@media (max-width: 860px) {
+  .coach { flex-direction: column-reverse; align-items: stretch; gap: 2px; height: auto; padding: 4px 12px 10px }
+  p { flex: none; min-height: 4.2em; font-size: 0.875rem }
+  .tools { justify-content: space-between }
+}

@@ -48,3 +48,18 @@ h2 { margin: 0; font-size: 1.1rem }
 .amounts button.crossed-out {
   background-image: linear-gradient(to top right, #0000 47%, #d8462f 48% 52%, #0000 53%);
 }
+
+/* On a narrow screen the ages stand side by side, so that every brush is close to the section. */
+@media (max-width: 860px) {
+  .log { padding: 8px 4px }
+  ol { flex-direction: row }
+  li { flex: 1; flex-direction: column; align-items: stretch; gap: 6px; min-width: 0; padding: 4px 3px }
+  .brush { width: auto; height: 2.4rem }
+  .amounts { flex-direction: column }
+  .amounts button { flex: none }
+  .tick { align-self: center; height: 1.1rem }
+}
+
+@media (max-width: 560px) {
+  ol:has(li:nth-child(5)) .word { display: none }
+}

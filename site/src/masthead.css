@@ -18,3 +18,9 @@ nav { gap: 12px }
 
 .which { justify-content: center; gap: 4px; min-width: 4.2rem; font-weight: 600 }
 .solved { display: flex; color: light-dark(#1c7c3c, #7cd992) }
+
+@media (max-width: 560px) {
+  .masthead { padding-inline: 4px }
+  h1 { font-size: 1.35rem }
+  nav { width: 100%; justify-content: space-between; gap: 0 }
+}

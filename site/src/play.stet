@@ -96,6 +96,17 @@ pub helper play(atoll: Atoll) {
     if take_stroke(pointer) is some(canceled) { @game = canceled.before }
   }
 
+  // Paints or erases one block, as the keyboard does.
+  pub fn dab(place: Place, erases: Bool) {
+    was_looking_back = @past.age is not none
+    interrupt()
+    if was_looking_back or @is_solved { return }
+    held = if erases { Brush.eraser } else { @brush }
+    before = @game
+    report(held.apply(edit @game, place))
+    record(before)
+  }
+
   pub fn give_hint() {
     interrupt()
     open_age = @settled + 1

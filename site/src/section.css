@@ -12,6 +12,8 @@
 svg {
   width: min(100cqw, 100cqh * var(--width) / var(--height), var(--width) * 1.6px);
   overflow: visible;
+  /* The cursor shows the focus. */
+  outline: none;
   /* One finger paints, and two zoom in on the small blocks of a phone. */
   touch-action: pinch-zoom;
 }
@@ -31,4 +33,9 @@ svg {
 
 @media (prefers-reduced-motion: no-preference) {
   .camera, .island { transition: translate 0.8s ease-in-out, scale 0.8s ease-in-out }
+}
+
+@media (max-width: 860px) {
+  .stage { container-type: inline-size }
+  svg { width: min(100cqw, 70svh * var(--width) / var(--height)) }
 }

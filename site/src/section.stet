@@ -1,5 +1,6 @@
 // The side view of the island, in which the puzzle is played and its past is replayed.
-import ./blocks { BlockView, Casing, Face, Marker }
+import ./blocks { BlockView, Casing, Cursor, Face, Marker, block_id }
+import ./cursor
 import ./game { Game }
 import ./growth { sea_level, shallow, top }
 import ./layout { block_height, column_name, left_of, lowest_floor, middle_of, top_of }
@@ -9,11 +10,36 @@ import ./scenery { Greenery, Ocean, Rig, Volcano }
 import ./sea_lines { SeaLines }
 
 pub view Section(session: play) {
+  var place = cursor.first_place(session.game.puzzle)
+  var is_using_keys = false
+
   live puzzle = session.game.puzzle
   live frame = layout.frame(@puzzle)
 
   fn place_under(pointer: PointerEvent) -> Place? {
     @frame.place_at(pointer.x / pointer.width, pointer.y / pointer.height)
+  }
+
+  fn press(key: KeyEvent) {
+    if key.ctrl or key.meta or key.alt { return }
+    if cursor.step(@puzzle, @place, key.key) is some(next) {
+      @place = next
+      if key.shift { session.dab(next, false) }
+    } else if key.key is " " | "Enter" {
+      session.dab(@place, false)
+    } else if key.key is "Backspace" | "Delete" {
+      session.dab(@place, true)
+    } else {
+      return
+    }
+
+    @is_using_keys = true
+    key.prevent_default()
+  }
+
+  fn touch(pointer: PointerEvent) {
+    @is_using_keys = false
+    if pointer.button == 0 { session.begin_stroke(pointer.id, place_under(pointer)) }
   }
 
   <div class="stage">
@@ -22,9 +48,14 @@ pub view Section(session: play) {
       viewBox="{@frame.left} {@frame.top} {@frame.width} {@frame.height}"
       style.--width={@frame.width}
       style.--height={@frame.height}
-      role="group"
+      role="application"
       aria-label="Cross section"
-      on.pointerdown={if event.button == 0 { session.begin_stroke(event.id, place_under(event)) }}
+      aria-activedescendant={block_id(@place)}
+      tabindex="0"
+      on.keydown={press(event)}
+      on.keyup={if event.key == "Tab" { @is_using_keys = true }}
+      on.blur={@is_using_keys = false}
+      on.pointerdown={touch(event)}
       on.pointermove={session.extend_stroke(event.id, place_under(event))}
       on.pointerup={session.end_stroke(event.id)}
       on.pointercancel={session.cancel_stroke(event.id)}
@@ -36,6 +67,7 @@ pub view Section(session: play) {
           <Ocean width={left_of(@puzzle.floors.size)}/>
         </g>
         <Island session={session}/>
+        if @is_using_keys and session.past.age is none { <Cursor place={@place}/> }
       </g>
     </svg>
   </div>

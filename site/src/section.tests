@@ -101,3 +101,33 @@ test "a pinch paints nothing" {
   tab.finger_up(finger: 2)
   expect labels(tab, "E0 G0 J0 K0") == "- - - -"
 }
+
+fn press_all(tab: BrowserTab, keys: Str) {
+  for key in keys.words() { tab.press(key) }
+}
+
+test "the keyboard picks a brush, moves over the blocks, paints, erases and undoes" {
+  tab = open_tab("/")
+  tab.focus(css("#section"))
+  press_all(tab, "left down space up 2 enter")
+  expect labels(tab, "A-2 A-1 A0") == "1 2 -" and tab.count(css(".cursor")) == 1
+  press_all(tab, "1 shift+right shift+up shift+right")
+  expect labels(tab, "B1 B2 C2 C1") == "1 1 1 -"
+  expect tab.attribute(css("#section"), "aria-activedescendant") == "block-2-2"
+  press_all(tab, "delete left e space")
+  expect labels(tab, "B1 B2 C2") == "1 - -"
+  press_all(tab, "ctrl+z ctrl+z ctrl+shift+z")
+  expect labels(tab, "B1 B2 C2") == "1 1 -"
+}
+
+test "Undo in the middle of a drag takes back that drag, and ends it" {
+  tab = open_tab("/")
+  tab.click(block("A-2"))
+  point_at(tab, "B1")
+  tab.pointer_down()
+  point_at(tab, "B2")
+  tab.press("ctrl+z")
+  point_at(tab, "B3")
+  tab.pointer_up()
+  expect labels(tab, "A-2 B1 B2 B3") == "1 - - -"
+}
