@@ -7,7 +7,7 @@
   --radius: 10px;
 }
 
-body { background: light-dark(#f8f3e8, #11181f) }
+body { background: light-dark(#f8f3e8, var(--background)) }
 
 /* Each age has a color, and neighboring ages differ in lightness as well as in hue. */
 .age-1 { --age: #f08a6c }
@@ -24,7 +24,7 @@ body { background: light-dark(#f8f3e8, #11181f) }
   grid-template-rows: auto minmax(0, 1fr);
   gap: 12px;
   height: 100dvh;
-  min-height: 620px;
+  min-height: 560px;
   max-width: 1500px;
   margin-inline: auto;
   padding: 12px 20px 16px;
@@ -32,7 +32,7 @@ body { background: light-dark(#f8f3e8, #11181f) }
 
 .desk { display: grid; grid-template-columns: minmax(0, 1fr) 21rem; gap: 12px }
 .drawing { display: grid; grid-template-rows: minmax(0, 1fr) auto; gap: 12px }
-.margin { display: flex; flex-direction: column; gap: 12px; min-height: 0 }
+.margin { display: flex; flex-direction: column; gap: 12px; overflow-y: auto }
 
 /* A narrow screen has one column, with the log right under the section that it's used with. */
 @media (max-width: 860px) {

@@ -85,3 +85,20 @@ test "the game can be played when its save is damaged and storage is full" {
   settle(tab, 1)
   expect status(tab).starts_with("Age 1 is settled.")
 }
+
+test "the largest atoll fits a phone, and its whole log fits a small laptop" {
+  tab = open_tab("/?atoll=hard-1")
+  tab.resize(360, 740)
+  expect not tab.overflows_horizontally(css("html"))
+  tab.resize(1280, 680)
+  log = tab.bounding_box(css(".log"))
+  expect log.y + log.height <= 680.0
+}
+
+test "the page survives random use" {
+  set_time_limit(3m)
+  tab = open_tab("/")
+  tab.set_frame_rate(4)
+  for age in 1..=each(0, 3) { settle(tab, age) }
+  tab.run_random_steps(80)
+}

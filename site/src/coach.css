@@ -15,8 +15,12 @@ p { flex: 1; max-height: 100%; margin: 0; overflow-y: auto; line-height: 1.4 }
 
 .tools { display: flex; gap: 2px }
 
+@media (max-width: 1120px) {
+  .coach { flex-direction: column-reverse; align-items: stretch; gap: 2px; height: 7rem; padding: 4px 12px }
+}
+
 @media (max-width: 860px) {
-  .coach { flex-direction: column-reverse; align-items: stretch; gap: 2px; height: auto; padding: 4px 12px 10px }
+  .coach { height: auto; padding-bottom: 10px }
   p { flex: none; min-height: 4.2em; font-size: 0.875rem }
   .tools { justify-content: space-between }
 }

@@ -49,6 +49,12 @@ h2 { margin: 0; font-size: 1.1rem }
   background-image: linear-gradient(to top right, #0000 47%, #d8462f 48% 52%, #0000 53%);
 }
 
+@media (min-width: 861px) and (max-height: 780px) {
+  .log { padding-block: 8px }
+  li { padding-block: 2px }
+  .brush, .amounts button { height: 1.65rem; min-height: 0 }
+}
+
 /* On a narrow screen the ages stand side by side, so that every brush is close to the section. */
 @media (max-width: 860px) {
   .log { padding: 8px 4px }
@@ -61,5 +67,6 @@ h2 { margin: 0; font-size: 1.1rem }
 }
 
 @media (max-width: 560px) {
-  ol:has(li:nth-child(5)) .word { display: none }
+  .brush { line-height: 1.1 }
+  .word { display: block; font-size: 0.7rem }
 }

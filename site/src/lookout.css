@@ -2,7 +2,7 @@
   display: flex;
   flex: 1;
   flex-direction: column;
-  min-height: 10rem;
+  min-height: 9rem;
   overflow: clip;
   border: 1px solid var(--border);
   border-radius: 14px;

@@ -4,7 +4,7 @@ h1 { flex: 1; margin: 0; font-size: 1.6rem; white-space: nowrap }
 nav, .levels, .stepper, .which { display: flex; align-items: center }
 nav { gap: 12px }
 
-.levels { padding: 3px; border-radius: 999px; background: light-dark(#ebe3d2, #222c36) }
+.levels { padding: 3px; border-radius: 999px; background: light-dark(#ebe3d2, var(--card)) }
 
 .levels a {
   padding: 5px 14px;

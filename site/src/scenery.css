@@ -11,7 +11,6 @@
 
 .basalt { fill: #37323f }
 .basalt-marks { fill: none; stroke: #4d4658; stroke-width: 1.4; stroke-linejoin: round }
-.volcano { stroke: #221e29; stroke-width: 1.5 }
 
 .rig path { stroke-linejoin: round; stroke-linecap: round }
 .pipe { stroke: light-dark(#23303d, #dfe6ee); stroke-width: 2 }

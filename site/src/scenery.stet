@@ -54,7 +54,7 @@ pub view Volcano(floors: List<Int>) {
       <path class="basalt-marks" d="M7 8l3 5l3 -5M27 23l3 5l3 -5"/>
     </pattern>
   </defs>
-  <path class="volcano" d={volcano_path(floors)} fill="url(#basalt)"/>
+  <path d={volcano_path(floors)} fill="url(#basalt)"/>
 }
 
 // A derrick floats at the surface, with its pipe reaching down to the top of the rock.
