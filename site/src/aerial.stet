@@ -23,7 +23,13 @@ pub view Aerial(puzzle: Puzzle, age: Size) {
 }
 
 pub fn landform(summit_height: Int) -> Str {
-  if summit_height > 0 { "a volcanic island" } else if summit_height == 0 { "a reef at the surface" } else { "a drowned bank" }
+  if summit_height > 0 {
+    "a volcanic island"
+  } else if summit_height == 0 {
+    "a reef at the surface"
+  } else {
+    "a drowned bank"
+  }
 }
 
 // One contour, with its top at `height` rows above the sea.

@@ -49,7 +49,10 @@ pub view BlockView(place: Place, face: Face, is_in_shallows: Bool, is_growing: B
 // A branch for coral or some grains for sand, drawn around the origin.
 pub view MaterialMark(material: Material) {
   match material {
-    :coral => <path class="coral" d="M0 8V3L-3.5 -1L-6.5 -3M-3.5 -1L-3 -7M0 3L3 -2L1.5 -8M3 -2L6.5 -5.5M1.5 1L6 2"/>
+    :coral => <path
+      class="coral"
+      d="M0 8V3L-3.5 -1L-6.5 -3M-3.5 -1L-3 -7M0 3L3 -2L1.5 -8M3 -2L6.5 -5.5M1.5 1L6 2"
+    />
     :sand => <path class="sand" d="M-4 5h0M0 5h0M4 5h0M-2 1h0M2 1h0M0 -3h0"/>
   }
 }
@@ -69,7 +72,14 @@ pub view Marker(place: Place) {
 
 // The keyboard's place in the section.
 pub view Cursor(place: Place) {
-  <rect class="cursor" x={left_of(place.column)} y={top_of(place.row)} width={block_width} height={block_height} rx="4"/>
+  <rect
+    class="cursor"
+    x={left_of(place.column)}
+    y={top_of(place.row)}
+    width={block_width}
+    height={block_height}
+    rx="4"
+  />
 }
 
 // The steel tube around a core.

@@ -7,9 +7,11 @@ import ./words
 
 pub view Coach(session: play, atoll: Atoll) {
   <div class="coach">
-    <p role="status" >
+    <p role="status">
       if session.past.age is some(age) {
-        <strong>if age == 0 { "The start." } else { "Age {age}." }</strong>
+        <strong>
+          if age == 0 { "The start." } else { "Age {age}." }
+        </strong>
         " {words.about_age(session.game.puzzle, age)}"
       } else if session.notice is some(notice) {
         <span class.refused={notice.is_refusal}>{notice.text}</span>
@@ -23,9 +25,13 @@ pub view Coach(session: play, atoll: Atoll) {
       } else if not session.is_solved {
         <Tools session={session}/>
       }
-      <IconButton label="Start over" on.click={session.start_over()}><Icon name={icons.rotate_ccw}/></IconButton>
+      <IconButton label="Start over" on.click={session.start_over()}>
+        <Icon name={icons.rotate_ccw}/>
+      </IconButton>
       if session.is_solved and atoll.plus(1) is some(next) {
-        <a class="button primary" href={voyage.address(next)}>"Sail on"<Icon name={icons.sailboat}/></a>
+        <a class="button primary" href={voyage.address(next)}>
+          "Sail on"<Icon name={icons.sailboat}/>
+        </a>
       }
     </div>
   </div>

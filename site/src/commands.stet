@@ -12,5 +12,9 @@ pub const general: List<Command<Action>> = [
 ]
 
 pub fn for_ages(ages: Size) -> List<Command<Action>> {
-  List.filled_by(ages, at => Command { id: Action.pick_age(at + 1), label: "Age {at + 1}", keys: "{at + 1}" })
+  List.filled_by(ages, at => Command {
+    id: Action.pick_age(at + 1),
+    label: "Age {at + 1}",
+    keys: "{at + 1}",
+  })
 }

@@ -92,6 +92,13 @@ pub fn Game.date(edit self, place: Place, age: Int) -> Refusal? {
   claim if result is none { @age_at(place) == age } else { identical(self, old self) }
   claim @keeps_what_is_known(old self)
 
+  // A player who has made no mistake in a column is never refused the truth there.
+  claim if @puzzle.block(place)?.age == age
+      and @puzzle.sample(place).age is none
+      and (old self).has_no_mistake(place.column) {
+    result is none
+  }
+
   if @age_at(place) == age { return none }
   if @lock(place) is some(refusal) { return refusal }
   if age <= @settled() { return :settled(age) }
@@ -132,6 +139,12 @@ pub spec fn Game.keeps_what_is_known(self, before: Game) -> Bool {
         if @puzzle.sample_at(column, at).age is not none { @stacks[column].ages[at] == label }
       }
     }
+}
+
+pub spec fn Game.has_no_mistake(self, column: Size) -> Bool {
+  column < @stacks.size and every at, label in @stacks[column].ages {
+    label is none or label == @puzzle.columns[column][at].age
+  }
 }
 
 fn Game.lock(self, place: Place) -> Refusal? {

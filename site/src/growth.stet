@@ -65,6 +65,9 @@ pub spec fn layer_rule(age: Int, depth: Int) -> [Block] {
 // In each age the island sinks first, and then the column gains its layer.
 pub spec fn rock_rule(floor: Int, history: [Sinking]) -> [Block] {
   claim every block in result { 1 <= block.age <= history.size }
+  claim every upper in 0..result.size {
+    every lower in 0..upper { result[lower].age <= result[upper].age }
+  }
 
   if history.is_empty() { return [] }
   older = rock_rule(floor, history[..history.size - 1])
@@ -84,5 +87,15 @@ pub proof fn later_ages_only_add(floor: Int, history: [Sinking], start: [Sinking
 
   if start.size < history.size {
     later_ages_only_add(floor, history[..history.size - 1], start)
+  }
+}
+
+// Because the whole island sinks together, an age's coral ends at the same row in every column.
+pub proof fn reefs_are_level(west: Int, east: Int, history: [Sinking]) {
+  spec coral = Block { age: history.size, material: :coral }
+  spec west_rock = rock_rule(west, history)
+  spec east_rock = rock_rule(east, history)
+  claim if west_rock.has(coral) and east_rock.has(coral) {
+    west + west_rock.size == east + east_rock.size
   }
 }

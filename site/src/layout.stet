@@ -51,7 +51,8 @@ pub fn volcano_path(floors: [Int]) -> Text {
   last = floors.last() else 0
   var path = "M{left_of(-flank)} {top_of(first - flank)}"
   for column in -flank..floors.size + flank {
-    floor = floors.get(column) else (if column < 0 { first + column } else { last + floors.size - 1 - column })
+    floor = floors.get(column)
+      else (if column < 0 { first + column } else { last + floors.size - 1 - column })
     path.add("V{top_of(floor)}H{left_of(column + 1)}")
   }
 

@@ -10,7 +10,9 @@ pub view Masthead(atoll: Atoll) {
       <div class="levels">
         for level in Level.all {
           <a
-            href={voyage.address(if level == atoll.level { atoll } else { voyage.first_unsolved(level) })}
+            href={voyage.address(
+              if level == atoll.level { atoll } else { voyage.first_unsolved(level) }
+            )}
             aria-current={if level == atoll.level { "true" }}
           >
             {level.label}
@@ -33,7 +35,9 @@ pub view Masthead(atoll: Atoll) {
 
 view Step(to: Atoll?, label: Str, children: view()) {
   if to is some(atoll) {
-    <a class="button ghost icon" href={voyage.address(atoll)} aria-label={label} data-tip={label}>children()</a>
+    <a class="button ghost icon" href={voyage.address(atoll)} aria-label={label} data-tip={label}>
+      children()
+    </a>
   } else {
     <button class="ghost icon" aria-label={label} disabled>children()</button>
   }

@@ -1,6 +1,6 @@
 // The state of one atoll while it's being played.
-import extra/undo
 import storage
+import extra/undo
 import ./game { Game, Refusal }
 import ./growth { Sinking }
 import ./hints { next_hint }
@@ -20,6 +20,7 @@ pub helper play(atoll: Atoll) {
   pub var game = @saved.value.resume(setter.set(atoll))
   pub var is_erasing = false
   pub var notice: Notice? = none
+
   // The sinkings that hints have ruled out, by age.
   pub var crossed_out = Map<Int, List<Sinking>>()
 
@@ -36,6 +37,7 @@ pub helper play(atoll: Atoll) {
   // The brush moves on by itself when its age is settled.
   live age = max(@chosen_age, @settled + 1).clamp(1, @game.puzzle.ages())
   pub live held_age = if @is_erasing or @is_solved { none } else { some(@age) }
+
   pub live held_level = if @held_age is some(held) {
     logged_level(@game.log, @game.puzzle.survey.sea, held)
   } else {

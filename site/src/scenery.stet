@@ -36,7 +36,10 @@ pub view Ocean(width: Int) {
 }
 
 view Cloud(x: Int, y: Int) {
-  <path class="cloud" d="M{x} {y}a9 9 0 0 1 7 -13a15 15 0 0 1 28 -3a11 11 0 0 1 17 6a6 6 0 0 1 3 10z"/>
+  <path
+    class="cloud"
+    d="M{x} {y}a9 9 0 0 1 7 -13a15 15 0 0 1 28 -3a11 11 0 0 1 17 6a6 6 0 0 1 3 10z"
+  />
 }
 
 view Shoal(x: Int, y: Int) {

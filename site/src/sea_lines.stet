@@ -18,6 +18,7 @@ pub view SeaLines(game: Game, held_level: Int?) {
 
 view Shallows(level: Int, width: Int) {
   height = shallow * block_height
+
   <g class="shallows" data-row={level} style.translate="0 {top_of(level)}px">
     <path d="M-4 {height}H{width + 24}"/>
     <rect x={width + 24} width="14" height={height} rx="3"/>
@@ -26,7 +27,12 @@ view Shallows(level: Int, width: Int) {
 }
 
 view SeaLine(mark: SeaMark, width: Int, is_held: Bool) {
-  <g class="sea-line" class.held={is_held} data-row={mark.row} transform="translate(0 {top_of(mark.row)})">
+  <g
+    class="sea-line"
+    class.held={is_held}
+    data-row={mark.row}
+    transform="translate(0 {top_of(mark.row)})"
+  >
     <path class="halo" d="M-4 0H{width + 8}"/>
     <path class="dashes" d="M-4 0H{width + 8}"/>
     for index, age in mark.ages key age {

@@ -20,7 +20,8 @@ pub fn Stack.new(height: Size) -> Stack {
 // it, or an older one over it.
 pub fn Stack.obstacle(self, at: Size, age: Int) -> Size? {
   claim (result is none) == every other in 0..@ages.size {
-    (other >= at or are_in_order(@ages[other], age)) and (other <= at or are_in_order(age, @ages[other]))
+    (other >= at or are_in_order(@ages[other], age))
+      and (other <= at or are_in_order(age, @ages[other]))
   }
 
   for other, label in @ages {

@@ -53,11 +53,9 @@ pub fn next_step(game: Game) -> Text {
 pub fn about_hint(hint: Hint, game: Game) -> Text {
   age = game.settled() + 1
   match hint {
-    :rule_out(sinking, objection) =>
-      "The island can't have sunk {sinking} in age {age}. {about_objection(objection, game.puzzle, age)}"
+    :rule_out(sinking, objection) => "The island can't have sunk {sinking} in age {age}. {about_objection(objection, game.puzzle, age)}"
     :only_one_left(sinking) => "That leaves one answer: the island sank {sinking} in age {age}."
-    :column(column, depth, _) =>
-      "In age {age}, column {column_name(column)} {about_depth(depth)}. Change the marked blocks to match."
+    :column(column, depth, _) => "In age {age}, column {column_name(column)} {about_depth(depth)}. Change the marked blocks to match."
   }
 }
 
@@ -68,8 +66,7 @@ fn about_objection(objection: Objection, puzzle: Puzzle, age: Int) -> Text {
     :short_of_todays_sea => "The log could then never add up to {sea} blocks."
     :sample(place, none) =>
       "That age's rock would stop short of {place_name(place)}, which a core dates to it."
-    :sample(place, some(block)) =>
-      "That would make {place_name(place)} {block.material.name} of age {age}, but a core shows {about_sample(puzzle.sample(place))}."
+    :sample(place, some(block)) => "That would make {place_name(place)} {block.material.name} of age {age}, but a core shows {about_sample(puzzle.sample(place))}."
     :later(ages, places) => {
       next = if ages == 1 { "age {age + 1}" } else { "ages {age + 1} to {age + ages}" }
       names = places.map(place => place_name(place)).join(" or ")
@@ -92,7 +89,10 @@ fn about_depth(depth: Int) -> Text {
 
 // What happened in a settled age, where 0 stands for the time before them all.
 pub fn about_age(puzzle: Puzzle, age: Size) -> Text {
-  if age == 0 { return "A dead volcano stands in the sea, with a flooded crater." }
+  if age == 0 {
+    return "A dead volcano stands in the sea, with a flooded crater."
+  }
+
   blocks = puzzle.columns.flat_map(column => column.filter(block => block.age == age))
   coral = blocks.count(block => block.material == :coral)
   sinking = puzzle.history[age - 1]
