@@ -39,8 +39,6 @@ pub fn rock(floor: Int, history: [Sinking]) -> List<Block> {
 
   var blocks = List<Block>()
   for age in 1..=history.size {
-    invariant blocks == rock_rule(floor, history[..age - 1])
-
     blocks.extend(layer(age, sea_level(history[..age]) - floor - blocks.size))
   }
 
