@@ -33,6 +33,7 @@ body { background: light-dark(#f8f3e8, var(--background)) }
 .desk { display: grid; grid-template-columns: minmax(0, 1fr) 21rem; gap: 12px }
 .drawing { display: grid; grid-template-rows: minmax(0, 1fr) auto; gap: 12px }
 .margin { display: flex; flex-direction: column; gap: 12px; overflow-y: auto }
+.panel { border: 1px solid var(--border); border-radius: 14px; background: var(--card) }
 
 /* A narrow screen has one column, with the log right under the section that it's used with. */
 @media (max-width: 860px) {

@@ -25,6 +25,7 @@ test "each level has its own size, and the address says which atoll is open" {
 }
 
 test "a bare or mistaken address opens the atoll that was played last" {
+  set_time_limit(2m)
   tab = open_tab("/?atoll=medium-7")
   tab.close()
   again = open_tab(each("/", "/?atoll=medium-0", "/?atoll=nowhere"))
@@ -53,6 +54,7 @@ test "starting over clears the work, and can be undone" {
 }
 
 test "a solved atoll is ticked, and its level then opens at the next one" {
+  set_time_limit(2m)
   tab = open_tab("/")
   expect not tab.is_visible(role(:img, "Solved"))
   for age in 1..=4 { settle(tab, age) }

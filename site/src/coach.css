@@ -5,9 +5,6 @@
   /* The height doesn't follow the words, or the section would move under the pointer. */
   height: 5.25rem;
   padding: 0 12px 0 18px;
-  border: 1px solid var(--border);
-  border-radius: 14px;
-  background: var(--card);
 }
 
 p { flex: 1; max-height: 100%; margin: 0; overflow-y: auto; line-height: 1.4 }
@@ -16,7 +13,13 @@ p { flex: 1; max-height: 100%; margin: 0; overflow-y: auto; line-height: 1.4 }
 .tools { display: flex; gap: 2px }
 
 @media (max-width: 1120px) {
-  .coach { flex-direction: column-reverse; align-items: stretch; gap: 2px; height: 7rem; padding: 4px 12px }
+  .coach {
+    flex-direction: column-reverse;
+    align-items: stretch;
+    gap: 2px;
+    height: 7rem;
+    padding: 4px 12px;
+  }
 }
 
 @media (max-width: 860px) {

@@ -6,7 +6,7 @@ import ./voyage
 import ./words
 
 pub view Coach(session: play, atoll: Atoll) {
-  <div class="coach">
+  <div class="panel coach">
     <p role="status">
       if session.past.age is some(age) {
         <strong>

@@ -1,8 +1,5 @@
 .rules {
   padding: 10px 18px;
-  border: 1px solid var(--border);
-  border-radius: 14px;
-  background: var(--card);
   font-size: 0.85rem;
   line-height: 1.35;
 }

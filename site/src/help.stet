@@ -6,7 +6,7 @@ import ./commands
 import ./growth { layer, most_sinking, shallow }
 
 pub view RulesCard(on.more) {
-  <section class="rules" aria-label="Rules">
+  <section class="panel rules" aria-label="Rules">
     <p>"In each age the whole island sinks, and then each column under water gains:"</p>
     <ul>
       <li>
@@ -52,8 +52,8 @@ pub view HelpDialog(on.close) {
     <details>
       <summary>"Keyboard"</summary>
       <p>
-        "A number picks that age's brush. In the section, the arrows move, Space paints, Shift with "
-        "an arrow paints as it moves, and Delete erases."
+        "A number picks that age's brush. In the section, the arrows move, Space paints, Shift "
+        "with an arrow paints as it moves, and Delete erases."
       </p>
       <shortcuts.Sheet commands={commands.general}/>
     </details>

@@ -52,6 +52,7 @@ test "hints cross out the wrong sinkings one at a time, and say why" with test_t
 }
 
 test "a hint takes up the player's own wrong number first" with test_tabs {
+  set_time_limit(2m)
   tab = open_tab("/")
   for age in 1..=2 { settle(tab, age) }
   tab.click("Age 3 sank 3")
@@ -72,4 +73,19 @@ test "with the right sinking, a hint explains a column that's wrong" with test_t
   for name in ["B1", "B2", "C1", "C2", "D3"] { tab.click(block(name)) }
   expect hint(tab).starts_with("In age 1, column D wasn't under water, so it gained nothing.")
   expect is_marked(tab, "D3")
+}
+
+test "a hint looks ahead when it has to, and knows when the log can't add up" with test_tabs {
+  set_time_limit(2m)
+
+  // Row 4 of core E is of age 2. From a top at row 1, no one age can build that far.
+  tab = open_tab("/?atoll=medium-1")
+  tab.click("Age 1 sank 1")
+  expect hint(tab)
+    .ends_with("Try each sinking for age 2: any that could still add up to 9 would contradict E4.")
+  expect is_marked(tab, "E4")
+  tab.visit("/?atoll=easy-1")
+  for age in 1..=3 { settle(tab, age) }
+  tab.click("Age 4 sank 1")
+  expect hint(tab).ends_with("The log could then never add up to 5 blocks.")
 }

@@ -1,6 +1,6 @@
 // Draws random volcanoes and histories, and keeps those that end as an atoll.
 import random { Rng }
-import ./growth { Sinking, most_sinking, rock, sea_level, shallow, top }
+import ./growth { Sinking, sea_level, shallow, top }
 import ./level { Level }
 
 // `floors` has the row of each column's highest volcanic block.

@@ -22,8 +22,8 @@ pub const first_atoll = Atoll { level: :easy, number: 1 }
 pub fn Atoll.code(self) -> Text { "{@level.name}-{@number}" }
 
 pub fn Atoll.from_code(code: Str) -> Atoll? {
-  (level, number) = code.cut('-')
-  Atoll { level: try Level.from_name(level), number: try Number.of(try (try number).to_int()) }
+  (level, some(digits)) = code.cut('-') else return none
+  Atoll { level: try Level.from_name(level), number: try Number.of(try digits.to_int()) }
 }
 
 // The atoll so many numbers on in the same level, if there's one.

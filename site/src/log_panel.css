@@ -1,9 +1,16 @@
-.log { padding: 12px; border: 1px solid var(--border); border-radius: 14px; background: var(--card) }
+.log { padding: 12px }
 
 /* The oldest age is at the bottom, as it is in the rock. */
 ol { display: flex; flex-direction: column-reverse; margin: 0; padding: 0; list-style: none }
 
-li { display: flex; align-items: center; gap: 10px; margin: 0; padding: 4px 6px; border-radius: 10px }
+li {
+  display: flex;
+  align-items: center;
+  gap: 10px;
+  margin: 0;
+  padding: 4px 6px;
+  border-radius: 10px;
+}
 li.held { background: color-mix(in srgb, var(--age) 28%, transparent) }
 
 .brush {
@@ -40,7 +47,11 @@ h2 { margin: 0; font-size: 1.1rem }
 }
 
 .amounts button:enabled:hover { box-shadow: inset 0 0 0 2px var(--foreground) }
-.amounts button[aria-pressed="true"] { background: var(--foreground); color: var(--card); opacity: 1 }
+.amounts button[aria-pressed="true"] {
+  background: var(--foreground);
+  color: var(--card);
+  opacity: 1;
+}
 .settled .amounts button[aria-pressed="false"] { box-shadow: none; opacity: 0.25 }
 
 .tick { display: flex; flex: none; width: 1.1rem; color: light-dark(#1c7c3c, #7cd992) }
@@ -59,7 +70,14 @@ h2 { margin: 0; font-size: 1.1rem }
 @media (max-width: 860px) {
   .log { padding: 8px 4px }
   ol { flex-direction: row }
-  li { flex: 1; flex-direction: column; align-items: stretch; gap: 6px; min-width: 0; padding: 4px 3px }
+  li {
+    flex: 1;
+    flex-direction: column;
+    align-items: stretch;
+    gap: 6px;
+    min-width: 0;
+    padding: 4px 3px;
+  }
   .brush { width: auto; height: 2.4rem }
   .amounts { flex-direction: column }
   .amounts button { flex: none }

@@ -9,7 +9,7 @@ pub view LogPanel(session: play) {
   live total = logged_total(session.game.log)
   live is_wrong = @total > @today or @total < @today and not session.game.log.has(none)
 
-  <section class="log" aria-label="Sinking log">
+  <section class="panel log" aria-label="Sinking log">
     <header>
       <h2>"How far did it sink?"</h2>
       <p

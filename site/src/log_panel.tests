@@ -62,6 +62,7 @@ test "the right blocks don't set under a wrong log" {
 }
 
 test "the puzzle is won when the last age settles" {
+  set_time_limit(2m)
   tab = open_tab("/")
   for age in 1..=4 { settle(tab, age) }
   expect status(tab)

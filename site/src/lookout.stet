@@ -18,7 +18,7 @@ fn name(atoll: Atoll) -> Text {
 pub view Lookout(session: play, atoll: Atoll) {
   live age = session.past.age else session.settled
 
-  <section class="lookout" aria-label="The atoll so far">
+  <section class="panel lookout" aria-label="The atoll so far">
     <div class="picture">
       <Aerial puzzle={session.game.puzzle} age={@age}/>
       <h2>{name(atoll)}</h2>

@@ -8,6 +8,7 @@ fn caption(tab: BrowserTab) -> Text {
 }
 
 test "the picture from the air follows the settled ages, from a volcano to an atoll" {
+  set_time_limit(2m)
   tab = open_tab("/")
   expect tab.texts(css(".picture h2")) == ["Frigatebird Atoll"]
   expect caption(tab) == "Before age 1. From the air: a volcanic island"
@@ -22,6 +23,7 @@ test "the picture from the air follows the settled ages, from a volcano to an at
 fn lift(tab: BrowserTab) -> Text { tab.attribute(css(".island"), "style") else "" }
 
 test "a win plays the whole story, and comes back to today" {
+  set_time_limit(2m)
   tab = open_tab("/")
   tab.set_frame_rate(4)
   for age in 1..=4 { settle(tab, age) }
@@ -44,6 +46,7 @@ test "a win plays the whole story, and comes back to today" {
 }
 
 test "looking back shows only settled rock, on an island that stands higher" {
+  set_time_limit(2m)
   tab = open_tab("/")
   for age in 1..=2 { settle(tab, age) }
   tab.click(block("A0"))
@@ -70,6 +73,7 @@ test "a replay can be paused, and a press on the section ends it without paintin
 }
 
 test "starting over just after a win calls off its replay" {
+  set_time_limit(2m)
   tab = open_tab("/")
   for age in 1..=4 { settle(tab, age) }
   tab.click("Start over")

@@ -45,17 +45,20 @@ pub fn next_step(game: Game) -> Text {
 
   age = game.settled() + 1
   sinking = game.log[age - 1]
-    else return "Work out from the cores how far the island sank in age {age}, and put that in the log."
+    else return "Work out from the cores how far the island sank in age {age}, and log it."
   row = sea_level(puzzle.history[..age - 1]) + sinking
-  "By your log, the sea of age {age} reached the top of row {row}. Paint the blocks that it left. They set once they and the log are right."
+  "By your log, the sea of age {age} reached the top of row {row}. "
+    + "Paint the blocks that it left. They set once they and the log are right."
 }
 
 pub fn about_hint(hint: Hint, game: Game) -> Text {
   age = game.settled() + 1
   match hint {
-    :rule_out(sinking, objection) => "The island can't have sunk {sinking} in age {age}. {about_objection(objection, game.puzzle, age)}"
+    :rule_out(sinking, objection) => "The island can't have sunk {sinking} in age {age}. "
+      + about_objection(objection, game.puzzle, age)
     :only_one_left(sinking) => "That leaves one answer: the island sank {sinking} in age {age}."
-    :column(column, depth, _) => "In age {age}, column {column_name(column)} {about_depth(depth)}. Change the marked blocks to match."
+    :column(column, depth, _) => "In age {age}, column {column_name(column)} {about_depth(depth)}. "
+      + "Change the marked blocks to match."
   }
 }
 
@@ -66,7 +69,9 @@ fn about_objection(objection: Objection, puzzle: Puzzle, age: Int) -> Text {
     :short_of_todays_sea => "The log could then never add up to {sea} blocks."
     :sample(place, none) =>
       "That age's rock would stop short of {place_name(place)}, which a core dates to it."
-    :sample(place, some(block)) => "That would make {place_name(place)} {block.material.name} of age {age}, but a core shows {about_sample(puzzle.sample(place))}."
+    :sample(place, some(block)) =>
+      "That would make {place_name(place)} {block.material.name} of age {age}, "
+        + "but a core shows {about_sample(puzzle.sample(place))}."
     :later(ages, places) => {
       next = if ages == 1 { "age {age + 1}" } else { "ages {age + 1} to {age + ages}" }
       names = places.map(place => place_name(place)).join(" or ")
@@ -82,7 +87,7 @@ fn about_sample(sample: Sample) -> Text {
 
 fn about_depth(depth: Int) -> Text {
   if depth <= 0 { return "wasn't under water, so it gained nothing" }
-  under = "was under {depth.with_noun("block", "blocks")} of water"
+  under = "was under {blocks(depth)} of water"
   if depth <= shallow { return "{under}, so coral built up to the surface" }
   "{under}, too deep for coral, so it gained one block of sand"
 }
@@ -93,10 +98,12 @@ pub fn about_age(puzzle: Puzzle, age: Size) -> Text {
     return "A dead volcano stands in the sea, with a flooded crater."
   }
 
-  blocks = puzzle.columns.flat_map(column => column.filter(block => block.age == age))
-  coral = blocks.count(block => block.material == :coral)
+  layer = puzzle.columns.flat_map(column => column.filter(block => block.age == age))
+  coral = layer.count(block => block.material == :coral)
   sinking = puzzle.history[age - 1]
-  moves = if sinking == 0 { "stands still" } else { "sinks {sinking.with_noun("block", "blocks")}" }
-  grows = if coral == 0 { "no coral" } else { "{coral.with_noun("block", "blocks")} of coral" }
-  "The island {moves}, and gains {grows} and {(blocks.size - coral).with_noun("block", "blocks")} of sand."
+  moves = if sinking == 0 { "stands still" } else { "sinks {blocks(sinking)}" }
+  grows = if coral == 0 { "no coral" } else { "{blocks(coral)} of coral" }
+  "The island {moves}, and gains {grows} and {blocks(layer.size - coral)} of sand."
 }
+
+fn blocks(count: Int) -> Text { count.with_noun("block", "blocks") }
