@@ -46,11 +46,23 @@ test "each atoll keeps its own work, through a reload and a trip to another" {
 test "starting over clears the work, and can be undone" {
   tab = open_tab("/")
   settle(tab, 1)
+  tab.click("Hint")
+  expect tab.count(css(".crossed-out")) == 1
   tab.click("Start over")
+  expect tab.count(css(".crossed-out")) == 0
   expect labels(tab, "B1 I2") == "- 1" and tab.texts(css(".total")) == ["0 of 5 blocks"]
   tab.click("Undo")
   tab.reload()
   expect tab.count(css(".block.set")) == 11
+}
+
+test "what Redo brings back is saved" {
+  tab = open_tab("/")
+  tab.click("Age 1 sank 3")
+  tab.click("Undo")
+  tab.click("Redo")
+  tab.reload()
+  expect tab.texts(css(".total")) == ["3 of 5 blocks"]
 }
 
 test "a solved atoll is ticked, and its level then opens at the next one" {

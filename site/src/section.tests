@@ -131,3 +131,15 @@ test "Undo in the middle of a drag takes back that drag, and ends it" {
   tab.pointer_up()
   expect labels(tab, "A-2 B1 B2 B3") == "1 - - -"
 }
+
+test "a block lines up with its row's number and its column's letter, and a pipe ends at its core" {
+  tab = open_tab("/")
+  top = tab.bounding_box(css("#block-6-2 .stone"))
+  number = tab.bounding_box(css(".rulers text:nth-child(5)", text: "2"))
+  letter = tab.bounding_box(css(".rulers text", text: "G"))
+  expect top.y < number.y + number.height / 2.0 < top.y + top.height
+  expect top.x < letter.x + letter.width / 2.0 < top.x + top.width
+
+  // The lagoon's floor at G is three rows under the rig.
+  expect tab.attribute(css(".rig[transform='translate(260 -170)'] .pipe"), "d") == "M0 -44V102"
+}
