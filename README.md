@@ -51,7 +51,7 @@ that's what gives a lagoon.
   shared by the check and the claim, and is only tested.
 - A game counts as won just when every sinking and every block's age is right (game.stet).
 - Painting, erasing and logging never change a block that a core has dated, or spoil a settled age.
-  Undo and Start over do go back past settled ages.
+  Finding a block's sample is only tested. Undo and Start over do go back past settled ages.
 - In a column that has no wrong label, an undated block is never refused its true age.
 
 A proof says nothing about a call that panics.
