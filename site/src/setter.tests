@@ -1,3 +1,5 @@
+import codec
+import sha256 { Sha256 }
 import ./growth { Block }
 import ./level { Number, last_number }
 
@@ -39,9 +41,39 @@ test "of all the histories that there are, only the setter's would leave its cor
   for column, floor in puzzle.floors { expect puzzle.columns[column] == grown(floor, answers[0]) }
 }
 
-test "every number of every level gives an atoll, with a few cores that stand apart" {
+// All that makes a puzzle, spelled by hand so that renaming a field doesn't change it.
+fn spelled(puzzle: Puzzle) -> Text {
+  var text = "floors {numbers(puzzle.floors)}; sank {numbers(puzzle.history.map(it => Int(it)))}"
+  for core in puzzle.survey.cores {
+    text.add("; core {core.column}:")
+    for sample in core.samples {
+      material = match sample.material {
+        some(:coral) => "c"
+        some(:sand) => "s"
+        none => ""
+      }
+
+      text.add(" {sample.age else 0}{material}")
+    }
+  }
+
+  text + "\n"
+}
+
+fn numbers(values: [Int]) -> Text { values.map(value => "{value}").join(" ") }
+
+// Each is a hash of all of a level's puzzles, as they were first published. If one changes, then
+// players' saves and links open other puzzles, so mend the code and leave these as they are.
+table published(level: Level) -> Str {
+  :easy   => "dbfd7eac14399d0f97a1e40519809ad4"
+  :medium => "8de3ef8f6c37d4aa8e7912131f442793"
+  :hard   => "e962fd958e32a9acec06d7d6ae927b3b"
+}
+
+test "every number gives the atoll that it always has, with a few cores that stand apart" {
   set_time_limit(10m)
   level = each(Level.easy, Level.medium, Level.hard)
+  var hash = Sha256()
   for number in 1..=last_number {
     puzzle = set(Atoll { level, number })
     cores = puzzle.survey.cores
@@ -49,7 +81,10 @@ test "every number of every level gives an atoll, with a few cores that stand ap
     expect Island { floors: puzzle.floors, history: puzzle.history }.is_atoll()
     expect 3 <= cores.size <= level.most_cores
     for at in 1..cores.size { expect cores[at].column > cores[at - 1].column + 1 }
+    hash.add(spelled(puzzle))
   }
+
+  expect codec.hex(hash.digest()[..16]) == published(level)
 }
 
 test "the setter prefers the column that settles an age, and refuses one that tells nothing" {
@@ -81,4 +116,10 @@ test "a number always gives the same atoll" {
   expect set(Atoll { level: :easy, number: 1 }).history == [2, 1, 0, 2]
   expect set(Atoll { level: :medium, number: 1 }).history == [2, 2, 1, 3, 0, 1]
   expect set(Atoll { level: :hard, number: 1 }).history == [1, 2, 1, 1, 2, 3, 0, 2]
+}
+
+test "a puzzle is spelled with its floors, its history and every sample" {
+  expect spelled(set(Atoll { level: :easy, number: 1 }))
+    == "floors -3 0 0 2 -2 -3 -2 2 1 -2 -3; sank 2 1 0 2; core 2: 0c 0c 2c 4 4; "
+      + "core 6: 1s 0 3 0; core 8: 1c 0c 4 0\n"
 }
