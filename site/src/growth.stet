@@ -62,6 +62,7 @@ pub spec fn layer_rule(age: Int, depth: Int) -> [Block] {
 
 // In each age the island sinks first, and then the column gains its layer.
 pub spec fn rock_rule(floor: Int, history: [Sinking]) -> [Block] {
+  claim result.is_empty() or floor + result.size <= sea_level(history)
   claim every block in result { 1 <= block.age <= history.size }
   claim every upper in 0..result.size {
     every lower in 0..upper { result[lower].age <= result[upper].age }

@@ -8,3 +8,7 @@ test "a puzzle is refused if its cores lie, are from another island or leave an 
   expect Puzzle.of([1], [2, 1], [core(0, [none, 1, none])], 0) is none
   expect Puzzle.of([0], [2, 1], [core(0, [1, none, none])], 0) is none
 }
+
+test "a puzzle is refused if a second core in one column has a clue that couldn't be shown" {
+  expect Puzzle.of([0], [2, 1], [core(0, [none, none, none]), core(0, [none, 1, none])], 0) is none
+}

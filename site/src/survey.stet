@@ -11,7 +11,17 @@ pub data Core { column: Size, floor: Int, samples: List<Sample> }
 pub data Survey { ages: Size, sea: Int, cores: List<Core> = [] }
 
 pub fn Sample.matches(self, block: Block) -> Bool {
+  claim result == is_reading_of(self, block)
+
   (@age is none or @age == block.age) and (@material is none or @material == block.material)
+}
+
+// A block gives its age, its material, both or neither. Where there's no block, there's no reading.
+pub spec fn is_reading_of(sample: Sample, block: Block?) -> Bool {
+  sample == Sample {}
+    or sample == Sample { age: block?.age }
+    or sample == Sample { material: block?.material }
+    or sample == Sample { age: block?.age, material: block?.material }
 }
 
 // Whether a whole history would have left today's sea level and every sample.
@@ -24,13 +34,12 @@ pub spec fn explains(history: [Sinking], survey: Survey) -> Bool {
 // This leaves out the core's length, so a deduction can't be relying on that.
 pub spec fn explains_core(history: [Sinking], core: Core) -> Bool {
   blocks = rock_rule(core.floor, history)
-  every at, sample in core.samples {
-    if at < blocks.size { sample.matches(blocks[at]) } else { sample == Sample {} }
-  }
+  every at, sample in core.samples { is_reading_of(sample, blocks.get(at)) }
 }
 
 pub fn Core.is_left_by(self, history: [Sinking]) -> Bool {
-  claim if result { explains_core(history, self) }
+  claim result
+    == (explains_core(history, self) and @samples.size == rock_rule(@floor, history).size)
 
   blocks = rock(@floor, history)
   if blocks.size != @samples.size { return false }
