@@ -1,20 +1,9 @@
 // The blocks of the section, and the cores that run through them.
+import ./face { Face }
 import ./growth { Material }
 import ./layout { block_height, block_width, left_of, place_name, top_of }
 import ./puzzle { Place }
-import ./survey { Core, Sample }
-
-// How one block looks. `material` is none until a core or a settled age has shown it.
-pub data Face { age: Int?, material: Material?, sample: Sample, is_set: Bool }
-
-pub fn Face.description(self) -> Text {
-  age = if @age is some(number) { "age {number}" } else { "undated" }
-  material = if @material is some(it) { ", {it.name}" } else { "" }
-  source = if @is_set { ", settled" } else if @sample != Sample {} { ", in a core" } else { "" }
-  age + material + source
-}
-
-pub fn Face.was_there_after(self, age: Int) -> Bool { @is_set and @age is some(own) and own <= age }
+import ./survey { Core }
 
 pub fn block_id(place: Place) -> HtmlName { "block-{place.column}-{place.row}" }
 

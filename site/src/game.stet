@@ -13,6 +13,17 @@ pub type Game {
 }
   claim @log.size == @puzzle.history.size and @stacks.size == @puzzle.columns.size
   claim every column, stack in @stacks { stack.ages.size == @puzzle.columns[column].size }
+  claim every stack in @stacks {
+    every label in stack.ages {
+      if label is some(age) { 1 <= age <= @log.size }
+    }
+  }
+  // A block that a core has dated always shows that date.
+  claim every column, stack in @stacks {
+    every at, label in stack.ages {
+      if @puzzle.drilled(column, at).age is some(age) { label == age }
+    }
+  }
 
 // Why a block can't be changed.
 pub type Refusal =
@@ -24,18 +35,30 @@ pub type Refusal =
 
 // A game begins with just the ages that the cores give.
 pub fn Game.new(take puzzle: Puzzle) -> Game {
-  stacks = puzzle.columns.map(blocks => Stack(blocks.size))
-  var game = Game { puzzle, stacks, log: List.filled(puzzle.ages(), none) }
-  for place in game.puzzle.places() {
-    if game.puzzle.sample(place).age is some(age) {
-      game.stacks[place.column].label(game.puzzle.position(place), age)
-    }
-  }
+  claim identical(result.puzzle, puzzle)
+  claim every entry in result.log { entry is none }
+  claim every place: Place { result.label_at(place) == puzzle.drilled_at(place).age }
 
-  game
+  stacks = List.filled_by(puzzle.columns.size, column => dated_by_cores(puzzle, column))
+  Game { puzzle, stacks, log: List.filled(puzzle.ages(), none) }
+}
+
+fn dated_by_cores(puzzle: Puzzle, column: Size) -> Stack {
+  require column < puzzle.columns.size
+  claim result.ages.size == puzzle.columns[column].size
+  claim every at, label in result.ages { label == puzzle.drilled(column, at).age }
+
+  Stack(List.filled_by(puzzle.columns[column].size, at => puzzle.sample_at(column, at).age))
+}
+
+pub spec fn Game.label_at(self, place: Place) -> Int? {
+  stack = try @stacks.get(place.column)
+  try stack.ages.get(place.row - @puzzle.floors[place.column] - 1)
 }
 
 pub fn Game.age_at(self, place: Place) -> Int? {
+  claim result == @label_at(place)
+
   if @puzzle.block(place) is none { return none }
   @stacks[place.column].ages[@puzzle.position(place)]
 }
@@ -70,6 +93,17 @@ pub spec fn Game.has_right(self, age: Int) -> Bool {
     and every column, blocks in @puzzle.columns {
       every at, block in blocks { (@stacks[column].ages[at] == age) == (block.age == age) }
     }
+}
+
+// The labels of settled ages are on just those ages' blocks.
+pub proof fn settled_rock_is_right(game: Game, place: Place) {
+  spec label = game.label_at(place)
+  spec truth = game.puzzle.true_block(place)?.age
+  claim if label is some(age) and age <= game.settled() { label == truth }
+  claim if truth is some(age) and age <= game.settled() { label == truth }
+
+  prove if label is some(age) and age <= game.settled() { game.has_right(age) }
+  prove if truth is some(age) and age <= game.settled() { game.has_right(age) }
 }
 
 fn Game.is_right(self, age: Size) -> Bool {

@@ -130,6 +130,10 @@ pub spec fn Puzzle.drilled(self, column: Size, position: Int) -> Sample {
   }
 
   claim if every core in @survey.cores { core.column != column } { result == Sample {} }
+  claim is_reading_of(
+    result,
+    if @columns.get(column) is some(blocks) { blocks.get(position) } else { none },
+  )
 
   core = @survey.cores.last_where(it => it.column == column) else return Sample {}
   core.samples.get(position) else Sample {}

@@ -1,7 +1,7 @@
 // The side view of the island, in which the puzzle is played and its past is replayed.
-import ./blocks { BlockView, Casing, Cursor, Face, Marker, block_id }
+import ./blocks { BlockView, Casing, Cursor, Marker, block_id }
 import ./cursor
-import ./game { Game }
+import ./face { Face }
 import ./growth { sea_level, shallow, top }
 import ./layout { block_height, column_name, left_of, lowest_floor, middle_of, top_of }
 import ./play { play }
@@ -98,7 +98,7 @@ view Island(session: play) {
 
 view Blocks(session: play) {
   for place in session.game.puzzle.places() key (place.column, place.row) {
-    look = face(session.game, place, session.settled)
+    look = Face.of(session.game, place, session.settled)
     if session.past.age is some(shown) and not look.was_there_after(shown) { continue }
     <BlockView
       place={place}
@@ -107,14 +107,6 @@ view Blocks(session: play) {
       is_growing={session.past.age is not none and look.age == session.past.age}
     />
   }
-}
-
-fn face(game: Game, place: Place, settled: Size) -> Face {
-  age = game.age_at(place)
-  sample = game.puzzle.sample(place)
-  is_set = age is some(number) and number <= settled
-  material = if is_set { game.puzzle.block(place)?.material } else { sample.material }
-  Face { age, material, sample, is_set }
 }
 
 // All that's only drawn while there's still dating to do.

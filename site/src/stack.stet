@@ -10,10 +10,14 @@ pub spec fn are_in_order(lower: Int?, upper: Int?) -> Bool {
   if lower is some(below) and upper is some(above) { below <= above } else { true }
 }
 
-pub fn Stack.new(height: Size) -> Stack {
-  claim result.ages.size == height and every age in result.ages { age is none }
+pub fn Stack.new(take ages: List<Int?>) -> Stack {
+  proved require every upper in 0..ages.size {
+    every lower in 0..upper { are_in_order(ages[lower], ages[upper]) }
+  }
 
-  Stack { ages: List.filled(height, none) }
+  claim result.ages == ages
+
+  Stack { ages }
 }
 
 // The position of a block that keeps the one at `at` from being of this age: a younger one under
