@@ -4,7 +4,7 @@
 // blocks. Its rock then sets, and can't be changed.
 import ./growth { Sinking }
 import ./puzzle { Place, Puzzle }
-import ./stack { Stack }
+import ./stack { Stack, are_in_order }
 
 pub type Game {
   pub readonly puzzle: Puzzle,
@@ -123,7 +123,10 @@ fn Game.is_right(self, age: Size) -> Bool {
 // Labels a block with an age, or returns why it can't and changes nothing.
 pub fn Game.date(edit self, place: Place, age: Int) -> Refusal? {
   require 1 <= age <= @log.size
+  claim (result is none) == (old self).can_date(place, age)
   claim if result is none { @age_at(place) == age } else { identical(self, old self) }
+  claim @differs_only_at(place, old self)
+  claim if result is some(refusal) { @bears_out(refusal, place, age) }
   claim @keeps_what_is_known(old self)
 
   // A player who has made no mistake in a column is never refused the truth there.
@@ -148,7 +151,10 @@ pub fn Game.date(edit self, place: Place, age: Int) -> Refusal? {
 
 // Clears a block's label, or returns why it can't and changes nothing.
 pub fn Game.erase(edit self, place: Place) -> Refusal? {
+  claim (result is none) == (old self).can_change(place)
   claim if result is none { @age_at(place) is none } else { identical(self, old self) }
+  claim @differs_only_at(place, old self)
+  claim if result is some(refusal) { @bears_out(refusal, place, none) }
   claim @keeps_what_is_known(old self)
 
   if @lock(place) is some(refusal) { return refusal }
@@ -159,9 +165,53 @@ pub fn Game.erase(edit self, place: Place) -> Refusal? {
 // Writes or clears an age's sinking, unless the age is settled.
 pub fn Game.write_log(edit self, age: Int, sinking: Sinking?) {
   require 1 <= age <= @log.size
+  claim if age > (old self).settled() {
+    @log == (old @log).with_item_at(age - 1, sinking)
+  } else {
+    @log == old @log
+  }
+
+  claim identical(@stacks, old @stacks)
   claim @keeps_what_is_known(old self)
 
   if age > @settled() { @log[age - 1] = sinking }
+}
+
+// A block is the player's to change, unless a core has dated it or its label's age is settled.
+pub spec fn Game.can_change(self, place: Place) -> Bool {
+  @puzzle.true_block(place) is not none
+    and @puzzle.drilled_at(place).age is none
+    and not (@label_at(place) is some(age) and age <= @settled())
+}
+
+// A block takes the age that it has, or any unsettled one that leaves its column in order.
+pub spec fn Game.can_date(self, place: Place, age: Int) -> Bool {
+  if @label_at(place) == age { return true }
+  @can_change(place) and age > @settled() and every at, label in @stacks[place.column].ages {
+    row = @puzzle.floors[place.column] + at + 1
+    (row >= place.row or are_in_order(label, age))
+      and (row <= place.row or are_in_order(age, label))
+  }
+}
+
+pub spec fn Game.differs_only_at(self, place: Place, before: Game) -> Bool {
+  @log == before.log
+    and every other: Place { other == place or @label_at(other) == before.label_at(other) }
+}
+
+// Whether a refusal's reason is true. `wanted` is the age that the block was to be given.
+pub spec fn Game.bears_out(self, refusal: Refusal, place: Place, wanted: Int?) -> Bool {
+  match refusal {
+    :no_block => @puzzle.true_block(place) is none
+    :dated_by_core(age) => @puzzle.drilled_at(place).age == age
+    :settled(age) => age <= @settled() and (@label_at(place) == age or wanted == age)
+    :younger_below(other) => other.column == place.column
+      and other.row < place.row
+      and not are_in_order(@label_at(other), wanted)
+    :older_above(other) => other.column == place.column
+      and other.row > place.row
+      and not are_in_order(wanted, @label_at(other))
+  }
 }
 
 // No move changes the puzzle, relabels a block that a core has dated, or spoils a settled age.

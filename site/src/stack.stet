@@ -28,6 +28,12 @@ pub fn Stack.obstacle(self, at: Size, age: Int) -> Size? {
       and (other <= at or are_in_order(age, @ages[other]))
   }
 
+  claim if result is some(other) {
+    other < @ages.size
+      and (other < at and not are_in_order(@ages[other], age)
+        or other > at and not are_in_order(age, @ages[other]))
+  }
+
   for other, label in @ages {
     if label is some(its_age) and (other < at and its_age > age or other > at and its_age < age) {
       return other
