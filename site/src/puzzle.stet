@@ -1,6 +1,6 @@
 // A puzzle: an island, its true history, and cores that give that history away.
 import ./growth { Block, Sinking, rock, rock_rule, sea_level }
-import ./survey { Core, Sample, Survey, explains, explains_core, is_reading_of }
+import ./survey { Core, Sample, Survey, explains, explains_core, is_deducible, is_reading_of }
 
 // A block's position. Columns count from 0 at the left, and growth.stet explains the rows.
 pub data Place { column: Size, row: Int }
@@ -29,6 +29,8 @@ pub type Puzzle {
   claim every other: List<Sinking> {
     if explains(other, @survey) { other == @history }
   }
+  // Each age follows from those before it, by looking no further ahead than `lookahead`.
+  claim every age in 1..=@history.size { is_deducible(age, @history, @survey, @lookahead) }
 
 // Returns none unless the cores are true, are from different columns and settle every age.
 pub fn Puzzle.of(
@@ -38,7 +40,10 @@ pub fn Puzzle.of(
   lookahead: Size,
 ) -> Puzzle? {
   claim if result is some(puzzle) {
-    puzzle.floors == floors and puzzle.history == history and puzzle.survey.cores == cores
+    puzzle.floors == floors
+      and puzzle.history == history
+      and puzzle.survey.cores == cores
+      and puzzle.lookahead == lookahead
   }
 
   for at, core in cores {

@@ -12,3 +12,9 @@ test "a puzzle is refused if its cores lie, are from another island or leave an 
 test "a puzzle is refused if a second core in one column has a clue that couldn't be shown" {
   expect Puzzle.of([0], [2, 1], [core(0, [none, none, none]), core(0, [none, 1, none])], 0) is none
 }
+
+test "a puzzle is refused if it takes more looking ahead than it says" {
+  cores = [core(0, [none, none, none, 2, 3])]
+  expect Puzzle.of([0], [2, 2, 1], cores, 0) is none
+  expect Puzzle.of([0], [2, 2, 1], cores, 2)?.lookahead == 2
+}

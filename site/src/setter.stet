@@ -10,6 +10,13 @@ import ./survey { Core, Sample, Survey }
 const fewest_cores = 3
 
 pub fn set(atoll: Atoll) -> Puzzle {
+  // These numbers are README.md's, so that a slip in the levels' table is caught.
+  claim (result.history.size, result.lookahead) == match atoll.level {
+    :easy => (4, 0)
+    :medium => (6, 1)
+    :hard => (8, 2)
+  }
+
   level = atoll.level
   var rng = random.stream(level.ages, atoll.number)
   loop {
