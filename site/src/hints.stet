@@ -1,7 +1,8 @@
 // Finds the next step of the reasoning, for the oldest age that isn't settled.
 import ./game { Game }
-import ./growth { Block, Sinking, most_sinking, rock, sea_level, top }
+import ./growth { Block, Sinking, most_sinking, rock, rock_rule, sea_level, top }
 import ./puzzle { Place, Puzzle }
+import ./survey { contradicts, fits_core, is_ruled_out, is_within_reach }
 
 pub type Hint =
   | rule_out(sinking: Sinking, objection: Objection)
@@ -17,8 +18,70 @@ pub type Objection =
   // However so many more ages went, they'd contradict one of these samples or today's sea.
   | later(ages: Size, places: List<Place>)
 
+// Whether all that a hint says is so.
+pub spec fn Hint.is_true(self, game: Game) -> Bool {
+  age = game.settled() + 1
+  history = game.puzzle.history
+  age <= history.size and match self {
+    :rule_out(sinking, objection) =>
+      sinking != history[age - 1] and objection.holds(game.puzzle, history[..age - 1] + [sinking])
+    :only_one_left(sinking) => sinking == history[age - 1]
+    :column(column, depth, mistakes) => column < game.puzzle.floors.size
+      and depth == depth_in(age, game.puzzle.floors[column], history)
+      and every place: Place {
+        mistakes.has(place) == (place.column == column and is_mistaken(game, place, age))
+      }
+  }
+}
+
+// Whether an objection is a true reason against the last sinking of `start`.
+pub spec fn Objection.holds(self, puzzle: Puzzle, start: [Sinking]) -> Bool {
+  age = start.size
+  ages_left = puzzle.history.size - age
+  match self {
+    :above_todays_sea => sea_level(start) > sea_level(puzzle.history)
+    :short_of_todays_sea => sea_level(start) + most_sinking * ages_left < sea_level(puzzle.history)
+    :sample(place, would_be) => would_be == puzzle.block_after(start, place)
+      and is_clash(puzzle, start, place)
+      and if would_be is some(block) {
+        block.age == age
+      } else {
+        puzzle.drilled_at(place).age == age
+      }
+    :later(ages, places) =>
+      1 <= ages <= min(puzzle.lookahead, ages_left) and stops_every_way(puzzle, start, ages, places)
+  }
+}
+
+spec fn is_clash(puzzle: Puzzle, start: [Sinking], place: Place) -> Bool {
+  contradicts(puzzle.drilled_at(place), puzzle.block_after(start, place), start.size)
+}
+
+// However `start` goes on for so many ages, it loses today's sea or clashes at one of the places.
+spec fn stops_every_way(puzzle: Puzzle, start: [Sinking], ages: Size, places: [Place]) -> Bool {
+  every longer: List<Sinking> {
+    if start.is_prefix_of(longer)
+        and longer.size == start.size + ages
+        and is_within_reach(longer, puzzle.survey) {
+      any place in places { is_clash(puzzle, longer, place) }
+    }
+  }
+}
+
+spec fn depth_in(age: Int, floor: Int, history: [Sinking]) -> Int {
+  if not 1 <= age <= history.size { return 0 }
+  sea_level(history[..age]) - floor - rock_rule(floor, history[..age - 1]).size
+}
+
+// Whether a block lacks this age's label and should have it, or has it and shouldn't.
+spec fn is_mistaken(game: Game, place: Place, age: Int) -> Bool {
+  (game.label_at(place) == age) != (game.puzzle.true_block(place)?.age == age)
+}
+
 // `crossed_out` has the sinkings that earlier hints have ruled out for this age.
 pub fn next_hint(game: Game, crossed_out: [Sinking]) -> Hint? {
+  claim if result is some(hint) { hint.is_true(game) }
+
   if game.is_solved() { return none }
   age = game.settled() + 1
   truth = game.puzzle.history[age - 1]
@@ -47,14 +110,20 @@ pub fn Hint.places(self) -> List<Place> {
 
 // The simplest reason why a sinking is wrong, given the true ages before it.
 fn objection(puzzle: Puzzle, age: Size, sinking: Sinking) -> Objection {
+  proved require 1 <= age <= puzzle.history.size and sinking != puzzle.history[age - 1]
+  claim result.holds(puzzle, puzzle.history[..age - 1] + [sinking])
+
   start = puzzle.history[..age - 1] + [sinking]
   if sea_level(start) > puzzle.survey.sea { return :above_todays_sea }
   if not puzzle.survey.can_reach_sea(start) { return :short_of_todays_sea }
   if first_clash(puzzle, start) is some(place) {
+    proof only_the_guess_clashes(puzzle, age, sinking, place)
     return :sample(place, rock(puzzle.floors[place.column], start).get(puzzle.position(place)))
   }
 
   for ages in 1..=puzzle.lookahead {
+    invariant not is_ruled_out(start, puzzle.survey, ages - 1)
+
     if not puzzle.survey.allows(start, ages) {
       return :later(ages, Set.of(clashes_within(puzzle, start, ages)).keys())
     }
@@ -64,6 +133,9 @@ fn objection(puzzle: Puzzle, age: Size, sinking: Sinking) -> Objection {
 }
 
 fn first_clash(puzzle: Puzzle, start: [Sinking]) -> Place? {
+  claim (result is none) == every core in puzzle.survey.cores { fits_core(start, core) }
+  claim if result is some(place) { is_clash(puzzle, start, place) }
+
   for core in puzzle.survey.cores {
     if core.first_clash(start) is some(at) { return puzzle.place(core.column, at) }
   }
@@ -73,8 +145,21 @@ fn first_clash(puzzle: Puzzle, start: [Sinking]) -> Place? {
 
 // The samples that stop the ways in which `start` could go on.
 fn clashes_within(puzzle: Puzzle, start: [Sinking], ages: Size) -> List<Place> {
+  claim if start.size + ages <= puzzle.history.size and is_ruled_out(start, puzzle.survey, ages) {
+    stops_every_way(puzzle, start, ages, result)
+  }
+
   if not puzzle.survey.can_reach_sea(start) { return [] }
-  if first_clash(puzzle, start) is some(place) { return [place] }
+  if first_clash(puzzle, start) is some(place) {
+    prove every longer: List<Sinking> {
+      if start.is_prefix_of(longer) { is_clash(puzzle, longer, place) }
+    } by {
+      clashes_last(puzzle, start, longer, place)
+    }
+
+    return [place]
+  }
+
   if ages == 0 { return [] }
   var places = List<Place>()
   for next in 0..=most_sinking {
@@ -85,10 +170,40 @@ fn clashes_within(puzzle: Puzzle, start: [Sinking], ages: Size) -> List<Place> {
 }
 
 fn wrong_column(game: Game, age: Size) -> Hint? {
+  proved require age == game.settled() + 1 and age <= game.log.size
+  claim if result is some(hint) { hint.is_true(game) }
+
   puzzle = game.puzzle
   wrong = puzzle.places()
     .filter(place => (game.age_at(place) == age) != (puzzle.block(place)?.age == age))
   column = (try wrong.first()).column
   depth = sea_level(puzzle.history[..age]) - top(puzzle.floors[column], puzzle.history[..age - 1])
   :column(column, depth, wrong.filter(place => place.column == column))
+}
+
+// Later ages can't mend a clash.
+proof fn clashes_last(puzzle: Puzzle, start: [Sinking], longer: [Sinking], place: Place) {
+  require start.is_prefix_of(longer) and is_clash(puzzle, start, place)
+  claim is_clash(puzzle, longer, place)
+
+  growth.later_ages_only_add(puzzle.floors[place.column], longer, start)
+}
+
+// The true ages clash with nothing, so a clash after one more is about that age's own rock.
+proof fn only_the_guess_clashes(puzzle: Puzzle, age: Size, sinking: Sinking, place: Place) {
+  require 1 <= age <= puzzle.history.size
+
+  spec known = puzzle.history[..age - 1]
+
+  require is_clash(puzzle, known + [sinking], place)
+
+  claim if puzzle.block_after(known + [sinking], place) is some(block) {
+    block.age == age
+  } else {
+    puzzle.drilled_at(place).age == age
+  }
+
+  prove not is_clash(puzzle, puzzle.history, place)
+  if is_clash(puzzle, known, place) { clashes_last(puzzle, known, puzzle.history, place) }
+  growth.later_ages_only_add(puzzle.floors[place.column], known + [sinking], known)
 }
