@@ -1,8 +1,8 @@
 // Finds the next step of the reasoning, for the oldest age that isn't settled.
-import ./game { Game }
+import ./game { Game, settled_rock_is_right }
 import ./growth { Block, Sinking, most_sinking, rock, rock_rule, sea_level, top }
 import ./puzzle { Place, Puzzle }
-import ./survey { contradicts, fits_core, is_ruled_out, is_within_reach }
+import ./survey { Survey, contradicts, fits_core, is_ruled_out, is_within_reach }
 
 pub type Hint =
   | rule_out(sinking: Sinking, objection: Objection)
@@ -78,9 +78,41 @@ spec fn is_mistaken(game: Game, place: Place, age: Int) -> Bool {
   (game.label_at(place) == age) != (game.puzzle.true_block(place)?.age == age)
 }
 
+// Whether a hint gets the player further. It takes up a wrong entry in the log, crosses out a new
+// sinking, gives the last one left, or marks blocks of which the lowest can be put right at once.
+pub spec fn Hint.leads_on(self, game: Game, crossed_out: [Sinking]) -> Bool {
+  age = game.settled() + 1
+  logged = game.log.get(age - 1) else return false
+  match self {
+    :rule_out(sinking, _) => logged == sinking or logged is none and not crossed_out.has(sinking)
+    :only_one_left(sinking) => logged is none
+      and every other: Sinking { other == sinking or crossed_out.has(other) }
+    :column(_, _, mistakes) => logged == game.puzzle.history[age - 1]
+      and not mistakes.is_empty()
+      and every place in mistakes {
+        if every other in mistakes { place.row <= other.row } { can_mend(game, place, age) }
+      }
+  }
+}
+
+spec fn can_mend(game: Game, place: Place, age: Int) -> Bool {
+  if game.label_at(place) == age { game.can_change(place) } else { game.can_date(place, age) }
+}
+
 // `crossed_out` has the sinkings that earlier hints have ruled out for this age.
 pub fn next_hint(game: Game, crossed_out: [Sinking]) -> Hint? {
+  // The functions that are let off would overflow on an island some 2^63 blocks deep.
+  claim never panics except [
+    "deep recursion",
+    rock,
+    depth_of,
+    Puzzle.position,
+    Survey.can_reach_sea,
+  ]
+  claim terminates
+  claim (result is none) == game.is_solved()
   claim if result is some(hint) { hint.is_true(game) }
+  claim if result is some(hint) { hint.leads_on(game, crossed_out) }
 
   if game.is_solved() { return none }
   age = game.settled() + 1
@@ -171,14 +203,31 @@ fn clashes_within(puzzle: Puzzle, start: [Sinking], ages: Size) -> List<Place> {
 
 fn wrong_column(game: Game, age: Size) -> Hint? {
   proved require age == game.settled() + 1 and age <= game.log.size
-  claim if result is some(hint) { hint.is_true(game) }
+  proved require game.log[age - 1] == game.puzzle.history[age - 1]
+  claim result is some(:column(_, _, _))
+  claim if result is some(hint) { hint.is_true(game) and hint.leads_on(game, []) }
+
+  prove any place: Place { is_mistaken(game, place, age) } by { some_block_is_mistaken(game) }
 
   puzzle = game.puzzle
   wrong = puzzle.places()
     .filter(place => (game.age_at(place) == age) != (puzzle.block(place)?.age == age))
   column = (try wrong.first()).column
-  depth = sea_level(puzzle.history[..age]) - top(puzzle.floors[column], puzzle.history[..age - 1])
-  :column(column, depth, wrong.filter(place => place.column == column))
+  mistakes = wrong.filter(place => place.column == column)
+  prove every place in mistakes {
+    if every other in mistakes { place.row <= other.row } { can_mend(game, place, age) }
+  } by {
+    lowest_mistake_can_be_mended(game, place)
+  }
+
+  :column(column, depth_of(puzzle, column, age), mistakes)
+}
+
+// How far under water a column's top was, once the island had sunk in an age.
+fn depth_of(puzzle: Puzzle, column: Size, age: Size) -> Int {
+  proved require column < puzzle.floors.size and 1 <= age <= puzzle.history.size
+
+  sea_level(puzzle.history[..age]) - top(puzzle.floors[column], puzzle.history[..age - 1])
 }
 
 // Later ages can't mend a clash.
@@ -206,4 +255,46 @@ proof fn only_the_guess_clashes(puzzle: Puzzle, age: Size, sinking: Sinking, pla
   prove not is_clash(puzzle, puzzle.history, place)
   if is_clash(puzzle, known, place) { clashes_last(puzzle, known, puzzle.history, place) }
   growth.later_ages_only_add(puzzle.floors[place.column], known + [sinking], known)
+}
+
+// An age that has the right sinking is only unsettled if it has a wrong block.
+proof fn some_block_is_mistaken(game: Game) {
+  spec age = game.settled() + 1
+
+  require age <= game.log.size and game.log[age - 1] == game.puzzle.history[age - 1]
+
+  claim any place: Place { is_mistaken(game, place, age) }
+
+  prove if every place: Place { not is_mistaken(game, place, age) } { game.has_right(age) } by {
+    prove every column, blocks in game.puzzle.columns {
+      every at, block in blocks { (game.stacks[column].ages[at] == age) == (block.age == age) }
+    } by {
+      prove not is_mistaken(game, Place { column, row: game.puzzle.floors[column] + at + 1 }, age)
+    }
+  }
+}
+
+// All that's under a column's lowest mistake is right, so nothing there is in the way.
+proof fn lowest_mistake_can_be_mended(game: Game, place: Place) {
+  spec age = game.settled() + 1
+
+  require age <= game.log.size and is_mistaken(game, place, age)
+  require every other: Place {
+    if other.column == place.column and other.row < place.row { not is_mistaken(game, other, age) }
+  }
+
+  claim can_mend(game, place, age)
+
+  settled_rock_is_right(game, place)
+  prove game.can_change(place)
+  spec floor = game.puzzle.floors[place.column]
+  prove every at, label in game.stacks[place.column].ages {
+    if game.label_at(place) != age and label is some(its) {
+      (floor + at + 1 >= place.row or its <= age) and (floor + at + 1 <= place.row or its >= age)
+    }
+  } by {
+    spec other = Place { column: place.column, row: floor + at + 1 }
+    settled_rock_is_right(game, other)
+    prove other.row >= place.row or not is_mistaken(game, other, age)
+  }
 }
