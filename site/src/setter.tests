@@ -1,38 +1,12 @@
 import codec
 import sha256 { Sha256 }
-import ./growth { Block }
 import ./level { Number, last_number }
-
-// A plain model of the world, which shares no code with growth.stet. It drops one block at a time.
-fn grown(floor: Int, history: [Int]) -> List<Block> {
-  var blocks = List<Block>(), sea = 0
-  for index, sinking in history {
-    sea += sinking
-    if sea - (floor + blocks.size) >= 3 {
-      blocks.push(Block { age: index + 1, material: :sand })
-    } else {
-      while floor + blocks.size < sea { blocks.push(Block { age: index + 1, material: :coral }) }
-    }
-  }
-
-  blocks
-}
-
-fn would_leave(history: [Int], core: Core) -> Bool {
-  blocks = grown(core.floor, history)
-  for at, sample in core.samples {
-    if sample.age is some(age) and blocks.get(at)?.age != age { return false }
-    if sample.material is some(material) and blocks.get(at)?.material != material { return false }
-  }
-
-  true
-}
+import ./model { grown, sequences, would_leave }
 
 test "of all the histories that there are, only the setter's would leave its cores" {
   puzzle = set(Atoll { level: each(Level.easy, Level.medium, Level.hard), number: each(1, 2, 999) })
   var answers = List<List<Int>>()
-  for code in 0..4.pow(puzzle.ages()) {
-    history = List.filled_by(puzzle.ages(), age => code / 4.pow(age) % 4)
+  for history in sequences(puzzle.ages()) {
     if history.sum() != puzzle.survey.sea { continue }
     if puzzle.survey.cores.all(core => would_leave(history, core)) { answers.push(history) }
   }
