@@ -100,6 +100,18 @@ test "the game can be played when its save is damaged and storage is full" {
   expect status(tab).starts_with("Age 1 is settled.")
 }
 
+test "a save that was written by the first version still opens" {
+  tab = open_blank_tab()
+  tab.store(:local, "voyage", `{"solved":["easy-2"],"last":"easy-1"}`)
+  tab.store(:local, "notes/easy-1", `{"ages":[[1,2,null,4],[null,null,3]],"log":[null,3,0,null]}`)
+  tab.visit("/")
+  expect labels(tab, "A-2 A-1 A0 A1 B3 C3") == "1 2 - 4 3 2"
+  expect tab.texts(css(".amounts [aria-pressed=true]")) == ["3", "0"]
+  expect tab.attribute("Age 2 sank 3", "aria-pressed") == "true"
+  tab.click("Next atoll")
+  expect tab.is_visible(role(:img, "Solved"))
+}
+
 test "the largest atoll fits a phone, and its whole log fits a small laptop" {
   tab = open_tab("/?atoll=hard-1")
   tab.resize(360, 740)

@@ -40,5 +40,6 @@ pub fn can_add_up(start: [Int], ages: Int, total: Int) -> Bool {
 pub fn goes_against(start: [Int], core: Core, at: Size) -> Bool {
   sample = core.samples[at]
   block = grown(core.floor, start).get(at) else return (sample.age else 99) <= start.size
-  (sample.age else block.age) != block.age or (sample.material else block.material) != block.material
+  (sample.age else block.age) != block.age
+    or (sample.material else block.material) != block.material
 }
