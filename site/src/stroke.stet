@@ -5,10 +5,17 @@ import ./puzzle { Place }
 pub type Brush = age(Int) | eraser
 
 pub fn Brush.apply(self, edit game: Game, place: Place) -> Refusal? {
+  claim game.differs_only_at(place, old game)
+  claim if result is none { game.label_at(place) == @label() } else { identical(game, old game) }
+
   match self {
     :age(age) => game.date(place, age)
     :eraser => game.erase(place)
   }
+}
+
+pub spec fn Brush.label(self) -> Int? {
+  if self is :age(age) { age } else { none }
 }
 
 pub data Stroke {
@@ -24,12 +31,24 @@ pub data Stroke {
 // Paints as far as a place, which is none outside the section. A drag is expected to cross cores,
 // settled rock and water, so this only reports a block that would be out of order.
 pub fn Stroke.extend(edit self, edit game: Game, to: Place?) -> Refusal? {
+  // A drag leaves the log alone, and no label but its brush's.
+  claim @brush == old @brush and identical(@before, old @before)
+  claim game.log == (old game).log
+  claim every place: Place {
+    game.label_at(place) == (old game).label_at(place) or game.label_at(place) == @brush.label()
+  }
+
   if to == @last { return none }
   from = replace(edit @last, to)
   @has_moved = true
   end = try to
   var reported: Refusal? = none
   for place in line(from else end, end) {
+    invariant game.log == (old game).log
+    invariant every it: Place {
+      game.label_at(it) == (old game).label_at(it) or game.label_at(it) == @brush.label()
+    }
+
     refusal = @brush.apply(edit game, place)
     if refusal is some(:younger_below(_) | :older_above(_)) { reported = refusal }
   }
@@ -39,6 +58,15 @@ pub fn Stroke.extend(edit self, edit game: Game, to: Place?) -> Refusal? {
 
 // A tap on a block that already had the brush's age takes that age off.
 pub fn Stroke.finish(self, edit game: Game) -> Refusal? {
+  claim if not @has_moved
+      and @last is some(tapped)
+      and @brush is :age(age)
+      and @before.label_at(tapped) == age {
+    game.differs_only_at(tapped, old game) and (result is not none or game.label_at(tapped) is none)
+  } else {
+    identical(game, old game)
+  }
+
   place = try @last
   if @has_moved or @brush != :age(try @before.age_at(place)) { return none }
   game.erase(place)
