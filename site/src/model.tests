@@ -43,3 +43,11 @@ pub fn goes_against(start: [Int], core: Core, at: Size) -> Bool {
   (sample.age else block.age) != block.age
     or (sample.material else block.material) != block.material
 }
+
+pub fn fits(start: [Int], core: Core) -> Bool {
+  for at in 0..core.samples.size {
+    if goes_against(start, core, at) { return false }
+  }
+
+  true
+}

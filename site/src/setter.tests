@@ -1,7 +1,7 @@
 import codec
 import sha256 { Sha256 }
 import ./level { Number, last_number }
-import ./model { grown, sequences, would_leave }
+import ./model { can_add_up, fits, grown, sequences, would_leave }
 
 test "of all the histories that there are, only the setter's would leave its cores" {
   puzzle = set(Atoll { level: each(Level.easy, Level.medium, Level.hard), number: each(1, 2, 999) })
@@ -71,6 +71,41 @@ test "the setter prefers the column that settles an age, and refuses one that te
   expect most_telling([clear, vague, deep], survey, island, :easy) == clear
   expect most_telling([deep, vague], survey, island, :easy) == vague
   expect most_telling([deep], survey, island, :easy) is none
+}
+
+// How many ages the cores leave open, and then how many wrong sinkings, looking one age ahead.
+fn left_open(history: [Int], cores: [Core]) -> (Int, Int) {
+  var ages = 0, sinkings = 0
+  for age in 1..=history.size {
+    var wrong = Set<Int>()
+    for more in sequences(min(2, history.size - age + 1)) {
+      start = history[..age - 1] + more
+      if more[0] == history[age - 1] or not can_add_up(start, history.size, history.sum()) {
+        continue
+      }
+
+      if cores.all(core => fits(start, core)) { wrong.add(more[0]) }
+    }
+
+    sinkings += wrong.size
+    if wrong.size > 0 { ages += 1 }
+  }
+
+  (ages, sinkings)
+}
+
+test "the setter takes the column that leaves the fewest ages open, and then sinkings" (seed: u16) {
+  var rng = random.new(seed)
+  island = random_atoll(edit rng, :medium)
+  history = island.history.map(sinking => Int(sinking))
+  var trials = List<Core>()
+  for column in 0..island.floors.size { trials.push(trial_core(edit rng, island, column, :medium)) }
+  rng.shuffle(edit trials)
+  cores = trials[..rng.below(3)].list()
+  best = trials.min_by(core => left_open(history, cores + [core])) else panic("no columns")
+  is_new = left_open(history, cores + [best]) != left_open(history, cores)
+  survey = Survey { ages: history.size, sea: history.sum(), cores }
+  expect most_telling(trials, survey, island, :medium) == if is_new { some(best) } else { none }
 }
 
 test "each core tells something new, and drilling stops once every age is settled" (seed: u16) {
