@@ -235,6 +235,7 @@ proof fn clashes_last(puzzle: Puzzle, start: [Sinking], longer: [Sinking], place
   require start.is_prefix_of(longer) and is_clash(puzzle, start, place)
   claim is_clash(puzzle, longer, place)
 
+  // The block at the place stays as it is, or else is added too late for its sample.
   growth.later_ages_only_add(puzzle.floors[place.column], longer, start)
 }
 
@@ -252,8 +253,9 @@ proof fn only_the_guess_clashes(puzzle: Puzzle, age: Size, sinking: Sinking, pla
     puzzle.drilled_at(place).age == age
   }
 
-  prove not is_clash(puzzle, puzzle.history, place)
   if is_clash(puzzle, known, place) { clashes_last(puzzle, known, puzzle.history, place) }
+
+  // The guess leaves the known rock as it was, and adds only its own.
   growth.later_ages_only_add(puzzle.floors[place.column], known + [sinking], known)
 }
 
@@ -286,7 +288,6 @@ proof fn lowest_mistake_can_be_mended(game: Game, place: Place) {
   claim can_mend(game, place, age)
 
   settled_rock_is_right(game, place)
-  prove game.can_change(place)
   spec floor = game.puzzle.floors[place.column]
   prove every at, label in game.stacks[place.column].ages {
     if game.label_at(place) != age and label is some(its) {
@@ -295,6 +296,5 @@ proof fn lowest_mistake_can_be_mended(game: Game, place: Place) {
   } by {
     spec other = Place { column: place.column, row: floor + at + 1 }
     settled_rock_is_right(game, other)
-    prove other.row >= place.row or not is_mistaken(game, other, age)
   }
 }

@@ -43,7 +43,6 @@ pub fn Notes.resume(self, take puzzle: Puzzle) -> Game {
   var game = Game(puzzle)
   places = puzzle.places()
   for done, place in places {
-    invariant identical(game.puzzle, puzzle) and every entry in game.log { entry is none }
     invariant every saved: Game {
       if identical(saved.puzzle, puzzle) and @are_of(saved) {
         is_part_of(game, saved)
@@ -63,9 +62,7 @@ pub fn Notes.resume(self, take puzzle: Puzzle) -> Game {
     }
   }
 
-  spec labeled = game
   for index, entry in @log {
-    invariant identical(game.puzzle, puzzle) and identical(game.stacks, labeled.stacks)
     invariant every at in index..game.log.size { game.log[at] is none }
     invariant every saved: Game {
       if identical(saved.puzzle, puzzle) and @are_of(saved) {
@@ -73,7 +70,6 @@ pub fn Notes.resume(self, take puzzle: Puzzle) -> Game {
       }
     }
 
-    prove if index < game.log.size { not game.has_right(index + 1) }
     if index < game.log.size and entry is some(sinking) {
       game.write_log(index + 1, Sinking.of(sinking))
     }

@@ -90,10 +90,6 @@ pub fn Puzzle.places(self) -> List<Place> {
 
   var places = List<Place>()
   for column, blocks in @columns {
-    invariant every place: Place {
-      places.has(place) == (place.column < column and @true_block(place) is not none)
-    }
-
     for position in 0..blocks.size {
       invariant every place: Place {
         places.has(place)

@@ -44,11 +44,6 @@ pub fn Stroke.extend(edit self, edit game: Game, to: Place?) -> Refusal? {
   end = try to
   var reported: Refusal? = none
   for place in line(from else end, end) {
-    invariant game.log == (old game).log
-    invariant every it: Place {
-      game.label_at(it) == (old game).label_at(it) or game.label_at(it) == @brush.label()
-    }
-
     refusal = @brush.apply(edit game, place)
     if refusal is some(:younger_below(_) | :older_above(_)) { reported = refusal }
   }

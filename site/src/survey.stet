@@ -80,6 +80,7 @@ pub proof fn misfits_last(start: [Sinking], longer: [Sinking], survey: Survey) {
   require start.is_prefix_of(longer)
   claim if fits_so_far(longer, survey) { fits_so_far(start, survey) }
 
+  // The sea never falls, and rises by at most `most_sinking` in an age.
   prove 0 <= sea_level(longer) - sea_level(start) <= most_sinking * (longer.size - start.size)
   prove every core in survey.cores {
     if fits_core(longer, core) { fits_core(start, core) }
