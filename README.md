@@ -42,32 +42,67 @@ that's what gives a lagoon.
 
 ## What's proved
 
-- Every column of a puzzle comes from one history, by the rules above. No rock is above the sea, and
-  an age's coral ends at the same height in every column (growth.stet, puzzle.stet).
-- Younger rock never lies under older rock, in the answer or in the player's labels (stack.stet).
-- A puzzle's cores agree with its answer, and no other history fits those cores and today's sea.
-  This is checked each time that a puzzle is made, and the check is proved never to pass a puzzle
-  that has two answers (survey.stet, puzzle.stet). What it means for a sample to match a block is
-  shared by the check and the claim, and is only tested.
-- A game counts as won just when every sinking and every block's age is right (game.stet).
-- Painting, erasing and logging never change a block that a core has dated, or spoil a settled age.
-  Finding a block's sample is only tested. Undo and Start over do go back past settled ages.
-- In a column that has no wrong label, an undated block is never refused its true age.
+The puzzle (growth.stet, survey.stet, puzzle.stet, setter.stet):
 
-A proof says nothing about a call that panics.
+- Every column comes from one history, by the rules above. No rock is above the sea, and an age's
+  coral ends at the same height in every column.
+- The cores agree with the answer, and each sample has a block to itself. No other history fits the
+  samples on the blocks and today's sea.
+- Given the ages before it, each wrong sinking can be ruled out from the cores and today's sea. That
+  takes no looking ahead on Easy, at most one age on Medium, and at most two on Hard.
+
+Those last two are checked each time that a puzzle is made, and the check is proved never to pass a
+puzzle that breaks them. That the setter finds one that passes is only tested.
+
+The game (stack.stet, game.stet, face.stet, stroke.stet, notes.stet):
+
+- Younger rock never lies under older rock, in the answer or in the player's labels.
+- A new game has just the cores' dates and an empty log. A block always shows what its core tells,
+  and no more than that and the player's label until its age is settled. The proof stops at the
+  block's `Face`, and drawing that is only tested.
+- Painting or erasing a block changes no other block, and not the log. It's refused just when
+  there's no block, a core has dated it, its age or the brush's is settled, or its column would be
+  out of order, and the reason that's given is true. Painting a block with the age that it has is
+  allowed, and changes nothing.
+- Logging writes just that age's entry, unless the age is settled.
+- None of those moves changes a core's date or spoils a settled age. Undo and Start over do go back
+  past settled ages.
+- In a column that has no wrong label, an undated block is never refused its true age.
+- A drag leaves no label but its brush's. Which blocks it crosses is only tested.
+- A game counts as won just when every sinking and every block's age is right.
+- A game's notes bring back all of its labels and its log. Storing them is only tested.
+
+The hints, whatever the labels and the log are (hints.stet):
+
+- There's a hint just when the game isn't won, and it never rules out the truth.
+- Its reason is true: the sum, the sample that clashes, the samples that stop every way of going on,
+  or a column's depth and just its wrong blocks. Putting that into words is only tested.
+- It takes up a wrong entry in the log, crosses out a new sinking, gives the only one left, or marks
+  blocks of which the lowest can be put right at once. That these steps add up to a win is only
+  tested.
+- Finding a hint always ends, and never runs out of reasons. That claim leaves out running out of
+  stack, and panics in four helpers whose sums could overflow on an absurdly deep island.
+
+The other claims say nothing about a call that panics. The claims and the code share `shallow`,
+`most_sinking` and the sum in `sea_level`, which are tested against a model that has its own.
 
 ## What's only tested
 
-- That the setter finds a puzzle, and that it's an atoll. A test sets all 2,997, and nine of them are
-  also solved by trying every history with a separate model.
-- That the setter favors telling columns, and that a new game shows the cores' dates.
-- The hints. Following them alone solves 36 atolls, and a sample of their sentences is read back.
-- Saving, damaged saves, and two tabs on one atoll.
-- All that the page draws and does: the mouse, touch and keys, Undo, the sea lines, the replay and
-  fitting a phone. The picture from the air is an impression, which is blended from the section.
+- That the setter finds a puzzle, that it's an atoll, and that its cores stand apart. A test sets all
+  2,997, and nine of them are also solved by trying every history with the model (model.tests).
+- That the setter favors telling columns. On Medium, its choice is compared with the model's.
+- The hints' sentences. On generated atolls with scribbled labels and a random log, a test reads each
+  one, checks it against the model, and does what it says until the game is won.
+- Saving, old and damaged saves, Undo, Redo and two tabs on one atoll. Four random sessions are also
+  compared with a plain list of games.
+- All that the page draws and does: the cores on each level, the mouse, touch and keys, the sea
+  lines, the replay and fitting a phone. The picture from the air is an impression, which is blended
+  from the section.
 
 A number has to go on giving the same atoll, since saved games and links rely on that. Any change to
-island.stet, setter.stet or the levels' table is likely to break it, and a test pins one of each level.
+island.stet, setter.stet or the levels' table is likely to break it, so setter.tests pins the floors,
+history and samples of all 2,997, by a hash for each level. That test runs as native code. After a
+change of toolchain, run it as the page's JavaScript too, with `stet test --js site/src/setter.tests`.
 
 ## The code
 
@@ -75,7 +110,7 @@ It's all in site/src.
 
 | Part | Files |
 |-|-|
-| Rules | growth, survey, puzzle, stack, game |
+| Rules | growth, survey, puzzle, stack, game, face |
 | Setting puzzles | level, island, setter |
 | Other plain functions | hints, words, stroke, cursor, commands, notes, sea_marks, layout, contours |
 | State | play, replay, voyage |
