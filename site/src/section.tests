@@ -23,6 +23,16 @@ test "a fast drag dates every block on its way, skips a core's dates, and is one
   expect labels(tab, "B4 C4 D4 H4") == "3 4 3 3" and tab.is_disabled("Redo")
 }
 
+test "a fast drag that overshoots the left edge dates every block on its way" {
+  tab = open_tab("/")
+  tab.click("Paint age 3")
+  point_at(tab, "F0")
+  tab.pointer_down()
+  tab.point_at(css("#section"), -20.0, 17.0)
+  tab.pointer_up()
+  expect labels(tab, "A0 E0 F0 G0") == "3 3 3 -"
+}
+
 test "a drag that starts on a block of the brush's age keeps that block" {
   tab = open_tab("/")
   tab.click(block("B1"))
