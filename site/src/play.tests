@@ -2,7 +2,7 @@ import json
 import random
 import test_tabs { BrowserTab, css, open_blank_tab, open_tab }
 import ./examples { blocks_by_age, date_all, first_game, spot }
-import ./player { block }
+import ./player { block, expect_labels }
 
 type Step = paint | erase | log | hint | undo | redo | start_over | reload | log_in_other_tab
 
@@ -89,8 +89,7 @@ test "moves, Undo, Redo, reloads and a second tab agree with a plain list of gam
 }
 
 fn expect_to_show(tab: BrowserTab, game: Game) {
-  labels = game.stacks.flat_map(stack => stack.ages)
-  expect tab.texts(css(".block")) == labels.map(age => if age is some(it) { "{it}" } else { "" })
+  expect_labels(tab, game)
   expect tab.count(css(".log .settled")) == game.settled()
   for index, entry in game.log {
     pressed = tab.texts(css(".log .age-{index + 1} .amounts [aria-pressed=true]"))

@@ -1,6 +1,7 @@
 // Steps that the page tests share.
 import test_tabs { BrowserTab, css }
 import ./examples { blocks_by_age, spot }
+import ./game { Game }
 
 // The target for a block such as "C2".
 pub fn block(name: Str) -> Text { css("#block-{spot(name).column}-{spot(name).row}") }
@@ -9,6 +10,11 @@ pub fn block(name: Str) -> Text { css("#block-{spot(name).column}-{spot(name).ro
 pub fn labels(tab: BrowserTab, names: Str) -> Text {
   shown = names.words().list().map(name => tab.texts(block(name)).join(""))
   shown.map(text => if text.is_empty() { "-" } else { text }).join(" ")
+}
+
+pub fn expect_labels(tab: BrowserTab, game: Game) {
+  ages = game.stacks.flat_map(stack => stack.ages)
+  expect tab.texts(css(".block")) == ages.map(age => if age is some(it) { "{it}" } else { "" })
 }
 
 // Moves the mouse to the middle of a block, or of the water where one would be.

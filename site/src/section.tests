@@ -1,5 +1,6 @@
 import test_tabs { BrowserTab, css, open_blank_tab, open_tab }
-import ./player { block, drag_through, labels, middle, point_at, status }
+import ./examples { first_game, spot }
+import ./player { block, drag_through, expect_labels, labels, middle, point_at, status }
 
 with test_tabs
 
@@ -31,6 +32,36 @@ test "a fast drag that overshoots the left edge dates every block on its way" {
   tab.point_at(css("#section"), -20.0, 17.0)
   tab.pointer_up()
   expect labels(tab, "A0 E0 F0 G0") == "3 3 3 -"
+}
+
+// Each drag is one jump between a block and the scenery beyond an edge or a corner.
+test "a drag into or out of the section dates just the blocks in its way, in every direction" {
+  set_time_limit(2m)
+  is_inward = each(false, true)
+  tab = open_tab("/")
+  tab.click("Paint age 3")
+  for (across, up) in [(-1, 0), (1, 0), (0, -1), (0, 1), (-1, -1), (-1, 1), (1, -1), (1, 1)] {
+    for name in ["B2", "F0", "J1"] {
+      var expected = first_game()
+      var column: Int = spot(name).column, row = spot(name).row
+      var ends = [(column, row), (column, row)]
+      while 0 <= column <= 10 and -2 <= row <= 5 {
+        _ = expected.date(Place { column, row }, 3)
+        column += across
+        row += up
+      }
+
+      ends[if is_inward { 0 } else { 1 }] = (column, row)
+      for index, (end_column, end_row) in ends {
+        tab.point_at(css("#section"), F64(end_column * 40 + 20), F64(17 - end_row * 34))
+        if index == 0 { tab.pointer_down() }
+      }
+
+      tab.pointer_up()
+      expect_labels(tab, expected)
+      tab.press("ctrl+z")
+    }
+  }
 }
 
 test "a drag that starts on a block of the brush's age keeps that block" {
