@@ -9,6 +9,9 @@ const palm_height = 50
 const ruler_width = 32
 const tags_width = 42
 
+// No screen reaches this many squares from the section.
+const farthest = 10_000
+
 pub fn left_of(column: Int) -> Int { column * block_width }
 pub fn middle_of(column: Int) -> Int { left_of(column) + block_width / 2 }
 pub fn top_of(row: Int) -> Int { -row * block_height }
@@ -59,12 +62,18 @@ pub fn volcano_path(floors: [Int]) -> Text {
   path + "V{top_of(first - flank)}Z"
 }
 
-// The place under a point, which is given in fractions of the frame's width and height. It's none
-// to the left of the first column.
-pub fn Frame.place_at(self, across: F64, down: F64) -> Place? {
+// A square of the grid that the pointer moves over, which runs on past every edge of the section.
+pub data Square { column: Int, row: Int }
+
+// There are no places to the left of the first column.
+pub fn Square.place(self) -> Place? { Place { column: try Size.of(@column), row: @row } }
+
+// The square under a point, which is given in fractions of the frame's width and height.
+pub fn Frame.square_at(self, across: F64, down: F64) -> Square {
   x = F64(@left) + across * F64(@width)
   y = F64(@top) + down * F64(@height)
-  column = try (x / F64(block_width)).floor().to_int()
-  row = try (-y / F64(block_height)).ceil().to_int()
-  Place { column: try Size.of(column), row }
+  Square {
+    column: (x / F64(block_width)).floor().to_int_clamped(-farthest, farthest),
+    row: (-y / F64(block_height)).ceil().to_int_clamped(-farthest, farthest),
+  }
 }

@@ -4,6 +4,7 @@ import extra/undo
 import ./game { Game, Refusal }
 import ./growth { Sinking }
 import ./hints { next_hint }
+import ./layout { Square }
 import ./level { Atoll }
 import ./notes { Notes }
 import ./puzzle { Place }
@@ -67,7 +68,7 @@ pub helper play(atoll: Atoll) {
     record(before)
   }
 
-  pub fn begin_stroke(pointer: Int, place: Place?) {
+  pub fn begin_stroke(pointer: Int, square: Square) {
     // The blocks aren't where the pointer is during a replay, so a press only ends that.
     if @past.age is not none or @is_solved { return @past.show(none) }
 
@@ -75,14 +76,14 @@ pub helper play(atoll: Atoll) {
     if @stroke is some(stroke) and stroke.pointer != pointer { return }
     end_stroke(pointer)
     held = @brush
-    @stroke = Stroke { pointer, brush: held, before: @game, last: place }
-    report(if place is some(start) { held.apply(edit @game, start) } else { none })
+    @stroke = Stroke { pointer, brush: held, before: @game, last: square }
+    report(if square.place() is some(start) { held.apply(edit @game, start) } else { none })
   }
 
-  pub fn extend_stroke(pointer: Int, place: Place?) {
+  pub fn extend_stroke(pointer: Int, square: Square) {
     var moved = @stroke else return
-    if moved.pointer != pointer or moved.last == place { return }
-    refusal = moved.extend(edit @game, place)
+    if moved.pointer != pointer or moved.last == square { return }
+    refusal = moved.extend(edit @game, square)
     @stroke = moved
     if refusal is not none { report(refusal) }
   }

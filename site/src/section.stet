@@ -3,9 +3,9 @@ import ./blocks { BlockView, Casing, Cursor, Marker, block_id }
 import ./cursor
 import ./face { Face }
 import ./growth { sea_level, shallow, top }
-import ./layout { block_height, column_name, left_of, lowest_floor, middle_of, top_of }
+import ./layout { Square, block_height, column_name, left_of, lowest_floor, middle_of, top_of }
 import ./play { play }
-import ./puzzle { Place, Puzzle }
+import ./puzzle { Puzzle }
 import ./scenery { Greenery, Ocean, Rig, Volcano }
 import ./sea_lines { SeaLines }
 
@@ -16,8 +16,8 @@ pub view Section(session: play) {
   live puzzle = session.game.puzzle
   live frame = layout.frame(@puzzle)
 
-  fn place_under(pointer: PointerEvent) -> Place? {
-    @frame.place_at(pointer.x / pointer.width, pointer.y / pointer.height)
+  fn square_under(pointer: PointerEvent) -> Square {
+    @frame.square_at(pointer.x / pointer.width, pointer.y / pointer.height)
   }
 
   fn press(key: KeyEvent) {
@@ -39,7 +39,7 @@ pub view Section(session: play) {
 
   fn touch(pointer: PointerEvent) {
     @is_using_keys = false
-    if pointer.button == 0 { session.begin_stroke(pointer.id, place_under(pointer)) }
+    if pointer.button == 0 { session.begin_stroke(pointer.id, square_under(pointer)) }
   }
 
   <div class="stage">
@@ -56,7 +56,7 @@ pub view Section(session: play) {
       on.keyup={if event.key == "Tab" { @is_using_keys = true }}
       on.blur={@is_using_keys = false}
       on.pointerdown={touch(event)}
-      on.pointermove={session.extend_stroke(event.id, place_under(event))}
+      on.pointermove={session.extend_stroke(event.id, square_under(event))}
       on.pointerup={session.end_stroke(event.id)}
       on.pointercancel={session.cancel_stroke(event.id)}
     >

@@ -46,7 +46,7 @@ test "a drag into or out of the section dates just the blocks in its way, in eve
       var column: Int = spot(name).column, row = spot(name).row
       var ends = [(column, row), (column, row)]
       while 0 <= column <= 10 and -2 <= row <= 5 {
-        _ = expected.date(Place { column, row }, 3)
+        _ = expected.date(puzzle.Place { column, row }, 3)
         column += across
         row += up
       }

@@ -1,5 +1,6 @@
 // One press or drag of the brush across the section.
 import ./game { Game, Refusal }
+import ./layout { Square }
 import ./puzzle { Place }
 
 pub type Brush = age(Int) | eraser
@@ -24,13 +25,13 @@ pub data Stroke {
   brush: Brush,
   // The game as it was, for Undo and for a stroke that's called off.
   before: Game,
-  last: Place?,
+  last: Square,
   has_moved: Bool = false,
 }
 
-// Paints as far as a place, which is none outside the section. A drag is expected to cross cores,
-// settled rock and water, so this only reports a block that would be out of order.
-pub fn Stroke.extend(edit self, edit game: Game, to: Place?) -> Refusal? {
+// Paints as far as a square. A drag is expected to cross cores, settled rock and water, so this
+// only reports a block that would be out of order.
+pub fn Stroke.extend(edit self, edit game: Game, to: Square) -> Refusal? {
   // A drag leaves the log alone, and no label but its brush's.
   claim @brush == old @brush and identical(@before, old @before)
   claim game.log == (old game).log
@@ -41,9 +42,9 @@ pub fn Stroke.extend(edit self, edit game: Game, to: Place?) -> Refusal? {
   if to == @last { return none }
   from = replace(edit @last, to)
   @has_moved = true
-  end = try to
   var reported: Refusal? = none
-  for place in line(from else end, end) {
+  for square in line(from, to) {
+    place = square.place() else continue
     refusal = @brush.apply(edit game, place)
     if refusal is some(:younger_below(_) | :older_above(_)) { reported = refusal }
   }
@@ -54,7 +55,7 @@ pub fn Stroke.extend(edit self, edit game: Game, to: Place?) -> Refusal? {
 // A tap on a block that already had the brush's age takes that age off.
 pub fn Stroke.finish(self, edit game: Game) -> Refusal? {
   claim if not @has_moved
-      and @last is some(tapped)
+      and @last.place() is some(tapped)
       and @brush is :age(age)
       and @before.label_at(tapped) == age {
     game.differs_only_at(tapped, old game) and (result is not none or game.label_at(tapped) is none)
@@ -62,17 +63,17 @@ pub fn Stroke.finish(self, edit game: Game) -> Refusal? {
     identical(game, old game)
   }
 
-  place = try @last
+  place = try @last.place()
   if @has_moved or @brush != :age(try @before.age_at(place)) { return none }
   game.erase(place)
 }
 
-// The places on a straight line, with both ends. A fast drag jumps several blocks at a time.
-fn line(from: Place, to: Place) -> List<Place> {
-  across = Int(to.column) - from.column
+// The squares on a straight line, with both ends. A fast drag jumps several blocks at a time.
+fn line(from: Square, to: Square) -> List<Square> {
+  across = to.column - from.column
   up = to.row - from.row
   steps = max(1, max(across.abs(), up.abs()))
-  List.filled_by(steps + 1, step => Place {
+  List.filled_by(steps + 1, step => Square {
     column: from.column + (2 * across * step + steps).floor_div(2 * steps),
     row: from.row + (2 * up * step + steps).floor_div(2 * steps),
   })
