@@ -101,6 +101,18 @@ test "the mouse paints nothing once it's let go, or with its other button" {
   expect labels(tab, "B1 B2 A0") == "1 - -"
 }
 
+// When a menu takes the release, as after a Mac's Ctrl-click, this is all that the page hears.
+fn miss_release(tab: BrowserTab) { tab.fire_event(css("#section"), "lostpointercapture") }
+
+test "the mouse stops painting when its release is missed" {
+  tab = open_tab("/")
+  point_at(tab, "B1")
+  tab.pointer_down()
+  miss_release(tab)
+  point_at(tab, "B4")
+  expect labels(tab, "B1 B2 B3 B4") == "1 - - -"
+}
+
 fn touch(tab: BrowserTab, name: Str, finger: Int) {
   (x, y) = middle(name)
   tab.finger_down(css("#section"), x, y, finger: finger)
