@@ -113,6 +113,34 @@ test "the mouse stops painting when its release is missed" {
   expect labels(tab, "B1 B2 B3 B4") == "1 - - -"
 }
 
+type Ending = release | missed_release | help | hint | eraser | other_brush
+
+test "however a drag ends, it paints no more, is saved, and is one step to undo" {
+  set_time_limit(2m)
+  tab = open_tab("/")
+  other = open_tab("/")
+  point_at(tab, "B1")
+  tab.pointer_down()
+  point_at(tab, "B2")
+  match each(Ending.all) {
+    :release => tab.pointer_up()
+    :missed_release => miss_release(tab)
+    :help => {
+      tab.press("?")
+      tab.pointer_up()
+      tab.press("escape")
+    }
+    :hint => tab.press("h")
+    :eraser => tab.press("e")
+    :other_brush => tab.press("2")
+  }
+
+  point_at(tab, "B4")
+  expect labels(tab, "B1 B2 B3 B4") == "1 1 - -" and labels(other, "B1 B2 B3 B4") == "1 1 - -"
+  tab.press("ctrl+z")
+  expect labels(tab, "B1 B2") == "- -" and tab.is_disabled("Undo")
+}
+
 fn touch(tab: BrowserTab, name: Str, finger: Int) {
   (x, y) = middle(name)
   tab.finger_down(css("#section"), x, y, finger: finger)
