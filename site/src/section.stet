@@ -58,6 +58,8 @@ pub view Section(session: play) {
       on.pointerdown={touch(event)}
       on.pointermove={session.extend_stroke(event.id, square_under(event))}
       on.pointerup={session.end_stroke(event.id)}
+      // If something such as a menu takes the release, the pointer is lost with no pointerup.
+      on.lostpointercapture={if event.target_is_self { session.end_stroke(event.id) }}
       on.pointercancel={session.cancel_stroke(event.id)}
     >
       zoom = if session.past.age is none { 1.0 } else { layout.zoom_for_summit(@puzzle) }
