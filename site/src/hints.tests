@@ -89,3 +89,12 @@ test "a hint looks ahead when it has to, and knows when the log can't add up" wi
   tab.click("Age 4 sank 1")
   expect hint(tab).ends_with("The log could then never add up to 5 blocks.")
 }
+
+test "a hint stays while the player picks up the eraser to follow it" with test_tabs {
+  tab = open_tab("/")
+  tab.click("Age 1 sank 2")
+  tab.click(block("A-1"))
+  given = hint(tab)
+  tab.click("Erase")
+  expect status(tab) == given and is_marked(tab, "A-2 A-1")
+}
