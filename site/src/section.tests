@@ -183,6 +183,71 @@ test "a pinch paints nothing" {
   expect labels(tab, "E0 G0 J0 K0") == "- - - -"
 }
 
+type Deed =
+  | brush
+  | eraser
+  | water
+  | core
+  | pinch
+  | cancel
+  | cursor
+  | empty_redo
+  | paint
+  | log
+  | undo
+  | start_over
+  | other_tab
+
+test "a hint and its marks stay until the labels or the log change, whatever the player does" {
+  set_time_limit(3m)
+  tab = open_touch_screen()
+  other = open_tab("/")
+  for deed in Deed.all {
+    tab.click("Start over")
+    tab.click("Age 1 sank 2")
+    tab.click(block("A-1"))
+    tab.click("Hint")
+    hint = status(tab)
+    work = work_shown(tab)
+    match deed {
+      :brush => tab.click("Paint age 2")
+      :eraser => tab.click("Erase")
+      :water => drag_through(tab, "F4")
+      :core => {
+        // The refusal takes the hint's place until the next press.
+        tab.click(block("C3"))
+        drag_through(tab, "F4")
+      }
+      :pinch => {
+        touch(tab, "C3", 1)
+        touch(tab, "G0", 2)
+        slide(tab, "K0", 2)
+        for finger in 1..=2 { tab.finger_up(finger: finger) }
+      }
+      :cancel => {
+        touch(tab, "B1", 1)
+        tab.cancel_touch()
+      }
+      :cursor => {
+        tab.focus(css("#section"))
+        tab.press("right")
+      }
+      :empty_redo => tab.press("ctrl+shift+z")
+      :paint => tab.click(block("B1"))
+      :log => tab.click("Age 2 sank 1")
+      :undo => tab.click("Undo")
+      :start_over => tab.click("Start over")
+      :other_tab => other.click("Age 2 sank 1")
+    }
+
+    has_moved = work_shown(tab) != work
+    expect (deed, status(tab) == hint, tab.count(css(".marker")))
+      == (deed, not has_moved, if has_moved { 0 } else { 2 })
+  }
+}
+
+fn work_shown(tab: BrowserTab) -> List<Text> { tab.texts(css(".block, .total")) }
+
 fn press_all(tab: BrowserTab, keys: Str) {
   for key in keys.words() { tab.press(key) }
 }
