@@ -20,7 +20,11 @@ pub helper play(atoll: Atoll) {
 
   pub var game = @saved.value.resume(setter.set(atoll))
   pub var is_erasing = false
-  pub var notice: Notice? = none
+
+  // A hint lasts until the next move, and a refusal covers it until the next press of any kind.
+  pub live notice: Notice? = @refusal else @hint
+  var hint: Notice? = none
+  var refusal: Notice? = none
 
   // The sinkings that hints have ruled out, by age.
   pub var crossed_out = Map<Int, List<Sinking>>()
@@ -83,20 +87,22 @@ pub helper play(atoll: Atoll) {
   pub fn extend_stroke(pointer: Int, square: Square) {
     var moved = @stroke else return
     if moved.pointer != pointer or moved.last == square { return }
-    refusal = moved.extend(edit @game, square)
+    reason = moved.extend(edit @game, square)
     @stroke = moved
-    if refusal is not none { report(refusal) }
+    if reason is not none { report(reason) }
   }
 
   pub fn end_stroke(pointer: Int) {
     ended = take_stroke(pointer) else return
-    if ended.finish(edit @game) is some(refusal) { report(refusal) }
+    if ended.finish(edit @game) is some(reason) { report(reason) }
     record(ended.before)
   }
 
   // The browser has taken the gesture for itself, as it does to scroll.
   pub fn cancel_stroke(pointer: Int) {
-    if take_stroke(pointer) is some(canceled) { @game = canceled.before }
+    canceled = take_stroke(pointer) else return
+    @game = canceled.before
+    @refusal = none
   }
 
   // Paints or erases one block, as the keyboard does.
@@ -113,10 +119,10 @@ pub helper play(atoll: Atoll) {
   pub fn give_hint() {
     interrupt()
     open_age = @settled + 1
-    hint = next_hint(@game, @crossed_out.get(open_age) else []) else return
-    if hint is :rule_out(sinking, _) { @crossed_out.get_or_insert(open_age, []).push(sinking) }
+    found = next_hint(@game, @crossed_out.get(open_age) else []) else return
+    if found is :rule_out(sinking, _) { @crossed_out.get_or_insert(open_age, []).push(sinking) }
     choose_age(open_age)
-    @notice = Notice { text: words.about_hint(hint, @game), places: hint.places() }
+    @hint = Notice { text: words.about_hint(found, @game), places: found.places() }
   }
 
   pub fn go_back() {
@@ -132,6 +138,7 @@ pub helper play(atoll: Atoll) {
   pub fn start_over() {
     choose_age(1)
     @crossed_out.clear()
+    @hint = none
     record(replace(edit @game, Game(@game.puzzle)))
   }
 
@@ -143,7 +150,7 @@ pub helper play(atoll: Atoll) {
   fn interrupt() {
     @past.show(none)
     if @stroke.take() is some(ended) { record(ended.before) }
-    @notice = none
+    @refusal = none
   }
 
   fn record(before: Game) {
@@ -156,6 +163,7 @@ pub helper play(atoll: Atoll) {
   }
 
   fn save() {
+    @hint = none
     @saved.set(Notes.of(@game))
     if @is_solved { voyage.mark_solved(atoll) }
   }
@@ -164,11 +172,12 @@ pub helper play(atoll: Atoll) {
   fn follow_other_tab() {
     @game = @saved.value.resume(@game.puzzle)
     @stroke = none
+    @hint = none
     interrupt()
     @history.clear()
   }
 
-  fn report(refusal: Refusal?) {
-    @notice = if refusal is some(reason) { words.refusal_notice(reason) } else { none }
+  fn report(reason: Refusal?) {
+    @refusal = if reason is some(it) { words.refusal_notice(it) } else { none }
   }
 }
