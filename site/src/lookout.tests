@@ -1,5 +1,9 @@
-import test_tabs { BrowserTab, css, open_tab, wait }
+import json
+import test_tabs { BrowserTab, css, open_blank_tab, open_tab, wait }
+import ./examples { date_all, first_game }
 import ./player { block, labels, point_at, settle, status }
+import ./growth
+import ./notes
 
 with test_tabs
 
@@ -79,4 +83,28 @@ test "starting over just after a win calls off its replay" {
   tab.click("Start over")
   wait(3s)
   expect tab.count(css(".block")) == 44 and status(tab).starts_with("Date every block")
+}
+
+// Paints the last block of the first atoll, and keeps the button down.
+fn win_and_hold() -> BrowserTab {
+  var game = first_game()
+  for age in 1..=3 { examples.settle(edit game, age) }
+  game.write_log(4, growth.Sinking(2))
+  date_all(edit game, "A1 B4 B5 C5 D4 D5 E2 F1 G2 H4 H5 I5 J2", 4)
+  tab = open_blank_tab()
+  tab.store(:local, "notes/easy-1", json.encode(notes.Notes.of(game)))
+  tab.visit("/")
+  tab.set_frame_rate(4)
+  point_at(tab, "K1")
+  tab.pointer_down()
+  expect status(tab).starts_with("Every block is dated!")
+  tab
+}
+
+test "undoing a winning drag before it's let go starts no replay" {
+  tab = win_and_hold()
+  tab.press("ctrl+z")
+  tab.pointer_up()
+  wait(3s)
+  expect tab.count(css(".block")) == 44 and status(tab).starts_with("Age 3 is settled.")
 }
