@@ -108,3 +108,20 @@ test "undoing a winning drag before it's let go starts no replay" {
   wait(3s)
   expect tab.count(css(".block")) == 44 and status(tab).starts_with("Age 3 is settled.")
 }
+
+test "a key has the same effect on a win whether or not the last drag has been let go" {
+  set_time_limit(2m)
+  key = each("ctrl+z", "ctrl+shift+z", "e", "h", "2", "space", "left")
+  var outcomes = List<Text>()
+  for is_let_go in [true, false] {
+    tab = win_and_hold()
+    if is_let_go { tab.pointer_up() }
+    tab.press(key)
+    if not is_let_go { tab.pointer_up() }
+    wait(3s)
+    outcomes.push(status(tab))
+    tab.close()
+  }
+
+  expect outcomes[1] == outcomes[0]
+}
