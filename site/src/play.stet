@@ -146,10 +146,11 @@ pub helper play(atoll: Atoll) {
     if @stroke?.pointer == pointer { @stroke.take() } else { none }
   }
 
-  // Any other move ends a replay, and a stroke that's under way, which keeps what it has painted.
+  // Any other move ends a stroke that's under way, which keeps what it has painted. Then it ends
+  // any replay, even one that the stroke has just won.
   fn interrupt() {
-    @past.show(none)
     if @stroke.take() is some(ended) { record(ended.before) }
+    @past.show(none)
     @refusal = none
   }
 
