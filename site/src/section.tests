@@ -266,6 +266,13 @@ test "the keyboard picks a brush, moves over the blocks, paints, erases and undo
   expect labels(tab, "B1 B2 C2") == "1 1 -"
 }
 
+test "the cursor comes back with the focus when the help is closed" {
+  tab = open_tab("/")
+  tab.focus(css("#section"))
+  press_all(tab, "right ? escape")
+  expect tab.is_focused(css("#section")) and tab.count(css(".cursor")) == 1
+}
+
 test "Undo in the middle of a drag takes back that drag, and ends it" {
   tab = open_tab("/")
   tab.click(block("A-2"))
