@@ -1,4 +1,4 @@
-import test_tabs { BrowserTab, css, open_blank_tab, open_tab }
+import test_tabs { BrowserTab, css, open_blank_tab, open_tab, role }
 import ./examples { first_game, spot }
 import ./player { block, drag_through, expect_labels, labels, middle, point_at, status }
 
@@ -271,6 +271,21 @@ test "the cursor comes back with the focus when the help is closed" {
   tab.focus(css("#section"))
   press_all(tab, "right ? escape")
   expect tab.is_focused(css("#section")) and tab.count(css(".cursor")) == 1
+}
+
+test "for a player with only keys, the cursor shows just when the section has the focus" {
+  set_time_limit(2m)
+  moves = ["tab", "shift+tab", "? escape", "right", "h"]
+  tab = open_tab("/")
+  for first in moves {
+    for second in moves {
+      tab.focus(role(:link, "Next atoll"))
+      for move in ["tab", first, second] {
+        press_all(tab, move)
+        expect tab.count(css(".cursor")) == if tab.is_focused(css("#section")) { 1 } else { 0 }
+      }
+    }
+  }
 }
 
 test "Undo in the middle of a drag takes back that drag, and ends it" {
