@@ -12,6 +12,7 @@ import ./sea_lines { SeaLines }
 pub view Section(session: play) {
   var place = cursor.first_place(session.game.puzzle)
   var is_using_keys = false
+  var has_focus = false
 
   live puzzle = session.game.puzzle
   live frame = layout.frame(@puzzle)
@@ -54,7 +55,8 @@ pub view Section(session: play) {
       tabindex="0"
       on.keydown={press(event)}
       on.keyup={if event.key == "Tab" { @is_using_keys = true }}
-      on.blur={@is_using_keys = false}
+      on.focus={@has_focus = true}
+      on.blur={@has_focus = false}
       on.pointerdown={touch(event)}
       on.pointermove={session.extend_stroke(event.id, square_under(event))}
       on.pointerup={session.end_stroke(event.id)}
@@ -69,7 +71,7 @@ pub view Section(session: play) {
           <Ocean width={left_of(@puzzle.floors.size)}/>
         </g>
         <Island session={session}/>
-        if @is_using_keys and session.past.age is none { <Cursor place={@place}/> }
+        if @has_focus and @is_using_keys and session.past.age is none { <Cursor place={@place}/> }
       </g>
     </svg>
   </div>
