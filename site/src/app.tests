@@ -32,6 +32,14 @@ test "a bare or mistaken address opens the atoll that was played last" {
   expect again.title() == "Medium no. 7 · Cores From an Atoll"
 }
 
+test "a reload keeps the atoll that's being played, though another was opened meanwhile" {
+  tab = open_tab("/")
+  open_tab("/?atoll=hard-3").close()
+  tab.click("Age 1 sank 2")
+  tab.reload()
+  expect tab.title() == "Easy no. 1 · Cores From an Atoll"
+}
+
 test "each atoll keeps its own work, through a reload and a trip to another" {
   tab = open_tab("/")
   tab.click("Age 2 sank 1")
