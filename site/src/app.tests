@@ -40,6 +40,18 @@ test "a reload keeps the atoll that's being played, though another was opened me
   expect tab.title() == "Easy no. 1 · Cores From an Atoll"
 }
 
+test "every kind of move makes its atoll the last one played" {
+  set_time_limit(2m)
+  tab = open_tab("/?atoll=easy-1")
+  for move in [block("B1"), "Age 1 sank 2", "Undo", "Redo", "Start over"] {
+    other = open_tab("/?atoll=easy-2")
+    tab.click(move)
+    other.visit("/")
+    expect other.title() == tab.title()
+    other.close()
+  }
+}
+
 test "each atoll keeps its own work, through a reload and a trip to another" {
   tab = open_tab("/")
   tab.click("Age 2 sank 1")
