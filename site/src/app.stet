@@ -1,4 +1,4 @@
-// The page, which shows the atoll that its address names, or else the last one that was played.
+// The page, which shows the atoll that its address names, or else the last one opened or played.
 import router
 import widgets/shortcuts
 import widgets/tooltips

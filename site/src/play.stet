@@ -166,6 +166,7 @@ pub helper play(atoll: Atoll) {
   fn save() {
     @hint = none
     @saved.set(Notes.of(@game))
+    voyage.visit(atoll)
     if @is_solved { voyage.mark_solved(atoll) }
   }
 
