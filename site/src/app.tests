@@ -141,6 +141,12 @@ test "the largest atoll fits a phone, and its whole log fits a small laptop" {
   expect log.y + log.height <= 680.0
 }
 
+test "the way to the next atoll fits the narrowest phone" {
+  tab = open_tab("/?atoll=hard-912")
+  tab.resize(320, 568)
+  expect not tab.overflows_horizontally(css("html"))
+}
+
 test "the page survives random use" {
   set_time_limit(3m)
   tab = open_tab("/")
