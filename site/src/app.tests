@@ -147,6 +147,18 @@ test "the way to the next atoll fits the narrowest phone" {
   expect not tab.overflows_horizontally(css("html"))
 }
 
+test "no level is wider than the window, at either side of each change of layout" {
+  set_time_limit(2m)
+  code = "{each("easy", "medium", "hard")}-912"
+  tab = open_blank_tab()
+  tab.store(:local, "voyage", `{"solved":["easy-912","medium-912","hard-912"],"last":""}`)
+  tab.visit("/?atoll={code}")
+  for width in [320, 340, 360, 390, 560, 561, 860, 861, 1120, 1121, 2560] {
+    tab.resize(width, 700)
+    expect not tab.overflows_horizontally(css("html"))
+  }
+}
+
 test "the page survives random use" {
   set_time_limit(3m)
   tab = open_tab("/")
