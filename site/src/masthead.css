@@ -22,5 +22,6 @@ nav { gap: 12px }
 @media (max-width: 560px) {
   .masthead { padding-inline: 4px }
   h1 { font-size: 1.35rem }
-  nav { width: 100%; justify-content: space-between; gap: 0 }
+  nav { width: 100%; flex-wrap: wrap; justify-content: space-between; gap: 0 }
+  .levels a { padding-inline: 10px }
 }
