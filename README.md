@@ -6,7 +6,7 @@ out how far the island sank in each age, and date every block in the reef's cros
 It's a web page written in Stet, whose pages are experimental. It has only been tried in Chromium.
 
     stet run --watch    # serves it at http://127.0.0.1:8080, and needs Node 22.15 or later
-    stet test           # runs the tests, many of them in Chromium
+    stet test --scripts # runs the tests, many of them in Chromium
     stet prove          # proves the claims
     stet release        # writes the site to site/dist
 
@@ -101,8 +101,8 @@ The other claims say nothing about a call that panics. The claims and the code s
 
 A number has to go on giving the same atoll, since saved games and links rely on that. Any change to
 island.stet, setter.stet or the levels' table is likely to break it, so setter.tests pins the floors,
-history and samples of all 2,997, by a hash for each level. That test runs as native code. After a
-change of toolchain, run it as the page's JavaScript too, with `stet test --js site/src/setter.tests`.
+history and samples of all 2,997, by a hash for each level. That test runs as native code, and
+test/published_atolls.sh runs it again as the page's JavaScript.
 
 ## The code
 
