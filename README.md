@@ -10,6 +10,20 @@ It's a web page written in Stet, whose pages are experimental. It has only been 
     stet prove          # proves the claims
     stet release        # writes the site to site/dist
 
+## Open questions
+
+The brief doesn't settle these.
+
+- **Should Start over ask first?** It clears the atoll at one press. Undo brings the work back, but
+  not after a reload, a trip to another atoll or a move in another tab. It could ask, or keep the
+  last game.
+- **Should a bare address be filled in?** It opens the atoll that was last opened or played in any
+  tab, so a bookmark of it resumes. But after a reload, it can be another atoll than it was, and so
+  can Back to it. Writing `?atoll=` into it would mend that, and tie new bookmarks to one atoll.
+- **Is the browser's ordinary storage enough?** A browser that's killed can lose its last minute or so
+  of saves, and if two tabs save one atoll in the same instant, one's move is lost. Storage's
+  `:unsent` area would guard against the first.
+
 ## How to play
 
 1. Read the cores, which show the age of some blocks and whether some are coral or sand.
@@ -18,7 +32,8 @@ It's a web page written in Stet, whose pages are experimental. It has only been 
 
 Ages settle from the oldest, once their sinking and their blocks are right. The picture from the air
 then moves on, and Watch replays the story so far. Hint rules out one wrong sinking and says why, or
-explains a column that's painted wrongly. Press `?` for the keys.
+explains a column that's painted wrongly. It stays until the labels or the log change. Press `?` for
+the keys.
 
 Each level has 999 numbered atolls, with addresses such as `?atoll=hard-12`. Easy has four ages, and
 each can be deduced from those before it. Medium has six and Hard has eight, and to rule out a wrong
@@ -95,9 +110,9 @@ The other claims say nothing about a call that panics. The claims and the code s
   one, checks it against the model, and does what it says until the game is won.
 - Saving, old and damaged saves, Undo, Redo and two tabs on one atoll. Four random sessions are also
   compared with a plain list of games.
-- All that the page draws and does: the cores on each level, the mouse, touch and keys, the sea
-  lines, the replay and fitting a phone. The picture from the air is an impression, which is blended
-  from the section.
+- All that the page draws and does: the cores on each level, the mouse, touch and keys, how long a
+  hint stays, the sea lines, the replay and fitting windows from 320 pixels wide. The picture from
+  the air is an impression, which is blended from the section.
 
 A number has to go on giving the same atoll, since saved games and links rely on that. Any change to
 island.stet, setter.stet or the levels' table is likely to break it, so setter.tests pins the floors,
