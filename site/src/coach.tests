@@ -1,5 +1,6 @@
-import test_tabs { css, open_tab }
-import ./player { labels, settle, status }
+import test_tabs { BoundingBox, css, open_tab, role }
+import ./examples { date_all, first_game }
+import ./player { labels, open_saved, point_at, press_all, settle, status, work_shown }
 
 with test_tabs
 
@@ -31,4 +32,98 @@ test "Start over asks once there's work, Escape keeps it, and Clear it can be un
   expect labels(tab, "B1") == "-" and tab.texts(css(".total")) == ["0 of 5 blocks"]
   tab.click("Undo")
   expect status(tab).starts_with("Age 1 is settled.")
+}
+
+type Work = one_label | one_entry | solved
+type Slip = click | double_click | enter_twice | space_twice | held_enter
+
+test "no slip on Start over loses any kind of work" {
+  set_time_limit(3m)
+  var game = first_game()
+  match each(Work.all) {
+    :one_label => date_all(edit game, "K1", 4)
+    :one_entry => game.write_log(4, 0)
+    :solved => for age in 1..=4 { examples.settle(edit game, age) }
+  }
+
+  tab = open_saved(game)
+  work = work_shown(tab)
+  button = role(:button, "Start over")
+  for slip in Slip.all {
+    tab.focus(button)
+    match slip {
+      :click => tab.click(button)
+      :double_click => tab.double_click(button)
+      :enter_twice => press_all(tab, "enter enter")
+      :space_twice => press_all(tab, "space space")
+      :held_enter => {
+        tab.key_down("enter")
+        for _ in 0..3 { tab.key_repeat("enter") }
+        tab.key_up("enter")
+      }
+    }
+
+    tab.reload()
+    expect (slip, work_shown(tab)) == (slip, work)
+  }
+}
+
+test "a double tap on a phone clears nothing, though Clear it comes up under the finger" {
+  tab = open_tab("/")
+  tab.click("Age 1 sank 2")
+  tab.resize(360, 665)
+  button = tab.bounding_box("Start over")
+  for _ in 0..2 {
+    tab.finger_down(css("html"), button.x + 5.0, button.y + 15.0)
+    tab.finger_up()
+  }
+
+  expect tab.texts(css(".total")) == ["2 of 5 blocks"]
+  finger = BoundingBox { x: button.x + 5.0, y: button.y + 15.0, width: 1.0, height: 1.0 }
+  expect tab.bounding_box("Clear it").overlaps(finger)
+}
+
+test "no key or press changes the game behind the question, nor does a drag that was under way" {
+  set_time_limit(2m)
+  tab = open_tab("/")
+  tab.click("Age 2 sank 1")
+  point_at(tab, "B1")
+  tab.pointer_down()
+  tab.press_in("Start over", "enter")
+  expect tab.count(css("dialog")) == 1
+  work = work_shown(tab)
+  point_at(tab, "B3")
+  tab.pointer_up()
+
+  // A press beside the question lands over the section, and takes the focus off the answers.
+  for presses_beside in [false, true] {
+    if presses_beside {
+      tab.point_at(css("dialog"), -40.0, 40.0)
+      tab.pointer_down()
+      tab.pointer_up()
+    }
+
+    for key in "ctrl+z ctrl+shift+z h e 3 ? delete shift+up".words() {
+      tab.press(key)
+      expect (key, work_shown(tab), tab.count(css("dialog"))) == (key, work, 1)
+    }
+  }
+
+  tab.click("Keep playing")
+  expect work_shown(tab) == work and labels(tab, "B1 B2 B3") == "2 - -"
+  expect tab.attribute("Paint age 2", "aria-pressed") == "true"
+  expect tab.count(css(".marker")) == 0
+}
+
+test "a change from another tab withdraws the question" {
+  tab = open_tab("/")
+  other = open_tab("/")
+  tab.click("Age 1 sank 2")
+  tab.click("Start over")
+  expect tab.count(css("dialog")) == 1
+  other.click("Age 2 sank 1")
+  expect tab.count(css("dialog")) == 0 and tab.texts(css(".total")) == ["3 of 5 blocks"]
+  tab.click("Start over")
+  tab.click("Clear it")
+  expect other.texts(css(".total")) == ["0 of 5 blocks"]
 }

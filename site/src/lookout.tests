@@ -1,9 +1,7 @@
-import json
-import test_tabs { BrowserTab, css, open_blank_tab, open_tab, wait }
+import test_tabs { BrowserTab, css, open_tab, wait }
 import ./examples { date_all, first_game }
-import ./player { block, labels, point_at, settle, status }
+import ./player { block, labels, open_saved, point_at, settle, status }
 import ./growth
-import ./notes
 
 with test_tabs
 
@@ -91,9 +89,7 @@ fn win_and_hold() -> BrowserTab {
   for age in 1..=3 { examples.settle(edit game, age) }
   game.write_log(4, growth.Sinking(2))
   date_all(edit game, "A1 B4 B5 C5 D4 D5 E2 F1 G2 H4 H5 I5 J2", 4)
-  tab = open_blank_tab()
-  tab.store(:local, "notes/easy-1", json.encode(notes.Notes.of(game)))
-  tab.visit("/")
+  tab = open_saved(game)
   tab.set_frame_rate(4)
   point_at(tab, "K1")
   tab.pointer_down()

@@ -1,8 +1,7 @@
-import json
 import random
-import test_tabs { BrowserTab, css, open_blank_tab, open_tab }
+import test_tabs { BrowserTab, css, open_tab }
 import ./examples { blocks_by_age, date_all, first_game, spot }
-import ./player { block, expect_labels }
+import ./player { block, expect_labels, open_saved }
 
 type Step = paint | erase | log | hint | undo | redo | start_over | reload | log_in_other_tab
 
@@ -22,9 +21,7 @@ test "moves, Undo, Redo, reloads and a second tab agree with a plain list of gam
   var rng = random.new(each(1..=4))
   var model = Model { game: first_game() }
   date_all(edit model.game, blocks_by_age[0], 1)
-  tab = open_blank_tab()
-  tab.store(:local, "notes/easy-1", json.encode(Notes.of(model.game)))
-  tab.visit("/")
+  tab = open_saved(model.game)
   other = open_tab("/")
   steps: List<Step> = [:paint, :paint, :log, :log, :undo, :undo, :undo, :redo, :redo] + Step.all
   for _ in 0..40 {

@@ -1,7 +1,17 @@
 // Steps that the page tests share.
-import test_tabs { BrowserTab, css }
+import json
+import test_tabs { BrowserTab, css, open_blank_tab }
 import ./examples { blocks_by_age, spot }
 import ./game { Game }
+import ./notes { Notes }
+
+// Opens the first atoll with a game that was saved earlier.
+pub fn open_saved(game: Game) -> BrowserTab {
+  tab = open_blank_tab()
+  tab.store(:local, "notes/easy-1", json.encode(Notes.of(game)))
+  tab.visit("/")
+  tab
+}
 
 // The target for a block such as "C2".
 pub fn block(name: Str) -> Text { css("#block-{spot(name).column}-{spot(name).row}") }
@@ -10,6 +20,11 @@ pub fn block(name: Str) -> Text { css("#block-{spot(name).column}-{spot(name).ro
 pub fn labels(tab: BrowserTab, names: Str) -> Text {
   shown = names.words().list().map(name => tab.texts(block(name)).join(""))
   shown.map(text => if text.is_empty() { "-" } else { text }).join(" ")
+}
+
+// Every label, and every entry in the log.
+pub fn work_shown(tab: BrowserTab) -> List<Text> {
+  tab.texts(css(".block, .total, .amounts [aria-pressed=true]"))
 }
 
 pub fn expect_labels(tab: BrowserTab, game: Game) {
@@ -34,6 +49,10 @@ pub fn drag_through(tab: BrowserTab, names: Str) {
   }
 
   tab.pointer_up()
+}
+
+pub fn press_all(tab: BrowserTab, keys: Str) {
+  for key in keys.words() { tab.press(key) }
 }
 
 pub fn status(tab: BrowserTab) -> Text { tab.texts(css(".coach [role=status]")).join(" ") }

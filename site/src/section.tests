@@ -1,6 +1,6 @@
 import test_tabs { BrowserTab, css, open_blank_tab, open_tab, role }
 import ./examples { first_game, spot }
-import ./player { block, drag_through, expect_labels, labels, middle, point_at, status }
+import ./player { block, drag_through, expect_labels, labels, middle, point_at, press_all, status, work_shown }
 
 with test_tabs
 
@@ -244,12 +244,6 @@ test "a hint and its marks stay until the labels or the log change, whatever the
     expect (deed, status(tab) == hint, tab.count(css(".marker")))
       == (deed, not has_moved, if has_moved { 0 } else { 2 })
   }
-}
-
-fn work_shown(tab: BrowserTab) -> List<Text> { tab.texts(css(".block, .total")) }
-
-fn press_all(tab: BrowserTab, keys: Str) {
-  for key in keys.words() { tab.press(key) }
 }
 
 test "the keyboard picks a brush, moves over the blocks, paints, erases and undoes" {
