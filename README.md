@@ -14,9 +14,6 @@ It's a web page written in Stet, whose pages are experimental. It has only been 
 
 The brief doesn't settle these.
 
-- **Should Start over ask first?** It clears the atoll at one press. Undo brings the work back, but
-  not after a reload, a trip to another atoll or a move in another tab. It could ask, or keep the
-  last game.
 - **Should a bare address be filled in?** It opens the atoll that was last opened or played in any
   tab, so a bookmark of it resumes. But after a reload, it can be another atoll than it was, and so
   can Back to it. Writing `?atoll=` into it would mend that, and tie new bookmarks to one atoll.
@@ -34,6 +31,11 @@ Ages settle from the oldest, once their sinking and their blocks are right. The 
 then moves on, and Watch replays the story so far. Hint rules out one wrong sinking and says why, or
 explains a column that's painted wrongly. It stays until the labels or the log change. Press `?` for
 the keys.
+
+Start over asks first whenever there's a label of yours or an entry in the log, so that one slip
+can't clear your work. Nothing changes the game while it asks, but for a change to this atoll from
+another tab, which withdraws the question. Clear it is a step like any other, which Undo takes back
+and Redo repeats without asking.
 
 Each level has 999 numbered atolls, with addresses such as `?atoll=hard-12`. Easy has four ages, and
 each can be deduced from those before it. Medium has six and Hard has eight, and to rule out a wrong
@@ -86,6 +88,9 @@ The game (stack.stet, game.stet, face.stet, stroke.stet, notes.stet):
 - A drag leaves no label but its brush's. Which blocks it crosses is only tested.
 - A game counts as won just when every sinking and every block's age is right.
 - A game's notes bring back all of its labels and its log. Storing them is only tested.
+- A game counts as having work just when it has an entry in the log or a label that no core gave,
+  and Start over only clears after it has found no work or been told yes (app.stet). That the
+  question holds off keys, drags and double taps, and goes at another tab's change, is only tested.
 
 The hints, whatever the labels and the log are (hints.stet):
 

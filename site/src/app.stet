@@ -1,9 +1,11 @@
 // The page, which shows the atoll that its address names, or else the last one opened or played.
 import router
+import widgets/dialog
 import widgets/shortcuts
 import widgets/tooltips
 import ./coach { Coach }
 import ./commands { Action }
+import ./game { Game }
 import ./help { HelpDialog, RulesCard }
 import ./level { Atoll }
 import ./log_panel { LogPanel }
@@ -12,6 +14,9 @@ import ./masthead { Masthead }
 import ./play { play }
 import ./section { Section }
 import ./voyage
+
+// Start over only clears work when the player has agreed to that.
+claim before play.play.clear() { Game.has_work returned false or dialog.confirm returned true }
 
 view Page() {
   // This is read once, so that another tab's travels don't move this one.
@@ -55,6 +60,7 @@ view AtollPage(atoll: Atoll) {
       </div>
     </main>
     if @is_helping { <HelpDialog on.close={@is_helping = false}/> }
+    <dialog.ConfirmDialog/>
     <tooltips.Tooltips/>
   </div>
 }

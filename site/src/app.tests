@@ -1,5 +1,5 @@
 import test_tabs { css, open_blank_tab, open_tab, role }
-import ./player { block, drag_through, labels, point_at, settle, status }
+import ./player { block, drag_through, labels, point_at, settle, start_over, status }
 
 with test_tabs
 
@@ -46,6 +46,7 @@ test "every kind of move makes its atoll the last one played" {
   for move in [block("B1"), "Age 1 sank 2", "Undo", "Redo", "Start over"] {
     other = open_tab("/?atoll=easy-2")
     tab.click(move)
+    if move == "Start over" { tab.click("Clear it") }
     other.visit("/")
     expect other.title() == tab.title()
     other.close()
@@ -68,7 +69,7 @@ test "starting over clears the work, and can be undone" {
   settle(tab, 1)
   tab.click("Hint")
   expect tab.count(css(".crossed-out")) == 1
-  tab.click("Start over")
+  start_over(tab)
   expect tab.count(css(".crossed-out")) == 0
   expect labels(tab, "B1 I2") == "- 1" and tab.texts(css(".total")) == ["0 of 5 blocks"]
   tab.click("Undo")

@@ -1,6 +1,6 @@
-import test_tabs { BoundingBox, css, open_tab, role }
+import test_tabs { css, open_tab, role, wait }
 import ./examples { date_all, first_game }
-import ./player { labels, open_saved, point_at, press_all, settle, status, work_shown }
+import ./player { labels, open_saved, point_at, press_all, settle, start_over, status, work_shown }
 
 with test_tabs
 
@@ -27,8 +27,7 @@ test "Start over asks once there's work, Escape keeps it, and Clear it can be un
   expect tab.count(css("dialog")) == 0
   tab.reload()
   expect status(tab).starts_with("Age 1 is settled.")
-  tab.click("Start over")
-  tab.click("Clear it")
+  start_over(tab)
   expect labels(tab, "B1") == "-" and tab.texts(css(".total")) == ["0 of 5 blocks"]
   tab.click("Undo")
   expect status(tab).starts_with("Age 1 is settled.")
@@ -73,14 +72,15 @@ test "a double tap on a phone clears nothing, though Clear it comes up under the
   tab.click("Age 1 sank 2")
   tab.resize(360, 665)
   button = tab.bounding_box("Start over")
-  for _ in 0..2 {
-    tab.finger_down(css("html"), button.x + 5.0, button.y + 15.0)
-    tab.finger_up()
-  }
-
+  tab.finger_down("Start over", 5.0, 15.0)
+  tab.finger_up()
+  answer = tab.bounding_box("Clear it")
+  tab.finger_down("Clear it", button.x + 5.0 - answer.x, button.y + 15.0 - answer.y)
+  tab.finger_up()
   expect tab.texts(css(".total")) == ["2 of 5 blocks"]
-  finger = BoundingBox { x: button.x + 5.0, y: button.y + 15.0, width: 1.0, height: 1.0 }
-  expect tab.bounding_box("Clear it").overlaps(finger)
+  wait(1s)
+  tab.tap("Clear it")
+  expect tab.texts(css(".total")) == ["0 of 5 blocks"]
 }
 
 test "no key or press changes the game behind the question, nor does a drag that was under way" {
@@ -92,7 +92,7 @@ test "no key or press changes the game behind the question, nor does a drag that
   tab.press_in("Start over", "enter")
   expect tab.count(css("dialog")) == 1
   work = work_shown(tab)
-  point_at(tab, "B3")
+  tab.point_at(css("dialog"), -300.0, -60.0)
   tab.pointer_up()
 
   // A press beside the question lands over the section, and takes the focus off the answers.
@@ -123,7 +123,20 @@ test "a change from another tab withdraws the question" {
   expect tab.count(css("dialog")) == 1
   other.click("Age 2 sank 1")
   expect tab.count(css("dialog")) == 0 and tab.texts(css(".total")) == ["3 of 5 blocks"]
-  tab.click("Start over")
-  tab.click("Clear it")
+  start_over(tab)
   expect other.texts(css(".total")) == ["0 of 5 blocks"]
+}
+
+test "one Escape keeps playing, though the button's tooltip was showing" {
+  tab = open_tab("/")
+  tab.click("Age 1 sank 2")
+  button = role(:button, "Start over")
+  tab.hover(button)
+  wait(1s)
+  expect tab.is_visible(role(:tooltip))
+  tab.click(button)
+  wait(1s)
+  tab.press("escape")
+  expect tab.count(css("dialog")) == 0 and tab.is_focused(button)
+  expect tab.texts(css(".total")) == ["2 of 5 blocks"]
 }

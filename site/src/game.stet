@@ -63,6 +63,16 @@ pub fn Game.age_at(self, place: Place) -> Int? {
   @stacks[place.column].ages[@puzzle.position(place)]
 }
 
+// Whether there's an entry in the log, or a label that no core gave.
+pub fn Game.has_work(self) -> Bool {
+  claim result
+    == ((any entry in @log { entry is not none })
+      or any place: Place { @label_at(place) != @puzzle.drilled_at(place).age })
+
+  @log.any(entry => entry is not none)
+    or @puzzle.places().any(place => @age_at(place) != @puzzle.sample(place).age)
+}
+
 // How many ages are settled.
 pub fn Game.settled(self) -> Size {
   claim result <= @log.size

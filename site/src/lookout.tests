@@ -1,6 +1,6 @@
 import test_tabs { BrowserTab, css, open_tab, wait }
 import ./examples { date_all, first_game }
-import ./player { block, labels, open_saved, point_at, settle, status }
+import ./player { block, labels, open_saved, point_at, settle, start_over, status }
 import ./growth
 
 with test_tabs
@@ -78,7 +78,7 @@ test "starting over just after a win calls off its replay" {
   set_time_limit(2m)
   tab = open_tab("/")
   for age in 1..=4 { settle(tab, age) }
-  tab.click("Start over")
+  start_over(tab)
   wait(3s)
   expect tab.count(css(".block")) == 44 and status(tab).starts_with("Date every block")
 }

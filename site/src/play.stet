@@ -1,6 +1,7 @@
 // The state of one atoll while it's being played.
 import storage
 import extra/undo
+import widgets/dialog
 import ./game { Game, Refusal }
 import ./growth { Sinking }
 import ./hints { next_hint }
@@ -135,7 +136,14 @@ pub helper play(atoll: Atoll) {
     if @history.redo(edit @game) { save() }
   }
 
-  pub fn start_over() {
+  pub action start_over() {
+    skip if running
+
+    interrupt()
+    if not @game.has_work() or await agrees_to_clear() { clear() }
+  }
+
+  fn clear() {
     choose_age(1)
     @crossed_out.clear()
     @hint = none
@@ -170,8 +178,9 @@ pub helper play(atoll: Atoll) {
     if @is_solved { voyage.mark_solved(atoll) }
   }
 
-  // Undo would erase the other tab's work, so the history goes.
+  // Undo would erase the other tab's work, so the history goes, and so does Start over's question.
   fn follow_other_tab() {
+    start_over.stop()
     @game = @saved.value.resume(@game.puzzle)
     @stroke = none
     @hint = none
@@ -182,4 +191,14 @@ pub helper play(atoll: Atoll) {
   fn report(reason: Refusal?) {
     @refusal = if reason is some(it) { words.refusal_notice(it) } else { none }
   }
+}
+
+fn agrees_to_clear() -> Bool {
+  await dialog.confirm(
+    "Start this atoll over?",
+    detail: "That clears your labels and your log.",
+    accept: "Clear it",
+    decline: "Keep playing",
+    is_destructive: true,
+  )
 }

@@ -65,6 +65,7 @@ test "moves, Undo, Redo, reloads and a second tab agree with a plain list of gam
       }
       :start_over => {
         tab.click("Start over")
+        if next != Game(next.puzzle) { tab.click("Clear it") }
         model.move_to(Game(next.puzzle))
       }
       :reload => {

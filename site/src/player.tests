@@ -64,3 +64,8 @@ pub fn settle(tab: BrowserTab, age: Int) {
     if labels(tab, name) == "-" { tab.click(block(name)) }
   }
 }
+
+pub fn start_over(tab: BrowserTab) {
+  tab.click("Start over")
+  tab.click("Clear it")
+}

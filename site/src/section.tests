@@ -1,6 +1,9 @@
 import test_tabs { BrowserTab, css, open_blank_tab, open_tab, role }
 import ./examples { first_game, spot }
-import ./player { block, drag_through, expect_labels, labels, middle, point_at, press_all, status, work_shown }
+import ./player {
+  block, drag_through, expect_labels, labels, middle, point_at, press_all, start_over, status,
+  work_shown,
+}
 
 with test_tabs
 
@@ -196,6 +199,7 @@ type Deed =
   | log
   | undo
   | start_over
+  | keep_playing
   | other_tab
 
 test "a hint and its marks stay until the labels or the log change, whatever the player does" {
@@ -203,7 +207,6 @@ test "a hint and its marks stay until the labels or the log change, whatever the
   tab = open_touch_screen()
   other = open_tab("/")
   for deed in Deed.all {
-    tab.click("Start over")
     tab.click("Age 1 sank 2")
     tab.click(block("A-1"))
     tab.click("Hint")
@@ -236,13 +239,18 @@ test "a hint and its marks stay until the labels or the log change, whatever the
       :paint => tab.click(block("B1"))
       :log => tab.click("Age 2 sank 1")
       :undo => tab.click("Undo")
-      :start_over => tab.click("Start over")
+      :start_over => start_over(tab)
+      :keep_playing => {
+        tab.click("Start over")
+        tab.click("Keep playing")
+      }
       :other_tab => other.click("Age 2 sank 1")
     }
 
     has_moved = work_shown(tab) != work
     expect (deed, status(tab) == hint, tab.count(css(".marker")))
       == (deed, not has_moved, if has_moved { 0 } else { 2 })
+    if deed != :start_over { start_over(tab) }
   }
 }
 
