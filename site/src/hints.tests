@@ -98,3 +98,15 @@ test "a hint stays while the player picks up the eraser to follow it" with test_
   tab.click("Erase")
   expect status(tab) == given and is_marked(tab, "A-2 A-1")
 }
+
+test "a column's hint stays while it's followed, and goes at any other move" with test_tabs {
+  tab = open_tab("/")
+  tab.click("Age 1 sank 2")
+  tab.click(block("A-2"))
+  given = hint(tab)
+  expect given.starts_with("In age 1, column B") and is_marked(tab, "B1 B2")
+  tab.click(block("B1"))
+  expect status(tab) == given and is_marked(tab, "B2")
+  tab.click(block(each("B2", "E-1")))
+  expect status(tab).starts_with("Date every block") and is_marked(tab, "")
+}
