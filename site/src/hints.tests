@@ -1,6 +1,9 @@
+import random
 import test_tabs { BrowserTab, css, open_tab }
+import ./examples { blocks_by_age, date_all, first_game }
+import ./layout { place_name }
 import ./level { Atoll, Level }
-import ./player { block, settle, status }
+import ./player { block, drag_through, labels, open_saved, point_at, settle, status }
 import ./setter
 
 test "following the hints alone solves an atoll, and none rules out the truth" {
@@ -109,4 +112,127 @@ test "a column's hint stays while it's followed, and goes at any other move" wit
   expect status(tab) == given and is_marked(tab, "B2")
   tab.click(block(each("B2", "E-1")))
   expect status(tab).starts_with("Date every block") and is_marked(tab, "")
+}
+
+// What the page shows of the first atoll's work.
+data Work { labels: Map<Text, Text>, total: List<Text> }
+
+const block_names = first_game().puzzle.places().map(place => place_name(place))
+
+fn work(tab: BrowserTab) -> Work {
+  var found = Map<Text, Text>()
+  for at, label in tab.texts(css(".block")) { found[block_names[at]] = label }
+  Work { labels: found, total: tab.texts(css(".total")) }
+}
+
+fn Work.wrong_in(self, column: Str, age: Int) -> List<Text> {
+  right = blocks_by_age[age - 1].words().list()
+  block_names.filter(
+    name => name.starts_with(column) and (@labels[name] == "{age}") != right.has(name)
+  )
+}
+
+// Expects what the player is owed of a column's hint, and returns whether that's still showing.
+fn expect_rest_of(tab: BrowserTab, given: Str, age: Int, before: Work) -> Bool {
+  column = (given.cut_text("column ").1 else panic("no column: {given}"))[..1]
+  now = work(tab)
+  (marked, wrong) = (before.wrong_in(column, age), now.wrong_in(column, age))
+  changed = block_names.filter(name => now.labels[name] != before.labels[name])
+  stays = now.total == before.total
+    and changed.all(name => marked.has(name) and not wrong.has(name))
+    and not wrong.is_empty()
+
+  // A refusal covers the hint.
+  if tab.count(css(".refused")) == 0 {
+    expect (changed, status(tab) == given) == (changed, stays)
+    expect is_marked(tab, if stays { wrong.join(" ") } else { "" })
+  }
+
+  stays
+}
+
+type Move = click | drag | log | undo | redo
+
+test "a column's hint marks just what's still wrong, through any moves and in mid-drag"
+    with test_tabs {
+  set_time_limit(3m)
+  age = each(1, 2)
+  var rng = random.new(age + each(0, 10))
+  var game = first_game()
+  if age == 2 { examples.settle(edit game, 1) }
+  game.write_log(age, game.puzzle.history[age - 1])
+  date_all(edit game, "A0 A1 B4 B5", age)
+  tab = open_saved(game)
+  moves: List<Move> = [:click, :click, :drag, :drag, :undo] + Move.all
+  var given = hint(tab), times_shortened = 0
+  for _ in 0..25 {
+    before = work(tab)
+    marks = tab.count(css(".marker"))
+    column = (given.cut_text("column ").1 else panic("no column: {given}"))[..1]
+
+    // Most presses are on a marked block, and the rest are near one.
+    near = if rng.below(4) == 0 { block_names[..9].list() } else { before.wrong_in(column, age) }
+    tab.press(["{age}", "{age}", "{age + 1}", "e"][rng.below(4)])
+    match moves[rng.below(moves.size)] {
+      :click => drag_through(tab, near[rng.below(near.size)])
+      :drag => {
+        for step in 0..2 {
+          point_at(tab, near[rng.below(near.size)])
+          if step == 0 { tab.pointer_down() }
+          _ = expect_rest_of(tab, given, age, before)
+        }
+
+        tab.pointer_up()
+      }
+      :log => tab.click("Age 4 sank 1")
+      :undo => tab.press("ctrl+z")
+      :redo => tab.press("ctrl+shift+z")
+    }
+
+    // A press on the water takes any refusal away.
+    drag_through(tab, "F4")
+    if not expect_rest_of(tab, given, age, before) {
+      given = hint(tab)
+    } else if tab.count(css(".marker")) < marks {
+      times_shortened += 1
+    }
+  }
+
+  expect times_shortened > 0
+}
+
+test "a column's hint goes when another tab puts a marked block right" with test_tabs {
+  tab = open_tab("/")
+  other = open_tab("/")
+  tab.click("Age 1 sank 2")
+  tab.click(block("A-2"))
+  given = hint(tab)
+  other.click(block("B1"))
+  expect labels(tab, "B1") == "1" and status(tab) != given and is_marked(tab, "")
+}
+
+test "a column's hint goes when Undo clears a marked block of its age by reopening an earlier one"
+    with test_tabs {
+  var game = first_game()
+  game.write_log(2, 1)
+  date_all(edit game, "A0", 1)
+  examples.settle(edit game, 1)
+  tab = open_saved(game)
+  tab.click("Paint age 2")
+  tab.click(block("A0"))
+  expect hint(tab).starts_with("In age 2, column A") and is_marked(tab, "A-1 A0")
+  tab.click("Undo")
+  expect status(tab).starts_with("Date every block") and is_marked(tab, "")
+}
+
+test "a hint about a sinking goes at the end of any move, even one on its marked block"
+    with test_tabs {
+  tab = open_tab("/")
+  tab.click("Age 1 sank 3")
+  given = hint(tab)
+  point_at(tab, "C1")
+  tab.pointer_down()
+  expect status(tab) == given and is_marked(tab, "C1")
+  tab.pointer_up()
+  expect status(tab) != given and is_marked(tab, "")
 }
