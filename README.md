@@ -29,8 +29,12 @@ The brief doesn't settle these.
 
 Ages settle from the oldest, once their sinking and their blocks are right. The picture from the air
 then moves on, and Watch replays the story so far. Hint rules out one wrong sinking and says why, or
-explains a column that's painted wrongly. It stays until the labels or the log change. Press `?` for
-the keys.
+explains a column that's painted wrongly. Press `?` for the keys.
+
+A hint stays until the labels or the log change, here or in another tab. But a column's hint outlasts
+a move in its own tab, even Undo or Redo, that does nothing but put marked blocks right. Its marks
+are always just the blocks of that column that are still wrong for its age, and it goes with the
+last of them.
 
 Start over asks first whenever there's a label of yours or an entry in the log, so that one slip
 can't clear your work. Nothing changes the game while it asks, but for a change to this atoll from
@@ -100,6 +104,9 @@ The hints, whatever the labels and the log are (hints.stet):
 - It takes up a wrong entry in the log, crosses out a new sinking, gives the only one left, or marks
   blocks of which the lowest can be put right at once. That these steps add up to a win is only
   tested.
+- A column's hint outlasts a move just when that only put marked blocks right and left some wrong,
+  and it then marks just those that are still wrong. That the page asks this at every move, and in
+  mid-drag, is only tested.
 - Finding a hint always ends, and never runs out of reasons. That claim leaves out running out of
   stack, and panics in four helpers whose sums could overflow on an absurdly deep island.
 
@@ -141,5 +148,5 @@ The page uses Stet's look, icons, dialog, tooltips, shortcuts and undo. It leave
 - extra/data_table, because the log is a few rows of buttons with nothing to sort or filter, and it
   turns on its side on a phone.
 - extra/zoomable, because a drag has to paint and not pan. The browser's own pinch zooms the section.
-- widgets/toasts, because a hint has to stay beside the blocks that it marks until the next move.
+- widgets/toasts, because a hint has to stay beside the blocks that it marks while it's followed.
 - widgets/tabs, because the levels are links to other addresses.

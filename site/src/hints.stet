@@ -140,6 +140,51 @@ pub fn Hint.places(self) -> List<Place> {
   }
 }
 
+// What's left of a column's hint that was true of `before`, once a move has led to `after`.
+pub fn Hint.after_move(self, before: Game, after: Game) -> Hint? {
+  spec age = before.settled() + 1
+
+  // It stays just when the move only put marked blocks right, and some are still wrong.
+  claim (result is not none)
+    == (self is :column(_, _, marked)
+      and only_mends(marked, before, after)
+      and any place in marked { is_mistaken(after, place, age) })
+  claim if result is some(rest) {
+    self is :column(column, depth, _)
+      and rest is :column(same_column, same_depth, _)
+      and (same_column, same_depth) == (column, depth)
+  }
+
+  // The player is never left with a mark on a right block, or none on a wrong one in its column.
+  claim if identical(after.puzzle, before.puzzle) and @is_true(before) and result is some(rest) {
+    rest.is_true(after)
+  }
+
+  :column(column, depth, marked) = self else return none
+  if after.log != before.log or after.settled() != before.settled() { return none }
+  left = marked.filter(place => is_wrong(after, place, before.settled() + 1))
+  changed = after.puzzle.places().filter(place => after.age_at(place) != before.age_at(place))
+  if left.is_empty() or changed.any(place => not marked.has(place) or left.has(place)) {
+    return none
+  }
+
+  :column(column, depth, left)
+}
+
+// Undo can take an age's label off a block by bringing back an older one, which mends nothing.
+spec fn only_mends(marked: [Place], before: Game, after: Game) -> Bool {
+  after.log == before.log and after.settled() == before.settled() and every place: Place {
+    if after.puzzle.true_block(place) is not none
+        and after.label_at(place) != before.label_at(place) {
+      marked.has(place) and not is_mistaken(after, place, before.settled() + 1)
+    }
+  }
+}
+
+fn is_wrong(game: Game, place: Place, age: Int) -> Bool {
+  (game.age_at(place) == age) != (game.puzzle.block(place)?.age == age)
+}
+
 // The simplest reason why a sinking is wrong, given the true ages before it.
 fn objection(puzzle: Puzzle, age: Size, sinking: Sinking) -> Objection {
   proved require 1 <= age <= puzzle.history.size and sinking != puzzle.history[age - 1]
@@ -210,8 +255,7 @@ fn wrong_column(game: Game, age: Size) -> Hint? {
   prove any place: Place { is_mistaken(game, place, age) } by { some_block_is_mistaken(game) }
 
   puzzle = game.puzzle
-  wrong = puzzle.places()
-    .filter(place => (game.age_at(place) == age) != (puzzle.block(place)?.age == age))
+  wrong = puzzle.places().filter(place => is_wrong(game, place, age))
   column = (try wrong.first()).column
   mistakes = wrong.filter(place => place.column == column)
   prove every place in mistakes {

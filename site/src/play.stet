@@ -4,7 +4,7 @@ import extra/undo
 import widgets/dialog
 import ./game { Game, Refusal }
 import ./growth { Sinking }
-import ./hints { next_hint }
+import ./hints { Hint, next_hint }
 import ./layout { Square }
 import ./level { Atoll }
 import ./notes { Notes }
@@ -22,10 +22,17 @@ pub helper play(atoll: Atoll) {
   pub var game = @saved.value.resume(setter.set(atoll))
   pub var is_erasing = false
 
-  // A hint lasts until the next move, and a refusal covers it until the next press of any kind.
-  pub live notice: Notice? = @refusal else @hint
-  var hint: Notice? = none
+  // A refusal covers a hint until the next press of any kind.
+  pub live notice: Notice? = @refusal else @hint_now.map(it => words.hint_notice(it, @game))
+  var hint: Hint? = none
   var refusal: Notice? = none
+
+  // A column's marks follow a stroke as it goes, and come back if it's called off.
+  live hint_now: Hint? = if @stroke is some(stroke) and @hint is some(:column(_, _, _)) {
+    @hint?.after_move(stroke.before, @game)
+  } else {
+    @hint
+  }
 
   // The sinkings that hints have ruled out, by age.
   pub var crossed_out = Map<Int, List<Sinking>>()
@@ -123,17 +130,19 @@ pub helper play(atoll: Atoll) {
     found = next_hint(@game, @crossed_out.get(open_age) else []) else return
     if found is :rule_out(sinking, _) { @crossed_out.get_or_insert(open_age, []).push(sinking) }
     choose_age(open_age)
-    @hint = Notice { text: words.about_hint(found, @game), places: found.places() }
+    @hint = found
   }
 
   pub fn go_back() {
     interrupt()
-    if @history.undo(edit @game) { save() }
+    before = @game
+    if @history.undo(edit @game) { finish_move(before) }
   }
 
   pub fn go_forward() {
     interrupt()
-    if @history.redo(edit @game) { save() }
+    before = @game
+    if @history.redo(edit @game) { finish_move(before) }
   }
 
   pub action start_over() {
@@ -165,14 +174,14 @@ pub helper play(atoll: Atoll) {
   fn record(before: Game) {
     if before == @game { return }
     @history.record(before)
-    save()
+    finish_move(before)
 
     // The wait lets the last age finish setting.
     if @is_solved { @past.run(2s) }
   }
 
-  fn save() {
-    @hint = none
+  fn finish_move(before: Game) {
+    @hint = @hint?.after_move(before, @game)
     @saved.set(Notes.of(@game))
     voyage.visit(atoll)
     if @is_solved { voyage.mark_solved(atoll) }

@@ -202,7 +202,7 @@ type Deed =
   | keep_playing
   | other_tab
 
-test "a hint and its marks stay until the labels or the log change, whatever the player does" {
+test "a hint stays until a change that doesn't follow it, whatever the player does" {
   set_time_limit(3m)
   tab = open_touch_screen()
   other = open_tab("/")
@@ -247,9 +247,9 @@ test "a hint and its marks stay until the labels or the log change, whatever the
       :other_tab => other.click("Age 2 sank 1")
     }
 
-    has_moved = work_shown(tab) != work
-    expect (deed, status(tab) == hint, tab.count(css(".marker")))
-      == (deed, not has_moved, if has_moved { 0 } else { 2 })
+    // Undo clears A-1, which is one of the two marked blocks.
+    marks = if deed == :undo { 1 } else if work_shown(tab) != work { 0 } else { 2 }
+    expect (deed, status(tab) == hint, tab.count(css(".marker"))) == (deed, marks > 0, marks)
     if deed != :start_over { start_over(tab) }
   }
 }

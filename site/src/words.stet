@@ -6,7 +6,7 @@ import ./layout { column_name, place_name }
 import ./puzzle { Place, Puzzle }
 import ./survey { Sample }
 
-// Something that's said until the player's next move, with the blocks to mark meanwhile.
+// Something that's said in place of the next step, with the blocks to mark meanwhile.
 pub data Notice { text: Text, places: List<Place> = [], is_refusal: Bool = false }
 
 pub fn refusal_notice(refusal: Refusal) -> Notice? {
@@ -51,7 +51,11 @@ pub fn next_step(game: Game) -> Text {
     + "Paint the blocks that it left. They set once they and the log are right."
 }
 
-pub fn about_hint(hint: Hint, game: Game) -> Text {
+pub fn hint_notice(hint: Hint, game: Game) -> Notice {
+  Notice { text: about_hint(hint, game), places: hint.places() }
+}
+
+fn about_hint(hint: Hint, game: Game) -> Text {
   age = game.settled() + 1
   match hint {
     :rule_out(sinking, objection) => "The island can't have sunk {sinking} in age {age}. "
