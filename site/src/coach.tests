@@ -140,3 +140,15 @@ test "one Escape keeps playing, though the button's tooltip was showing" {
   expect tab.count(css("dialog")) == 0 and tab.is_focused(button)
   expect tab.texts(css(".total")) == ["2 of 5 blocks"]
 }
+
+test "the coach asks for a smaller sinking when the log's sea would be above today's" {
+  set_time_limit(2m)
+  tab = open_tab("/")
+  for age in 1..=2 { settle(tab, age) }
+  tab.click("Age 3 sank 3")
+  expect status(tab)
+    == "Age 2 is settled. By your log, the sea of age 3 would be above today's. Choose a smaller sinking."
+  tab.click("Age 3 sank 2")
+  expect status(tab)
+    .starts_with("Age 2 is settled. By your log, the sea of age 3 reached the top of row 5. Paint")
+}
