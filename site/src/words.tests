@@ -39,6 +39,42 @@ test "from any mess of labels and log, the hints' sentences are true and lead to
   expect game.is_solved()
 }
 
+test "whatever is logged for the open age, the next step names its sea's row or says it's too high" (
+  level: Level,
+  number: Number,
+  later_entry: Sinking?,
+) {
+  set_time_limit(2m)
+  var game = Game(setter.set(Atoll { level, number }))
+  puzzle = copy game.puzzle
+  rows = puzzle.places().map(place => place.row)
+  var known = 0
+  for age in 1..=level.ages {
+    for later in age + 1..=level.ages { game.write_log(later, later_entry) }
+    for sinking in 0..=3 {
+      var guess = copy game
+      guess.write_log(age, sinking)
+      if guess.settled() >= age { continue }
+      text = next_step(guess)
+      if rows.has(known + sinking) {
+        expect number_after(text, "sea of age ") == age
+        expect number_after(text, "top of row ") == known + sinking
+      } else {
+        expect text
+          == "By your log, the sea of age {age} would be above today's. Choose a smaller sinking."
+      }
+    }
+
+    for later in age + 1..=level.ages { game.write_log(later, none) }
+    game.write_log(age, puzzle.history[age - 1])
+    for place in puzzle.places() {
+      if puzzle.block(place)?.age == age { expect game.date(place, age) is none }
+    }
+
+    known += puzzle.history[age - 1]
+  }
+}
+
 // Does only what the sentences and the marks say. An age takes at most four hints for its sinking,
 // and one for each column.
 fn follow_hints(edit game: Game) {
