@@ -120,6 +120,8 @@ The other claims say nothing about a call that panics. The claims and the code s
 - That the setter favors telling columns. On Medium, its choice is compared with the model's.
 - The hints' sentences. On generated atolls with scribbled labels and a random log, a test reads each
   one, checks it against the model, and does what it says until the game is won.
+- The coach's next step, for every entry in every age of generated atolls. It names the row of the
+  log's sea, or asks for a smaller sinking if that would be above today's.
 - Saving, old and damaged saves, Undo, Redo and two tabs on one atoll. Four random sessions are also
   compared with a plain list of games.
 - All that the page draws and does: the cores on each level, the mouse, touch and keys, how long a

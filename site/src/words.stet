@@ -1,9 +1,10 @@
 // The sentences that the page says about a game.
 import ./game { Game, Refusal }
-import ./growth { sea_level, shallow }
+import ./growth { shallow }
 import ./hints { Hint, Objection }
 import ./layout { column_name, place_name }
 import ./puzzle { Place, Puzzle }
+import ./sea_marks { logged_level }
 import ./survey { Sample }
 
 // Something that's said in place of the next step, with the blocks to mark meanwhile.
@@ -44,9 +45,12 @@ pub fn next_step(game: Game) -> Text {
   }
 
   age = game.settled() + 1
-  sinking = game.log[age - 1]
-    else return "Work out from the cores how far the island sank in age {age}, and log it."
-  row = sea_level(puzzle.history[..age - 1]) + sinking
+  if game.log[age - 1] is none {
+    return "Work out from the cores how far the island sank in age {age}, and log it."
+  }
+
+  row = logged_level(game.log, puzzle.survey.sea, age)
+    else return "By your log, the sea of age {age} would be above today's. Choose a smaller sinking."
   "By your log, the sea of age {age} reached the top of row {row}. "
     + "Paint the blocks that it left. They set once they and the log are right."
 }
