@@ -74,6 +74,19 @@ test "a replay can be paused, and a press on the section ends it without paintin
   expect labels(tab, "B3 B4") == "- -"
 }
 
+test "a double click that ends a replay paints nothing, and a click a second later does" {
+  tab = open_tab("/")
+  settle(tab, 1)
+  tab.click("Watch")
+  wait(1s)
+  point_at(tab, "A0")
+  tab.double_click(css("#section"))
+  expect status(tab).starts_with("Age 1 is settled.") and labels(tab, "A0") == "-"
+  wait(1s)
+  tab.click(block("A0"))
+  expect labels(tab, "A0") == "2"
+}
+
 test "starting over just after a win calls off its replay" {
   set_time_limit(2m)
   tab = open_tab("/")
