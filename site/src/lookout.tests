@@ -1,6 +1,8 @@
 import test_tabs { BrowserTab, css, open_tab, wait }
 import ./examples { date_all, first_game }
-import ./player { block, labels, open_saved, point_at, settle, start_over, status }
+import ./player {
+  block, drag_through, labels, middle, open_saved, point_at, settle, start_over, status, work_shown,
+}
 import ./growth
 
 with test_tabs
@@ -85,6 +87,48 @@ test "a double click that ends a replay paints nothing, and a click a second lat
   wait(1s)
   tab.click(block("A0"))
   expect labels(tab, "A0") == "2"
+}
+
+type Look = playing | paused | slider
+type Press = click | drag | tap
+
+fn press_on_a0(tab: BrowserTab, press: Press) {
+  (x, y) = middle("A0")
+  match press {
+    :click => drag_through(tab, "A0")
+    :drag => drag_through(tab, "A0 A1")
+    :tap => {
+      tab.finger_down(css("#section"), x, y)
+      tab.finger_up()
+    }
+  }
+}
+
+test "no press changes anything for half a second after one that ends any look at the past" {
+  set_time_limit(3m)
+  look = each(Look.all)
+  var game = first_game()
+  examples.settle(edit game, 1)
+  tab = open_saved(game)
+  work = work_shown(tab)
+  for press in Press.all {
+    if look == :slider { tab.type("Age to look at", "0") } else { tab.click("Watch") }
+    wait(1s)
+    if look == :paused { tab.click("Pause") }
+    expect status(tab).starts_with("The start.")
+
+    // The presses that are ignored don't put off the first that counts.
+    for pause in [0ms, 0ms, 200ms, 250ms] {
+      wait(pause)
+      press_on_a0(tab, press)
+      expect (press, pause, work_shown(tab)) == (press, pause, work)
+    }
+
+    wait(60ms)
+    press_on_a0(tab, press)
+    expect labels(tab, "A0") == "2"
+    tab.press("ctrl+z")
+  }
 }
 
 test "starting over just after a win calls off its replay" {
