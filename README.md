@@ -31,6 +31,9 @@ Ages settle from the oldest, once their sinking and their blocks are right. The 
 then moves on, and Watch replays the story so far. Hint rules out one wrong sinking and says why, or
 explains a column that's painted wrongly. Press `?` for the keys.
 
+During a replay, a press on the section or a key that paints only ends the replay. After such a
+press, the mouse and fingers paint nothing for half a second, so that a double click is harmless.
+
 A hint stays until the labels or the log change, here or in another tab. But a column's hint outlasts
 a move in its own tab, even Undo or Redo, that does nothing but put marked blocks right. Its marks
 are always just the blocks of that column that are still wrong for its age, and it goes with the

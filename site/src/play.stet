@@ -16,6 +16,9 @@ import ./stroke { Brush, Stroke }
 import ./voyage
 import ./words { Notice }
 
+// Presses that are this many milliseconds apart, or fewer, may be one double click.
+const double_click_ms = 500.0
+
 pub helper play(atoll: Atoll) {
   live saved = storage.slot("notes/{atoll.code()}", Notes {}, on.outside_change: follow_other_tab())
 
@@ -39,6 +42,7 @@ pub helper play(atoll: Atoll) {
 
   var chosen_age = 1
   var stroke: Stroke? = none
+  var replay_pressed_at: F64? = none
   var history = undo.History<Game>.new()
 
   pub live settled = @game.settled()
@@ -80,9 +84,13 @@ pub helper play(atoll: Atoll) {
     record(before)
   }
 
-  pub fn begin_stroke(pointer: Int, square: Square) {
-    // The blocks aren't where the pointer is during a replay, so a press only ends that.
+  // `time` is the press's own, in milliseconds, since a busy page may hear of it late.
+  pub fn begin_stroke(pointer: Int, square: Square, time: F64) {
+    // The blocks aren't where the pointer is during a replay, so a press only ends that, and the
+    // rest of its double click does nothing.
+    if @past.age is not none { @replay_pressed_at = time }
     if @past.age is not none or @is_solved { return @past.show(none) }
+    if @replay_pressed_at is some(first) and time - first <= double_click_ms { return }
 
     // A second finger is ignored, but the same pointer again means that its release was missed.
     if @stroke is some(stroke) and stroke.pointer != pointer { return }

@@ -40,7 +40,9 @@ pub view Section(session: play) {
 
   fn touch(pointer: PointerEvent) {
     @is_using_keys = false
-    if pointer.button == 0 { session.begin_stroke(pointer.id, square_under(pointer)) }
+    if pointer.button == 0 {
+      session.begin_stroke(pointer.id, square_under(pointer), pointer.time_stamp)
+    }
   }
 
   <div class="stage">
