@@ -48,7 +48,8 @@ Each level has 999 numbered atolls, with addresses such as `?atoll=hard-12`. Eas
 each can be deduced from those before it. Medium has six and Hard has eight, and to rule out a wrong
 sinking from the cores you may have to look one or two ages ahead. The reef's outline is a further
 clue, which is never needed. Your work is saved in the browser, but Undo's steps and the hints'
-crossings-out last only until you leave the atoll.
+crossings-out last only until you leave the atoll. The arrows to the previous and the next atoll keep
+the focus when they're used, and at no. 1 or no. 999 the disabled one hands it to the other.
 
 ## The rules
 

@@ -3,7 +3,25 @@ import icons { Icon }
 import ./level { Atoll, Level }
 import ./voyage
 
+table Arrow | label: Str       | steps: Int | id: Literal {
+  previous  | "Previous atoll" | -1         | "previous-atoll"
+  next      | "Next atoll"     | 1          | "next-atoll"
+}
+
+fn Arrow.other(self) -> Arrow {
+  if self == :next { :previous } else { :next }
+}
+
+// Each atoll's page is drawn afresh, so this carries the focus from an arrow to the atoll it opens.
+var last_step: (Arrow, Atoll)? = none
+
 pub view Masthead(atoll: Atoll) {
+  task keep_focus {
+    if @last_step.take() is some((arrow, opened)) and opened == atoll {
+      Window.focus(if atoll.plus(arrow.steps) is none { arrow.other().id } else { arrow.id })
+    }
+  }
+
   <header class="masthead">
     <h1>"Cores From an Atoll"</h1>
     <nav aria-label="Atolls">
@@ -20,25 +38,32 @@ pub view Masthead(atoll: Atoll) {
         }
       </div>
       <div class="stepper">
-        <Step to={atoll.plus(-1)} label="Previous atoll"><Icon name={icons.chevron_left}/></Step>
+        <Step from={atoll} arrow={:previous}><Icon name={icons.chevron_left}/></Step>
         <span class="which">
           "No. {atoll.number}"
           if voyage.has_solved(atoll) {
             <span class="solved" role="img" aria-label="Solved"><Icon name={icons.check}/></span>
           }
         </span>
-        <Step to={atoll.plus(1)} label="Next atoll"><Icon name={icons.chevron_right}/></Step>
+        <Step from={atoll} arrow={:next}><Icon name={icons.chevron_right}/></Step>
       </div>
     </nav>
   </header>
 }
 
-view Step(to: Atoll?, label: Str, children: view()) {
-  if to is some(atoll) {
-    <a class="button ghost icon" href={voyage.address(atoll)} aria-label={label} data-tip={label}>
+view Step(from: Atoll, arrow: Arrow, children: view()) {
+  if from.plus(arrow.steps) is some(to) {
+    <a
+      id={arrow.id}
+      class="button ghost icon"
+      href={voyage.address(to)}
+      aria-label={arrow.label}
+      data-tip={arrow.label}
+      on.click={@last_step = (arrow, to)}
+    >
       children()
     </a>
   } else {
-    <button class="ghost icon" aria-label={label} disabled>children()</button>
+    <button class="ghost icon" aria-label={arrow.label} disabled>children()</button>
   }
 }
