@@ -54,6 +54,49 @@ test "hints cross out the wrong sinkings one at a time, and say why" with test_t
   expect hint(tab) == "That leaves one answer: the island sank 2 in age 1."
 }
 
+test "in age 2 the hints rule out 0, 2 and 3, and then give the answer" with test_tabs {
+  tab = open_tab("/")
+  settle(tab, 1)
+  for sinking in [0, 2, 3] {
+    expect hint(tab).starts_with("The island can't have sunk {sinking} in age 2.")
+  }
+
+  expect hint(tab) == "That leaves one answer: the island sank 1 in age 2."
+}
+
+// Each age takes four hints for its sinking, and at most one for each column.
+test "the page's hints lead to a win through every age, whichever brush was held" with test_tabs {
+  set_time_limit(3m)
+  tab = open_tab("/")
+  tab.set_frame_rate(4)
+  for index, truth in [2, 1, 0, 2] {
+    age = index + 1
+    for _ in 0..3 { expect hint(tab).starts_with("The island can't have sunk") }
+    expect hint(tab) == "That leaves one answer: the island sank {truth} in age {age}."
+    tab.click("Age {age} sank {truth}")
+    for _ in 0..11 {
+      if tab.count(css(".log .settled")) == age { break }
+      tab.press(if age == 4 { "e" } else { "4" })
+      expect hint(tab).starts_with("In age {age}, column")
+      for _ in 0..tab.count(css(".marker")) { tab.click(block(first_marked(tab))) }
+    }
+  }
+
+  expect status(tab).starts_with("Every block is dated!")
+}
+
+fn first_marked(tab: BrowserTab) -> Text {
+  tab.attribute(css(".marker:not(.marker ~ .marker)"), "data-place") else panic("no mark")
+}
+
+test "a hint hands over the brush of the age that it speaks of" with test_tabs {
+  tab = open_tab("/")
+  tab.click(each("Paint age 4", "Erase"))
+  tab.click("Hint")
+  tab.click(block("B1"))
+  expect labels(tab, "B1") == "1"
+}
+
 test "a hint takes up the player's own wrong number first" with test_tabs {
   set_time_limit(2m)
   tab = open_tab("/")
