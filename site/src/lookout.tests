@@ -89,6 +89,20 @@ test "a double click that ends a replay paints nothing, and a click a second lat
   expect labels(tab, "A0") == "2"
 }
 
+test "a key that ends a replay paints nothing, and the next one does" {
+  set_time_limit(2m)
+  tab = open_tab("/")
+  settle(tab, 1)
+  tab.press_in(css("#section"), "up")
+  tab.click("Watch")
+  wait(1s)
+  key = each("space", "enter")
+  tab.press_in(css("#section"), key)
+  expect status(tab).starts_with("Age 1 is settled.") and labels(tab, "A-1") == "-"
+  tab.press(key)
+  expect labels(tab, "A-1") == "2"
+}
+
 type Look = playing | paused | slider
 type Press = click | drag | tap
 
