@@ -10,17 +10,6 @@ It's a web page written in Stet, whose pages are experimental. It has only been 
     stet prove          # proves the claims
     stet release        # writes the site to site/dist
 
-## Open questions
-
-The brief doesn't settle these.
-
-- **Should a bare address be filled in?** It opens the atoll that was last opened or played in any
-  tab, so a bookmark of it resumes. But after a reload, it can be another atoll than it was, and so
-  can Back to it. Writing `?atoll=` into it would mend that, and tie new bookmarks to one atoll.
-- **Is the browser's ordinary storage enough?** A browser that's killed can lose its last minute or so
-  of saves, and if two tabs save one atoll in the same instant, one's move is lost. Storage's
-  `:unsent` area would guard against the first.
-
 ## How to play
 
 1. Read the cores, which show the age of some blocks and whether some are coral or sand.
@@ -47,9 +36,18 @@ and Redo repeats without asking.
 Each level has 999 numbered atolls, with addresses such as `?atoll=hard-12`. Easy has four ages, and
 each can be deduced from those before it. Medium has six and Hard has eight, and to rule out a wrong
 sinking from the cores you may have to look one or two ages ahead. The reef's outline is a further
-clue, which is never needed. Your work is saved in the browser, but Undo's steps and the hints'
-crossings-out last only until you leave the atoll. The arrows to the previous and the next atoll keep
-the focus when they're used, and at no. 1 or no. 999 the disabled one hands it to the other.
+clue, which is never needed. The arrows to the previous and the next atoll keep the focus when
+they're used, and at no. 1 or no. 999 the disabled one hands it to the other.
+
+## Saving and addresses
+
+Your work is saved in the browser's ordinary storage. A browser that's killed can lose its last
+minute or so of saves, and if two tabs save one atoll in the same instant, one's move is lost. Undo's
+steps and the hints' crossings-out last only until you reload or leave the atoll.
+
+A bare address stays as it is, and opens the atoll that was last opened or played in any tab, so a
+bookmark of it resumes. After a reload it can therefore be another atoll than it was, and so can Back
+to it.
 
 ## The rules
 
@@ -123,14 +121,15 @@ The other claims say nothing about a call that panics. The claims and the code s
   2,997, and nine of them are also solved by trying every history with the model (model.tests).
 - That the setter favors telling columns. On Medium, its choice is compared with the model's.
 - The hints' sentences. On generated atolls with scribbled labels and a random log, a test reads each
-  one, checks it against the model, and does what it says until the game is won.
+  one, checks it against the model, and does what it says until the game is won. Another does so
+  on the page, for Easy no. 1.
 - The coach's next step, for every entry in every age of generated atolls. It names the row of the
   log's sea, or asks for a smaller sinking if that would be above today's.
 - Saving, old and damaged saves, Undo, Redo and two tabs on one atoll. Four random sessions are also
   compared with a plain list of games.
 - All that the page draws and does: the cores on each level, the mouse, touch and keys, how long a
-  hint stays, the sea lines, the replay and fitting windows from 320 pixels wide. The picture from
-  the air is an impression, which is blended from the section.
+  hint stays, the sea lines, the replay, the arrows' focus and fitting windows from 320 pixels wide.
+  The picture from the air is an impression, which is blended from the section.
 
 A number has to go on giving the same atoll, since saved games and links rely on that. Any change to
 island.stet, setter.stet or the levels' table is likely to break it, so setter.tests pins the floors,
