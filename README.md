@@ -28,9 +28,9 @@ a move in its own tab, even Undo or Redo, that does nothing but put marked block
 are always just the blocks of that column that are still wrong for its age, and it goes with the
 last of them.
 
-Start over asks first whenever there's a label of yours or an entry in the log, so that one slip
-can't clear your work. Nothing changes the game while it asks, but for a change to this atoll from
-another tab, which withdraws the question. Clear it is a step like any other, which Undo takes back
+Start over asks first whenever there's a label of yours or an entry in the log, so one slip on it
+can't clear your work. No key or press changes the game while it asks, and a change to this atoll
+from another tab withdraws the question. "Clear it" is a step like any other, which Undo takes back
 and Redo repeats without asking.
 
 Each level has 999 numbered atolls, with addresses such as `?atoll=hard-12`. Easy has four ages, and
@@ -106,9 +106,9 @@ The hints, whatever the labels and the log are (hints.stet):
 - It takes up a wrong entry in the log, crosses out a new sinking, gives the only one left, or marks
   blocks of which the lowest can be put right at once. That these steps add up to a win is only
   tested.
-- A column's hint outlasts a move just when that only put marked blocks right and left some wrong,
-  and it then marks just those that are still wrong. That the page asks this at every move, and in
-  mid-drag, is only tested.
+- A column's hint outlasts a move just when that only put marked blocks right, left some wrong and
+  reopened no settled age. It then marks just the column's blocks that are still wrong for its age.
+  That the page asks this at every move, and in mid-drag, is only tested.
 - Finding a hint always ends, and never runs out of reasons. That claim leaves out running out of
   stack, and panics in four helpers whose sums could overflow on an absurdly deep island.
 
@@ -121,8 +121,8 @@ The other claims say nothing about a call that panics. The claims and the code s
   2,997, and nine of them are also solved by trying every history with the model (model.tests).
 - That the setter favors telling columns. On Medium, its choice is compared with the model's.
 - The hints' sentences. On generated atolls with scribbled labels and a random log, a test reads each
-  one, checks it against the model, and does what it says until the game is won. Another does so
-  on the page, for Easy no. 1.
+  one, checks it against the model, and does what it says until the game is won. Another follows
+  the page's own hints to a win on Easy no. 1.
 - The coach's next step, for every entry in every age of generated atolls. It names the row of the
   log's sea, or asks for a smaller sinking if that would be above today's.
 - Saving, old and damaged saves, Undo, Redo and two tabs on one atoll. Four random sessions are also
