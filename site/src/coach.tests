@@ -152,3 +152,19 @@ test "the coach asks for a smaller sinking when the log's sea would be above tod
   expect status(tab)
     .starts_with("Age 2 is settled. By your log, the sea of age 3 reached the top of row 5. Paint")
 }
+
+test "a double click on an answer doesn't paint the block that's behind it" {
+  set_time_limit(2m)
+  tab = open_tab("/")
+  tab.click("Age 4 sank 1")
+  blocks = tab.texts(css(".block"))
+  tab.click("Start over")
+  answer = each("Keep playing", "Clear it")
+
+  // In this window both answers are over blocks that would take the brush's age.
+  tab.resize(1000, 800)
+  expect tab.bounding_boxes(css(".block:not(.given)"))
+    .any(it => it.overlaps(tab.bounding_box(answer)))
+  tab.double_click(answer)
+  expect tab.count(css("dialog")) == 0 and tab.texts(css(".block")) == blocks
+}
