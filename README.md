@@ -22,6 +22,7 @@ explains a column that's painted wrongly. Press `?` for the keys.
 
 During a replay, a press on the section or a key that paints only ends the replay. After such a
 press, the mouse and fingers paint nothing for half a second, so that a double click is harmless.
+Nor does a double click that closes a dialog paint the block behind it.
 
 A hint stays until the labels or the log change, here or in another tab. But a column's hint outlasts
 a move in its own tab, even Undo or Redo, that does nothing but put marked blocks right. Its marks
@@ -144,7 +145,7 @@ It's all in site/src.
 |-|-|
 | Rules | growth, survey, puzzle, stack, game, face |
 | Setting puzzles | level, island, setter |
-| Other plain functions | hints, words, stroke, cursor, commands, notes, sea_marks, layout, contours |
+| Other plain functions | hints, words, stroke, press, cursor, commands, notes, sea_marks, layout, contours |
 | State | play, replay, voyage |
 | Views | app, masthead, section, blocks, scenery, sea_lines, coach, log_panel, lookout, aerial, help |
 

@@ -12,6 +12,7 @@ import ./log_panel { LogPanel }
 import ./lookout { Lookout }
 import ./masthead { Masthead }
 import ./play { play }
+import ./press { Press }
 import ./section { Section }
 import ./voyage
 
@@ -59,8 +60,15 @@ view AtollPage(atoll: Atoll) {
         <RulesCard on.more={@is_helping = true}/>
       </div>
     </main>
-    if @is_helping { <HelpDialog on.close={@is_helping = false}/> }
-    <dialog.ConfirmDialog/>
+    if @is_helping {
+      <HelpDialog
+        on.close={@is_helping = false}
+        on.pointerdown={@session.note_dialog_press(Press.of(event))}
+      />
+    }
+    <div style.display="contents" on.pointerdown={@session.note_dialog_press(Press.of(event))}>
+      <dialog.ConfirmDialog/>
+    </div>
     <tooltips.Tooltips/>
   </div>
 }

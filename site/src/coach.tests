@@ -161,8 +161,8 @@ test "a double click on an answer doesn't paint the block that's behind it" {
   tab.click("Start over")
   answer = each("Keep playing", "Clear it")
 
-  // In this window both answers are over blocks that would take the brush's age.
-  tab.resize(1000, 800)
+  // In this window the answer is over a block that would take the brush's age.
+  tab.resize(if answer == "Clear it" { 1280 } else { 1000 }, 800)
   expect tab.bounding_boxes(css(".block:not(.given)"))
     .any(it => it.overlaps(tab.bounding_box(answer)))
   tab.double_click(answer)

@@ -24,8 +24,8 @@ view Mark(is_coral: Bool = false) {
   </svg>
 }
 
-pub view HelpDialog(on.close) {
-  <dialog.Dialog class="help" aria-label="How to play" on.close={on.close()}>
+pub view HelpDialog(on.close, ...dialog) {
+  <dialog.Dialog class="help" aria-label="How to play" on.close={on.close()} ...>
     <h2 tabindex="-1" autofocus>"How to play"</h2>
     <p>
       "A volcano sank, and a reef grew on its back. In each age the whole island sank 0 to "

@@ -8,6 +8,7 @@ import ./hints { Hint, next_hint }
 import ./layout { Square }
 import ./level { Atoll }
 import ./notes { Notes }
+import ./press { Press }
 import ./puzzle { Place }
 import ./replay { replay }
 import ./sea_marks { logged_level }
@@ -15,9 +16,6 @@ import ./setter
 import ./stroke { Brush, Stroke }
 import ./voyage
 import ./words { Notice }
-
-// Presses that are this many milliseconds apart, or fewer, may be one double click.
-const double_click_ms = 500.0
 
 pub helper play(atoll: Atoll) {
   live saved = storage.slot("notes/{atoll.code()}", Notes {}, on.outside_change: follow_other_tab())
@@ -42,7 +40,8 @@ pub helper play(atoll: Atoll) {
 
   var chosen_age = 1
   var stroke: Stroke? = none
-  var replay_pressed_at: F64? = none
+  var replay_press: Press? = none
+  var dialog_press: Press? = none
   var history = undo.History<Game>.new()
 
   pub live settled = @game.settled()
@@ -84,13 +83,17 @@ pub helper play(atoll: Atoll) {
     record(before)
   }
 
-  // `time` is the press's own, in milliseconds, since a busy page may hear of it late.
-  pub fn begin_stroke(pointer: Int, square: Square, time: F64) {
+  pub fn note_dialog_press(press: Press) { @dialog_press = press }
+
+  pub fn begin_stroke(pointer: Int, square: Square, press: Press) {
+    // A dialog closes at the first half of a double click, and lets the second through.
+    if @dialog_press is some(first) and press.repeats(first) { return }
+
     // The blocks aren't where the pointer is during a replay, so a press only ends that, and the
     // rest of its double click does nothing.
-    if @past.age is not none { @replay_pressed_at = time }
+    if @past.age is not none { @replay_press = press }
     if @past.age is not none or @is_solved { return @past.show(none) }
-    if @replay_pressed_at is some(first) and time - first <= double_click_ms { return }
+    if @replay_press is some(first) and press.is_soon_after(first) { return }
 
     // A second finger is ignored, but the same pointer again means that its release was missed.
     if @stroke is some(stroke) and stroke.pointer != pointer { return }

@@ -5,6 +5,7 @@ import ./face { Face }
 import ./growth { sea_level, shallow, top }
 import ./layout { Square, block_height, column_name, left_of, lowest_floor, middle_of, top_of }
 import ./play { play }
+import ./press { Press }
 import ./puzzle { Puzzle }
 import ./scenery { Greenery, Ocean, Rig, Volcano }
 import ./sea_lines { SeaLines }
@@ -41,7 +42,7 @@ pub view Section(session: play) {
   fn touch(pointer: PointerEvent) {
     @is_using_keys = false
     if pointer.button == 0 {
-      session.begin_stroke(pointer.id, square_under(pointer), pointer.time_stamp)
+      session.begin_stroke(pointer.id, square_under(pointer), Press.of(pointer))
     }
   }
 
