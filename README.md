@@ -14,13 +14,15 @@ It's a web page written in Stet, whose pages are experimental. It has only been 
 
 1. Read the cores, which show the age of some blocks and whether some are coral or sand.
 2. Log how far the island sank in an age. The section draws that age's sea and its shallow water.
-3. Click or drag to paint the blocks that the age left. A second click clears a block.
+3. Click or drag to paint the blocks that the age left in the drilled columns. A second click clears
+   a block.
+4. Press Fill, or F, to carry the age across the other columns. You can also paint them by hand.
 
 Ages settle from the oldest, once their sinking and their blocks are right. The picture from the air
 then moves on, and Watch replays the story so far. Hint rules out one wrong sinking and says why, or
 explains a column that's painted wrongly. Press `?` for the keys.
 
-During a replay, a press on the section or a key that paints only ends the replay. After such a
+During a replay, a press on the section, a key that paints or F only ends the replay. After such a
 press, the mouse and fingers paint nothing for half a second, so that a double click is harmless.
 Nor does a double click that closes a dialog paint the block behind it.
 
@@ -31,14 +33,46 @@ last of them.
 
 Start over asks first whenever there's a label of yours or an entry in the log, so one slip on it
 can't clear your work. No key or press changes the game while it asks, and a change to this atoll
-from another tab withdraws the question. "Clear it" is a step like any other, which Undo takes back
-and Redo repeats without asking.
+from another tab withdraws the question. "Clear it" is a step that Undo takes back. Redo of that
+step asks the same question, and "Keep playing" leaves it there to redo.
 
 Each level has 999 numbered atolls, with addresses such as `?atoll=hard-12`. Easy has four ages, and
 each can be deduced from those before it. Medium has six and Hard has eight, and to rule out a wrong
 sinking from the cores you may have to look one or two ages ahead. The reef's outline is a further
 clue, which is never needed. The arrows to the previous and the next atoll keep the focus when
 they're used, and at no. 1 or no. 999 the disabled one hands it to the other.
+
+## Fill
+
+Fill acts on the oldest unsettled age, and leaves the brush as it is. That age's *layer* is the
+blocks that the rules would give it on top of the settled rock, if its entry in the log were right.
+Places outside the reef's outline don't count.
+
+Fill is refused, and changes nothing, if the age has no entry, or else if its sea would be above
+today's, or else if a drilled column's blocks of that age aren't just the layer's. It names the
+leftmost such column, and doesn't check coral against sand. All this goes only by what's on show.
+
+Otherwise the layer takes the age, over any label of yours, and the age comes off every other block.
+That's one step for Undo, or none if no label changed, and any hint goes. The age then sets just when
+its entry is right. If it doesn't, that's a *miss*: the labels stay, the sinking is crossed out, and
+the coach says so until the next press. Fill never changes the log, a drilled column or settled rock.
+
+A held key fills once, and so does a double click or tap, which is a second press on the same spot
+within half a second with no move between them.
+
+## The tally
+
+Each atoll has a tally of hints and misses, which never goes down.
+
+- A hint counts one, unless it's the one that's already up. A hint is still up while a refusal or a
+  replay covers it, and when you've put some of its marked blocks right.
+- A miss counts once for each age and sinking. A refusal is free.
+- Undo, Redo and Start over leave the tally alone, and it isn't work for Start over to ask about.
+- Two tabs add to one tally. A change to the tally alone leaves the other tab its hint, its Undo
+  steps and any open question.
+- The first win fixes the tally for good. With no hints and no misses, the atoll's tick is a star.
+- A game from before there were tallies starts at zero. An atoll that was solved by then keeps its
+  tick, and never has a tally or a star.
 
 ## Saving and addresses
 
