@@ -4,6 +4,7 @@
 // blocks. Its rock then sets, and can't be changed.
 import ./growth { Sinking }
 import ./puzzle { Place, Puzzle }
+import ./sight { Column, FillRefusal, Sight }
 import ./stack { Stack, are_in_order }
 
 pub type Game {
@@ -185,6 +186,29 @@ pub fn Game.write_log(edit self, age: Int, sinking: Sinking?) {
   claim @keeps_what_is_known(old self)
 
   if age > @settled() { @log[age - 1] = sinking }
+}
+
+// Gives the oldest unsettled age to its layer and to no other block, or returns why it can't and
+// changes nothing.
+pub fn Game.fill(edit self) -> FillRefusal? {
+  require @settled() < @log.size
+
+  seen = @sight()
+  if seen.refusal() is some(refusal) { return refusal }
+  @stacks = seen.columns.map(column => seen.filled(column))
+  none
+}
+
+fn Game.sight(self) -> Sight {
+  require @settled() < @log.size
+
+  columns = List.filled_by(@stacks.size, column => Column {
+    floor: @puzzle.floors[column],
+    stack: @stacks[column],
+    is_drilled: @puzzle.survey.cores.any(core => core.column == column),
+  })
+
+  Sight { columns, log: @log, age: @settled() + 1, todays_sea: @puzzle.survey.sea }
 }
 
 // A block is the player's to change, unless a core has dated it or its label's age is settled.

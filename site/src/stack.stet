@@ -61,3 +61,18 @@ pub fn Stack.erase(edit self, at: Size) {
 
   @ages[at] = none
 }
+
+// How many blocks there are, up to the highest that's labeled as older than an age.
+pub fn Stack.height_before(self, age: Int) -> Size {
+  highest = @ages.find_last_where(label => label is some(its_age) and its_age < age) else return 0
+  highest + 1
+}
+
+// Gives an age to so many blocks above the older ones, or as many as there are, and to no others.
+pub fn Stack.with_layer(self, age: Int, thickness: Size) -> Stack {
+  bottom = @height_before(age)
+  Stack(List.filled_by(@ages.size, at => {
+    if bottom <= at < bottom + thickness { return some(age) }
+    if @ages[at] == age { none } else { @ages[at] }
+  }))
+}
