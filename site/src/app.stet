@@ -35,10 +35,12 @@ view AtollPage(atoll: Atoll) {
   live session = play(atoll)
   live keys = commands.general + commands.for_ages(atoll.level.ages)
 
-  fn run(chosen: Action) {
+  fn press(key: KeyEvent) {
+    chosen = @listener.press(key, @keys) else return
     match chosen {
       :pick_age(age) => @session.choose_age(age)
       :erase => @session.toggle_eraser()
+      :fill => if not key.repeat { @session.fill() }
       :hint => @session.give_hint()
       :undo => @session.go_back()
       :redo => @session.go_forward()
@@ -46,7 +48,7 @@ view AtollPage(atoll: Atoll) {
     }
   }
 
-  <div class="page" on.keydown={if @listener.press(event, @keys) is some(chosen) { run(chosen) }}>
+  <div class="page" on.keydown={press(event)}>
     <title>"{atoll.level.label} no. {atoll.number} · Cores From an Atoll"</title>
     <Masthead atoll={atoll}/>
     <main class="desk">

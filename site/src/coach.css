@@ -27,3 +27,15 @@ p { flex: 1; max-height: 100%; margin: 0; overflow-y: auto; line-height: 1.4 }
   p { flex: none; min-height: 4.2em; font-size: 0.875rem }
   .tools { justify-content: space-between }
 }
+
+/* With their words under their icons, six tools share one row even at 320 pixels. */
+@media (max-width: 440px) {
+  .worded {
+    flex-direction: column;
+    gap: 2px;
+    min-width: 44px;
+    padding: 3px 4px;
+    font-size: 0.75rem;
+    line-height: 1;
+  }
+}

@@ -2,6 +2,7 @@
 import icons { Icon }
 import ./level { Atoll }
 import ./play { play }
+import ./press { Press }
 import ./voyage
 import ./words
 
@@ -38,8 +39,14 @@ pub view Coach(session: play, atoll: Atoll) {
 }
 
 view Tools(session: play) {
-  <button class="ghost" on.click={session.give_hint()}><Icon name={icons.lightbulb}/>"Hint"</button>
-  <button class="ghost" aria-pressed={session.is_erasing} on.click={session.toggle_eraser()}>
+  // Enter and Space make a click whose count is 0, and keys are never delayed.
+  fn fill(click: PointerEvent) {
+    if click.click_count == 0 { session.fill() } else { session.click_fill(Press.of(click)) }
+  }
+
+  <button class="ghost worded" on.click={fill(event)}><Icon name={icons.paint_bucket}/>"Fill"</button>
+  <button class="ghost worded" on.click={session.give_hint()}><Icon name={icons.lightbulb}/>"Hint"</button>
+  <button class="ghost worded" aria-pressed={session.is_erasing} on.click={session.toggle_eraser()}>
     <Icon name={icons.eraser}/>"Erase"
   </button>
   <IconButton label="Undo" disabled={not session.can_undo} on.click={session.go_back()}>

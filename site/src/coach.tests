@@ -103,7 +103,7 @@ test "no key or press changes the game behind the question, nor does a drag that
       tab.pointer_up()
     }
 
-    for key in "ctrl+z ctrl+shift+z h e 3 ? delete shift+up".words() {
+    for key in "ctrl+z ctrl+shift+z f h e 3 ? delete shift+up".words() {
       tab.press(key)
       expect (key, work_shown(tab), tab.count(css("dialog"))) == (key, work, 1)
     }

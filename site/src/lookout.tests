@@ -178,7 +178,7 @@ test "undoing a winning drag before it's let go starts no replay" {
 
 test "a key has the same effect on a win whether or not the last drag has been let go" {
   set_time_limit(2m)
-  key = each("ctrl+z", "ctrl+shift+z", "e", "h", "2", "space", "left")
+  key = each("ctrl+z", "ctrl+shift+z", "e", "f", "h", "2", "space", "left")
   var outcomes = List<Text>()
   for is_let_go in [true, false] {
     tab = win_and_hold()

@@ -23,10 +23,10 @@ pub helper play(atoll: Atoll) {
   pub var game = @saved.value.resume(setter.set(atoll))
   pub var is_erasing = false
 
-  // A refusal covers a hint until the next press of any kind.
-  pub live notice: Notice? = @refusal else @hint_now.map(it => words.hint_notice(it, @game))
+  // A remark on a refusal or a miss covers any hint, and lasts until the next press of any kind.
+  pub live notice: Notice? = @remark else @hint_now.map(it => words.hint_notice(it, @game))
   var hint: Hint? = none
-  var refusal: Notice? = none
+  var remark: Notice? = none
 
   // A column's marks follow a stroke as it goes, and come back if it's called off.
   live hint_now: Hint? = if @stroke is some(stroke) and @hint is some(:column(_, _, _)) {
@@ -35,13 +35,14 @@ pub helper play(atoll: Atoll) {
     @hint
   }
 
-  // The sinkings that hints have ruled out, by age.
+  // The sinkings that hints and misses have ruled out, by age.
   pub var crossed_out = Map<Int, List<Sinking>>()
 
   var chosen_age = 1
   var stroke: Stroke? = none
   var replay_press: Press? = none
   var dialog_press: Press? = none
+  var fill_press: Press? = none
   var history = undo.History<Game>.new()
 
   pub live settled = @game.settled()
@@ -98,6 +99,7 @@ pub helper play(atoll: Atoll) {
     // A second finger is ignored, but the same pointer again means that its release was missed.
     if @stroke is some(stroke) and stroke.pointer != pointer { return }
     end_stroke(pointer)
+    @fill_press = none
     held = @brush
     @stroke = Stroke { pointer, brush: held, before: @game, last: square }
     report(if square.place() is some(start) { held.apply(edit @game, start) } else { none })
@@ -121,7 +123,7 @@ pub helper play(atoll: Atoll) {
   pub fn cancel_stroke(pointer: Int) {
     canceled = take_stroke(pointer) else return
     @game = canceled.before
-    @refusal = none
+    @remark = none
   }
 
   // Paints or erases one block, as the keyboard does.
@@ -135,11 +137,38 @@ pub helper play(atoll: Atoll) {
     record(before)
   }
 
+  // The rest of a double click would fill the next age too.
+  pub fn click_fill(press: Press) {
+    if @fill_press is some(first) and press.repeats(first) { return }
+    fill()
+    @fill_press = press
+  }
+
+  pub fn fill() {
+    was_looking_back = @past.age is not none
+    interrupt()
+    if was_looking_back or @is_solved { return }
+    open_age = @settled + 1
+    before = @game
+    if @game.fill() is some(refusal) {
+      @remark = words.fill_refusal_notice(refusal, open_age)
+      return
+    }
+
+    @hint = none
+    if @settled < open_age and @game.log[open_age - 1] is some(sinking) {
+      cross_out(open_age, sinking)
+      @remark = words.miss_notice(open_age, sinking)
+    }
+
+    record(before)
+  }
+
   pub fn give_hint() {
     interrupt()
     open_age = @settled + 1
     found = next_hint(@game, @crossed_out.get(open_age) else []) else return
-    if found is :rule_out(sinking, _) { @crossed_out.get_or_insert(open_age, []).push(sinking) }
+    if found is :rule_out(sinking, _) { cross_out(open_age, sinking) }
     choose_age(open_age)
     @hint = found
   }
@@ -170,6 +199,10 @@ pub helper play(atoll: Atoll) {
     record(replace(edit @game, Game(@game.puzzle)))
   }
 
+  fn cross_out(open_age: Int, sinking: Sinking) {
+    @crossed_out.get_or_insert(open_age, []).push(sinking)
+  }
+
   fn take_stroke(pointer: Int) -> Stroke? {
     if @stroke?.pointer == pointer { @stroke.take() } else { none }
   }
@@ -179,7 +212,8 @@ pub helper play(atoll: Atoll) {
   fn interrupt() {
     if @stroke.take() is some(ended) { record(ended.before) }
     @past.show(none)
-    @refusal = none
+    @remark = none
+    @fill_press = none
   }
 
   fn record(before: Game) {
@@ -209,7 +243,7 @@ pub helper play(atoll: Atoll) {
   }
 
   fn report(reason: Refusal?) {
-    @refusal = if reason is some(it) { words.refusal_notice(it) } else { none }
+    @remark = if reason is some(it) { words.refusal_notice(it) } else { none }
   }
 }
 

@@ -65,6 +65,21 @@ pub fn settle(tab: BrowserTab, age: Int) {
   }
 }
 
+pub fn paint(tab: BrowserTab, names: Str) {
+  for name in names.words() { tab.click(block(name)) }
+}
+
+// Logs an age of the first atoll rightly, and paints it in the cores alone.
+pub fn date_cores(tab: BrowserTab, age: Int) {
+  tab.click("Age {age} sank {[2, 1, 0, 2][age - 1]}")
+  paint(tab, ["C1 C2", "G0 I3", "", "G2 I5"][age - 1])
+}
+
+pub fn fill_age(tab: BrowserTab, age: Int) {
+  date_cores(tab, age)
+  tab.click("Fill")
+}
+
 pub fn start_over(tab: BrowserTab) {
   tab.click("Start over")
   tab.click("Clear it")

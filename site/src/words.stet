@@ -5,6 +5,7 @@ import ./hints { Hint, Objection }
 import ./layout { column_name, place_name }
 import ./puzzle { Place, Puzzle }
 import ./sea_marks { logged_level }
+import ./sight { FillRefusal }
 import ./survey { Sample }
 
 // Something that's said in place of the next step, with the blocks to mark meanwhile.
@@ -30,6 +31,24 @@ fn about_refusal(refusal: Refusal) -> Text? {
   }
 }
 
+pub fn fill_refusal_notice(refusal: FillRefusal, age: Int) -> Notice {
+  text = match refusal {
+    :no_entry => "Log how far the island sank in age {age} first."
+    :above_todays_sea => about_too_high_a_sea(age)
+    :mismatch(column) => "Column {column_name(column)} doesn't match your log for age {age}."
+  }
+
+  Notice { text, is_refusal: true }
+}
+
+pub fn miss_notice(age: Int, sinking: Int) -> Notice {
+  Notice { text: "Age {age} didn't set, so the island can't have sunk {sinking}." }
+}
+
+fn about_too_high_a_sea(age: Int) -> Text {
+  "By your log, the sea of age {age} would be above today's. Choose a smaller sinking."
+}
+
 // What has been found out so far.
 pub fn progress(game: Game) -> Text {
   settled = game.settled()
@@ -49,8 +68,7 @@ pub fn next_step(game: Game) -> Text {
     return "Work out from the cores how far the island sank in age {age}, and log it."
   }
 
-  row = logged_level(game.log, puzzle.survey.sea, age)
-    else return "By your log, the sea of age {age} would be above today's. Choose a smaller sinking."
+  row = logged_level(game.log, puzzle.survey.sea, age) else return about_too_high_a_sea(age)
   "By your log, the sea of age {age} reached the top of row {row}. "
     + "Paint the blocks that it left. They set once they and the log are right."
 }

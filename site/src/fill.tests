@@ -1,0 +1,226 @@
+// Fill, as it's used on the page.
+import test_tabs { BrowserTab, css, open_blank_tab, open_tab, role, wait }
+import ./examples { first_game, settle }
+import ./player {
+  date_cores, expect_labels, fill_age, labels, open_saved, paint, point_at, status, work_shown,
+}
+
+with test_tabs
+
+fn settled(tab: BrowserTab) -> Size { tab.count(css(".log .settled")) }
+
+test "dating the cores and filling settles one age at a time, up to a win" {
+  set_time_limit(2m)
+  tab = open_tab("/")
+  var by_hand = first_game()
+  for age in 1..=4 {
+    date_cores(tab, age)
+    if age == 3 { tab.press("f") } else { tab.click("Fill") }
+    settle(edit by_hand, age)
+    expect settled(tab) == age
+    expect_labels(tab, by_hand)
+  }
+
+  expect status(tab).starts_with("Every block is dated!")
+}
+
+fn expect_refusal(tab: BrowserTab, reason: Str) {
+  work = work_shown(tab)
+  tab.click("Fill")
+  expect status(tab) == reason and work_shown(tab) == work
+  expect tab.count(css(".marker, .crossed-out")) == 0
+}
+
+test "a refusal gives its reason, and changes and marks nothing" {
+  set_time_limit(2m)
+  tab = open_tab("/")
+  expect_refusal(tab, "Log how far the island sank in age 1 first.")
+  expect tab.is_disabled("Undo")
+  tab.click("Age 1 sank 2")
+  expect_refusal(tab, "Column C doesn't match your log for age 1.")
+  paint(tab, "C1 C2")
+  tab.click("Fill")
+  tab.click("Age 2 sank 0")
+  expect_refusal(tab, "Column C doesn't match your log for age 2.")
+  tab.click("Age 2 sank 1")
+  expect_refusal(tab, "Column G doesn't match your log for age 2.")
+  paint(tab, "G0 I3")
+  tab.click("Fill")
+  tab.click("Age 3 sank 3")
+  expect_refusal(
+    tab,
+    "By your log, the sea of age 3 would be above today's. Choose a smaller sinking.",
+  )
+}
+
+test "Fill paints over labels and takes its age off others, in one step, whatever the brush" {
+  set_time_limit(2m)
+  tab = open_tab("/")
+  tab.press("3")
+  paint(tab, "A-2")
+  tab.press("4")
+  paint(tab, "K1")
+  tab.click("Age 1 sank 2")
+  paint(tab, "C1 C2 E0")
+  brush = each("Erase", "Paint age 4")
+  tab.click(brush)
+  tab.click("Fill")
+  expect settled(tab) == 1 and labels(tab, "A-2 E0 K1") == "1 - 4"
+  expect tab.attribute(brush, "aria-pressed") == "true"
+  tab.click("Undo")
+  expect labels(tab, "A-2 E0 B1 C1") == "3 1 - 1"
+}
+
+test "a miss keeps its labels and crosses out its sinking, and a second one is no step" {
+  set_time_limit(2m)
+  tab = open_tab("/")
+  fill_age(tab, 1)
+  tab.click("Age 2 sank 3")
+  paint(tab, "G0 I3")
+  for _ in 0..2 {
+    tab.click("Fill")
+    expect status(tab) == "Age 2 didn't set, so the island can't have sunk 3."
+    expect labels(tab, "B3") == "2" and tab.texts(css(".age-2 .crossed-out")) == ["3"]
+    wait(1s)
+  }
+
+  tab.click("Undo")
+  expect labels(tab, "B3 I3") == "- 2"
+  tab.click("Redo")
+  tab.click("Age 2 sank 1")
+  expect settled(tab) == 2
+}
+
+test "a better Fill clears up after a miss" {
+  set_time_limit(2m)
+  tab = open_tab("/?atoll=medium-1")
+  tab.click("Age 1 sank 1")
+  tab.click("Fill")
+  expect status(tab) == "Age 1 didn't set, so the island can't have sunk 1."
+  expect labels(tab, "A-2 B1 E1 F-2 G-2 H-2 I-1 J1 M0 M1") == "1 1 1 1 1 1 1 1 1 1"
+  expect tab.texts(css(".block")).count(label => label == "1") == 10
+  tab.click("Age 1 sank 2")
+  tab.click("Fill")
+  expect status(tab) == "Column E doesn't match your log for age 1."
+  paint(tab, "E2 J2 L2")
+  tab.click("Fill")
+  expect labels(tab, "B2 M1") == "1 -" and settled(tab) == 1
+}
+
+test "a hint outlasts a refusal, and goes at a Fill even if that changes no label" {
+  set_time_limit(2m)
+  tab = open_tab("/")
+  fill_age(tab, 1)
+  tab.click("Age 2 sank 3")
+  tab.click("Hint")
+  hint = status(tab)
+  tab.click("Fill")
+  tab.press("2")
+  expect status(tab) == hint
+  paint(tab, "G0 I3")
+  tab.click("Fill")
+  tab.click("Hint")
+  expect status(tab) == hint
+  tab.click("Fill")
+  tab.press("2")
+  expect status(tab).starts_with("Age 1 is settled.") and tab.count(css(".marker")) == 0
+}
+
+// Ages 1 and 2 are settled, and the other two are each ready for Fill.
+fn open_two_fills_from_a_win() -> BrowserTab {
+  var game = first_game()
+  for age in 1..=2 { settle(edit game, age) }
+  tab = open_saved(game)
+  tab.set_frame_rate(4)
+  for age in [4, 3] { date_cores(tab, age) }
+  tab
+}
+
+test "F only ends a replay, and a double click fills once" {
+  set_time_limit(2m)
+  tab = open_two_fills_from_a_win()
+  tab.click("Watch")
+  wait(1s)
+  tab.press("f")
+  expect status(tab).starts_with("Age 2 is settled.") and labels(tab, "A0") == "-"
+  tab.double_click("Fill")
+  expect settled(tab) == 3 and labels(tab, "A1") == "-"
+  wait(1s)
+  tab.click("Fill")
+  expect settled(tab) == 4
+}
+
+test "a held key fills once, and a fresh press fills again at once" {
+  set_time_limit(2m)
+  tab = open_two_fills_from_a_win()
+  key = each("f", "enter", "space")
+  tab.focus(role(:button, "Fill"))
+  tab.key_down(key)
+  for _ in 0..3 {
+    wait(400ms)
+    tab.key_repeat(key)
+  }
+
+  tab.key_up(key)
+  expect settled(tab) == 3
+  tab.press(key)
+  expect settled(tab) == 4
+}
+
+test "a slow double tap fills once" {
+  set_time_limit(2m)
+  tab = open_two_fills_from_a_win()
+  tab.tap("Fill")
+  wait(450ms)
+  tab.tap("Fill")
+  expect settled(tab) == 3
+}
+
+test "a double click that wins, or that brings Fill back, presses nothing else" {
+  set_time_limit(2m)
+  tab = open_two_fills_from_a_win()
+  tab.resize(each(320, 1000, 1280), 800)
+  tab.click("Watch")
+  wait(1s)
+  tab.point_at("Back to the cores", 10.0, 15.0)
+  tab.double_click("Back to the cores")
+  expect settled(tab) == 2
+  wait(1s)
+  tab.press("f")
+  tab.double_click("Fill")
+  expect settled(tab) == 4 and tab.count(css("dialog")) == 0 and tab.address() == "/"
+}
+
+test "F in the middle of a drag ends the drag, which is a step of its own" {
+  tab = open_tab("/")
+  tab.click("Age 1 sank 2")
+  point_at(tab, "C1")
+  tab.pointer_down()
+  point_at(tab, "C2")
+  tab.press("f")
+  point_at(tab, "B4")
+  tab.pointer_up()
+  expect settled(tab) == 1 and labels(tab, "B3 B4") == "- -"
+  tab.click("Undo")
+  expect labels(tab, "B1 C1 C2") == "- 1 1"
+}
+
+test "the tools keep their size, in one row inside their panel, from 320 pixels wide" {
+  set_time_limit(2m)
+  tab = open_blank_tab()
+  if each(false, true) { tab.add_touch_screen() }
+  tab.visit("/")
+  for width in [320, 360, 440, 441, 860, 861, 1120, 1121] {
+    tab.resize(width, 700)
+    panel = tab.bounding_box(css(".coach"))
+    tools = tab.bounding_boxes(css(".tools button"))
+    var left = panel.x
+    for tool in tools {
+      expect tool.x >= left - 0.1 and tool.width >= 32.0 and (tool.y - tools[0].y).abs() < 2.0
+      left = tool.x + tool.width
+    }
+
+    expect tools.size == 6 and left <= panel.x + panel.width
+    expect not tab.overflows_horizontally(css("html")) and panel.x * 2.0 + panel.width <= F64(width)
+  }
+}
