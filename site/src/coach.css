@@ -1,31 +1,44 @@
 .coach {
-  display: flex;
+  display: grid;
+  grid-template: "words tools" 1fr "words tally" auto / minmax(0, 1fr) auto;
   align-items: center;
-  gap: 8px 16px;
+  column-gap: 16px;
   /* The height doesn't follow the words, or the section would move under the pointer. */
   height: 5.25rem;
   padding: 0 12px 0 18px;
 }
 
-p { flex: 1; max-height: 100%; margin: 0; overflow-y: auto; line-height: 1.4 }
+p { grid-area: words; max-height: 100%; margin: 0; overflow-y: auto; line-height: 1.4 }
 .refused { color: light-dark(#a8321c, #ffab99) }
 
-.tools { display: flex; gap: 2px }
+.tools { display: flex; grid-area: tools; justify-self: end; gap: 2px }
+
+.tally {
+  grid-area: tally;
+  justify-self: end;
+  margin: -8px 10px 10px;
+  color: var(--muted-foreground);
+  font-size: 0.85rem;
+  font-variant-numeric: tabular-nums;
+  line-height: 1.2;
+  white-space: nowrap;
+}
 
 @media (max-width: 1120px) {
   .coach {
-    flex-direction: column-reverse;
-    align-items: stretch;
-    gap: 2px;
+    grid-template: "tools tally" auto "words words" minmax(0, 1fr) / auto 1fr;
+    gap: 2px 0;
     height: 7rem;
     padding: 4px 12px;
   }
+  p { align-self: start }
+  .tally { margin: 0 }
 }
 
 @media (max-width: 860px) {
-  .coach { height: auto; padding-bottom: 10px }
-  p { flex: none; min-height: 4.2em; font-size: 0.875rem }
-  .tools { justify-content: space-between }
+  .coach { grid-template: "tools" "words" "tally" / minmax(0, 1fr); height: auto; padding-bottom: 8px }
+  p { min-height: 4.2em; font-size: 0.875rem }
+  .tools { justify-content: space-between; justify-self: stretch }
 }
 
 /* With their words under their icons, six tools share one row even at 320 pixels. */

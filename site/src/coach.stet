@@ -35,6 +35,9 @@ pub view Coach(session: play, atoll: Atoll) {
         </a>
       }
     </div>
+    if session.tally is some(tally) {
+      <span class="tally">"Hints {tally.hints} · Misses {tally.misses.size}"</span>
+    }
   </div>
 }
 

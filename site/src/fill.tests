@@ -2,7 +2,8 @@
 import test_tabs { BrowserTab, css, open_blank_tab, open_tab, role, wait }
 import ./examples { first_game, settle }
 import ./player {
-  date_cores, expect_labels, fill_age, labels, open_saved, paint, point_at, status, work_shown,
+  date_cores, expect_labels, fill_age, labels, open_saved, paint, point_at, status, tally,
+  work_shown,
 }
 
 with test_tabs
@@ -28,7 +29,7 @@ fn expect_refusal(tab: BrowserTab, reason: Str) {
   work = work_shown(tab)
   tab.click("Fill")
   expect status(tab) == reason and work_shown(tab) == work
-  expect tab.count(css(".marker, .crossed-out")) == 0
+  expect tab.count(css(".marker, .crossed-out")) == 0 and tally(tab) == "Hints 0 · Misses 0"
 }
 
 test "a refusal gives its reason, and changes and marks nothing" {
@@ -81,6 +82,7 @@ test "a miss keeps its labels and crosses out its sinking, and a second one is n
     tab.click("Fill")
     expect status(tab) == "Age 2 didn't set, so the island can't have sunk 3."
     expect labels(tab, "B3") == "2" and tab.texts(css(".age-2 .crossed-out")) == ["3"]
+    expect tally(tab) == "Hints 0 · Misses 1"
     wait(1s)
   }
 
@@ -105,6 +107,9 @@ test "a better Fill clears up after a miss" {
   paint(tab, "E2 J2 L2")
   tab.click("Fill")
   expect labels(tab, "B2 M1") == "1 -" and settled(tab) == 1
+  while not tab.is_disabled("Undo") { tab.click("Undo") }
+  tab.reload()
+  expect labels(tab, "B1") == "-" and tally(tab) == "Hints 0 · Misses 1"
 }
 
 test "a hint outlasts a refusal, and goes at a Fill even if that changes no label" {

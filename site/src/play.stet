@@ -11,14 +11,17 @@ import ./notes { Notes }
 import ./press { Press }
 import ./puzzle { Place }
 import ./replay { replay }
+import ./score { score }
 import ./sea_marks { logged_level }
 import ./setter
 import ./stroke { Brush, Stroke }
+import ./tally { Miss }
 import ./voyage
 import ./words { Notice }
 
 pub helper play(atoll: Atoll) {
   live saved = storage.slot("notes/{atoll.code()}", Notes {}, on.outside_change: follow_other_tab())
+  live scoring = score(atoll)
 
   pub var game = @saved.value.resume(setter.set(atoll))
   pub var is_erasing = false
@@ -47,6 +50,7 @@ pub helper play(atoll: Atoll) {
 
   pub live settled = @game.settled()
   pub live is_solved = @game.is_solved()
+  pub live tally = @scoring.tally
   pub live past = replay(@settled)
   pub live can_undo = @history.can_undo()
   pub live can_redo = @history.can_redo()
@@ -158,6 +162,7 @@ pub helper play(atoll: Atoll) {
     @hint = none
     if @settled < open_age and @game.log[open_age - 1] is some(sinking) {
       cross_out(open_age, sinking)
+      @scoring.count_miss(Miss { age: open_age, sinking })
       @remark = words.miss_notice(open_age, sinking)
     }
 
@@ -169,6 +174,7 @@ pub helper play(atoll: Atoll) {
     open_age = @settled + 1
     found = next_hint(@game, @crossed_out.get(open_age) else []) else return
     if found is :rule_out(sinking, _) { cross_out(open_age, sinking) }
+    if @hint != found { @scoring.count_hint() }
     choose_age(open_age)
     @hint = found
   }
@@ -229,7 +235,7 @@ pub helper play(atoll: Atoll) {
     @hint = @hint?.after_move(before, @game)
     @saved.set(Notes.of(@game))
     voyage.visit(atoll)
-    if @is_solved { voyage.mark_solved(atoll) }
+    if @is_solved { @scoring.count_win() }
   }
 
   // Undo would erase the other tab's work, so the history goes, and so does Start over's question.

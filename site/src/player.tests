@@ -57,6 +57,8 @@ pub fn press_all(tab: BrowserTab, keys: Str) {
 
 pub fn status(tab: BrowserTab) -> Text { tab.texts(css(".coach [role=status]")).join(" ") }
 
+pub fn tally(tab: BrowserTab) -> Text { tab.texts(css(".tally")).join(" ") }
+
 // Logs an age of the first atoll rightly, and clicks each of its blocks that's blank.
 pub fn settle(tab: BrowserTab, age: Int) {
   tab.click("Age {age} sank {[2, 1, 0, 2][age - 1]}")

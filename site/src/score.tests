@@ -1,0 +1,111 @@
+import test_tabs { BrowserTab, css, open_blank_tab, open_tab }
+import ./examples { first_game, settle }
+import ./player { fill_age, open_saved, paint, press_all, start_over, status, tally }
+
+with test_tabs
+
+fn win(tab: BrowserTab) {
+  for age in 1..=4 { fill_age(tab, age) }
+  expect status(tab).starts_with("Every block is dated!")
+}
+
+test "a hint counts unless it's already up, and two tabs add to one tally" {
+  set_time_limit(2m)
+  tab = open_tab("/")
+  expect tally(tab) == "Hints 0 · Misses 0"
+  for _ in 0..2 { tab.click("Hint") }
+  tab.click("Age 1 sank 3")
+  for _ in 0..2 { tab.click("Hint") }
+  expect tally(tab) == "Hints 3 · Misses 0"
+  hint = status(tab)
+  other = open_tab("/")
+  other.click("Hint")
+  expect tally(tab) == "Hints 4 · Misses 0" and tally(other) == "Hints 4 · Misses 0"
+  expect status(tab) == hint and not tab.is_disabled("Undo")
+  start_over(tab)
+  for button in ["Undo", "Redo"] { tab.click(button) }
+  tab.reload()
+  expect tally(tab) == "Hints 4 · Misses 0"
+  tab.click("Next atoll")
+  expect tally(tab) == "Hints 0 · Misses 0"
+}
+
+test "a column's hint is still up when it's half followed or under a refusal" {
+  tab = open_tab("/")
+  tab.click("Age 1 sank 2")
+  paint(tab, "A-2")
+  tab.click("Hint")
+  paint(tab, "B1")
+  press_all(tab, "h f h")
+  expect status(tab).starts_with("In age 1, column B") and tally(tab) == "Hints 1 · Misses 0"
+  paint(tab, "B2")
+  tab.click("Hint")
+  expect tally(tab) == "Hints 2 · Misses 0"
+}
+
+test "a miss counts once across tabs, reloads and Start over, and leaves a question open" {
+  set_time_limit(2m)
+  tab = open_tab("/?atoll=medium-1")
+  other = open_tab("/?atoll=medium-1")
+  tab.click("Age 1 sank 1")
+  tab.click("Fill")
+  tab.click("Start over")
+  press_all(other, "f h")
+  expect tab.count(css("dialog")) == 1 and tally(tab) == "Hints 1 · Misses 1"
+  tab.click("Clear it")
+  tab.reload()
+  tab.click("Age 1 sank 1")
+  tab.click("Fill")
+  expect status(tab).starts_with("Age 1 didn't set") and tally(other) == "Hints 1 · Misses 1"
+}
+
+test "a tally isn't work for Start over to ask about" {
+  tab = open_tab("/")
+  tab.click("Hint")
+  tab.click("Start over")
+  expect tab.count(css("dialog")) == 0 and tally(tab) == "Hints 1 · Misses 0"
+}
+
+test "the first win fixes the tally, in every tab" {
+  set_time_limit(2m)
+  tab = open_tab("/")
+  other = open_tab("/")
+  tab.click("Hint")
+  win(tab)
+  tab.press("ctrl+z")
+  other.click("Hint")
+  expect tally(other) == "Hints 1 · Misses 0"
+  start_over(tab)
+  fill_age(tab, 1)
+  tab.click("Age 2 sank 3")
+  paint(tab, "G0 I3")
+  tab.click("Fill")
+  expect status(tab).starts_with("Age 2 didn't set") and tally(tab) == "Hints 1 · Misses 0"
+}
+
+test "a tally goes on counting while storage is full, and is saved once there's room" {
+  tab = open_tab("/")
+  tab.click("Hint")
+  tab.set_storage_full(true)
+  press_all(tab, "h h")
+  expect tally(tab) == "Hints 3 · Misses 0"
+  tab.set_storage_full(false)
+  tab.press("h")
+  tab.reload()
+  expect tally(tab) == "Hints 4 · Misses 0"
+}
+
+test "a game from before there were tallies starts at zero" {
+  var game = first_game()
+  settle(edit game, 1)
+  tab = open_saved(game)
+  expect status(tab).starts_with("Age 1 is settled.") and tally(tab) == "Hints 0 · Misses 0"
+}
+
+test "a tally that's saved today still opens" {
+  tab = open_blank_tab()
+  tab.store(:local, "tally/easy-1", `{"hints":2,"misses":[{"age":2,"sinking":3}],"is_fixed":true}`)
+  tab.visit("/")
+  tab.click("Hint")
+  expect tally(tab) == "Hints 2 · Misses 1"
+}
