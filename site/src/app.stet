@@ -50,7 +50,7 @@ view AtollPage(atoll: Atoll) {
 
   <div class="page" on.keydown={press(event)}>
     <title>"{atoll.level.label} no. {atoll.number} · Cores From an Atoll"</title>
-    <Masthead atoll={atoll}/>
+    <Masthead atoll={atoll} has_star={@session.has_star}/>
     <main class="desk">
       <div class="drawing">
         <Section session={@session}/>

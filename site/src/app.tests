@@ -90,6 +90,7 @@ test "a solved atoll is ticked, and its level then opens at the next one" {
   set_time_limit(2m)
   tab = open_tab("/")
   expect not tab.is_visible(role(:img, "Solved"))
+  tab.click("Hint")
   for age in 1..=4 { settle(tab, age) }
   expect tab.is_visible(role(:img, "Solved"))
   expect tab.attribute("Sail on", "href") == "?atoll=easy-2"

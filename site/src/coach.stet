@@ -18,6 +18,7 @@ pub view Coach(session: play, atoll: Atoll) {
         <span class.refused={notice.is_refusal}>{notice.text}</span>
       } else {
         <strong>{words.progress(session.game)}</strong>" {words.next_step(session.game)}"
+        if session.is_solved and session.has_star { " Solved unaided, it has earned a star." }
       }
     </p>
     <div class="tools" role="group" aria-label="Tools">

@@ -44,7 +44,7 @@ test "a win plays the whole story, and comes back to today" {
     "22: Age 2. The island sinks 1 block, and gains 5 blocks of coral and 6 blocks of sand.",
     "28: Age 3. The island stands still, and gains no coral and 6 blocks of sand.",
     "44: Age 4. The island sinks 2 blocks, and gains 10 blocks of coral and 6 blocks of sand.",
-    "44: Every block is dated! In 4 ages the island sank 5 blocks, and left an atoll.",
+    "44: Every block is dated! In 4 ages the island sank 5 blocks, and left an atoll. Solved unaided, it has earned a star.",
   ]
   expect tab.count(css(".greenery")) == 5 and tab.count(css(".rig")) == 0
 }

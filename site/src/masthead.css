@@ -18,6 +18,8 @@ nav { gap: 12px }
 
 .which { justify-content: center; gap: 4px; min-width: 4.2rem; font-weight: 600 }
 .solved { display: flex; color: light-dark(#1c7c3c, #7cd992) }
+.star { display: flex; color: light-dark(#a86a00, #f7ce55) }
+.star :global(svg) { fill: #f7ce55 }
 
 @media (max-width: 560px) {
   .masthead { padding-inline: 4px }

@@ -15,7 +15,7 @@ fn Arrow.other(self) -> Arrow {
 // Each atoll's page is drawn afresh, so this carries the focus from an arrow to the atoll it opens.
 var last_step: (Arrow, Atoll)? = none
 
-pub view Masthead(atoll: Atoll) {
+pub view Masthead(atoll: Atoll, has_star: Bool) {
   task keep_focus {
     if @last_step.take() is some((arrow, opened)) and opened == atoll {
       Window.focus(if atoll.plus(arrow.steps) is none { arrow.other().id } else { arrow.id })
@@ -41,7 +41,9 @@ pub view Masthead(atoll: Atoll) {
         <Step from={atoll} arrow={:previous}><Icon name={icons.chevron_left}/></Step>
         <span class="which">
           "No. {atoll.number}"
-          if voyage.has_solved(atoll) {
+          if has_star {
+            <span class="star" role="img" aria-label="Solved unaided"><Icon name={icons.star}/></span>
+          } else if voyage.has_solved(atoll) {
             <span class="solved" role="img" aria-label="Solved"><Icon name={icons.check}/></span>
           }
         </span>

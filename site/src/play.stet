@@ -51,6 +51,7 @@ pub helper play(atoll: Atoll) {
   pub live settled = @game.settled()
   pub live is_solved = @game.is_solved()
   pub live tally = @scoring.tally
+  pub live has_star = @scoring.has_star
   pub live past = replay(@settled)
   pub live can_undo = @history.can_undo()
   pub live can_redo = @history.can_redo()
@@ -68,6 +69,11 @@ pub helper play(atoll: Atoll) {
   live brush: Brush = if @is_erasing { :eraser } else { :age(@age) }
 
   task remember_visit { voyage.visit(atoll) }
+
+  // If the tick of an old win was lost, winning again mustn't pass for the first time.
+  task restore_tick {
+    if @is_solved { voyage.mark_solved(atoll) }
+  }
 
   pub fn choose_age(chosen: Int) {
     interrupt()

@@ -15,6 +15,8 @@ pub helper score(atoll: Atoll) {
     @saved.value
   }
 
+  pub live has_star = @saved.value.has_star()
+
   pub fn count_hint() {
     if @tally is not none { @saved.change(it => it.count_hint()) }
   }
@@ -23,8 +25,9 @@ pub helper score(atoll: Atoll) {
     if @tally is not none { @saved.change(it => it.count_miss(miss)) }
   }
 
+  // A tally that can't be read may have had hints in it, so it's left out and earns no star.
   pub fn count_win() {
-    if @tally is not none { @saved.change(it => it.fix()) }
+    if @tally is not none and not @saved.is_unreadable { @saved.change(it => it.fix()) }
     voyage.mark_solved(atoll)
   }
 }

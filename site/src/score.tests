@@ -1,5 +1,7 @@
+import json
 import test_tabs { BrowserTab, css, open_blank_tab, open_tab }
 import ./examples { first_game, settle }
+import ./notes { Notes }
 import ./player { fill_age, open_saved, paint, press_all, start_over, status, tally }
 
 with test_tabs
@@ -108,4 +110,87 @@ test "a tally that's saved today still opens" {
   tab.visit("/")
   tab.click("Hint")
   expect tally(tab) == "Hints 2 · Misses 1"
+}
+
+// The name of the tick or the star beside the atoll's number.
+fn badge(tab: BrowserTab) -> Text {
+  target = css(".which [role=img]")
+  if tab.count(target) == 0 { "" } else { tab.name_of(target) }
+}
+
+test "a win with no hint and no miss earns a star, which is for good" {
+  set_time_limit(2m)
+  tab = open_tab("/")
+  other = open_tab("/")
+  tab.click("Fill")
+  expect badge(tab) == ""
+  win(tab)
+  expect status(tab).ends_with("Solved unaided, it has earned a star.")
+  expect tally(tab) == "Hints 0 · Misses 0" and badge(tab) == "Solved unaided"
+  expect badge(other) == "Solved unaided"
+  start_over(tab)
+  expect not status(tab).contains("star")
+  tab.click("Hint")
+  tab.reload()
+  expect tally(tab) == "Hints 0 · Misses 0" and badge(tab) == "Solved unaided"
+  tab.click("Next atoll")
+  expect badge(tab) == ""
+}
+
+type Aid = hint | miss | hint_in_other_tab
+
+test "a hint or a miss before the first win leaves a tick, though it's cleared away" {
+  set_time_limit(2m)
+  tab = open_tab("/")
+  fill_age(tab, 1)
+  aid = each(Aid.all)
+  match aid {
+    :hint => tab.click("Hint")
+    :hint_in_other_tab => open_tab("/").click("Hint")
+    :miss => {
+      tab.click("Age 2 sank 3")
+      paint(tab, "G0 I3")
+      tab.click("Fill")
+    }
+  }
+
+  for _ in 0..2 {
+    start_over(tab)
+    tab.reload()
+    win(tab)
+    expect badge(tab) == "Solved" and not status(tab).contains("star")
+    expect tally(tab) == if aid == :miss { "Hints 0 · Misses 1" } else { "Hints 1 · Misses 0" }
+  }
+}
+
+test "an atoll that was solved before there were tallies keeps its tick, and gets no more" {
+  set_time_limit(2m)
+  var game = first_game()
+  for age in 1..=4 { settle(edit game, age) }
+  (has_tick, has_game) = each((true, true), (true, false), (false, true))
+  tab = open_blank_tab()
+  if has_tick {
+    tab.store(:local, "voyage", `{"solved":["easy-1"],"last":"easy-1"}`)
+  }
+
+  if has_game {
+    tab.store(:local, "notes/easy-1", json.encode(Notes.of(game)))
+  }
+
+  tab.visit("/")
+  expect badge(tab) == "Solved" and tally(tab) == ""
+  if has_game { start_over(tab) } else { tab.click("Hint") }
+  win(tab)
+  expect badge(tab) == "Solved" and tally(tab) == "" and not status(tab).contains("star")
+  tab.reload()
+  expect badge(tab) == "Solved" and tally(tab) == ""
+}
+
+test "a damaged tally earns no star" {
+  set_time_limit(2m)
+  tab = open_blank_tab()
+  tab.store(:local, "tally/easy-1", `{"hints":3,"mis`)
+  tab.visit("/")
+  win(tab)
+  expect badge(tab) == "Solved" and tally(tab) == ""
 }

@@ -47,6 +47,8 @@ pub fn Tally.fix(edit self) {
   @is_fixed = true
 }
 
+pub fn Tally.has_star(self) -> Bool { @is_fixed and @hints == 0 and @misses.is_empty() }
+
 test "a miss counts once for each age and sinking, and nothing counts after a win" {
   var tally = Tally()
   for (age, sinking) in [(1, 3), (2, 3), (1, 3), (1, 0)] { tally.count_miss(Miss { age, sinking }) }
