@@ -14,10 +14,14 @@ import ./masthead { Masthead }
 import ./play { play }
 import ./press { Press }
 import ./section { Section }
+import ./steps { Steps }
 import ./voyage
 
-// Start over only clears work when the player has agreed to that.
+// Start over only clears work when the player has agreed to that, and so does Redo of it.
 claim before play.play.clear() { Game.has_work returned false or dialog.confirm returned true }
+claim before play.play.redo() {
+  Steps.would_redo_clearing returned false or dialog.confirm returned true
+}
 
 view Page() {
   // This is read once, so that another tab's travels don't move this one.

@@ -48,8 +48,12 @@ view Tools(session: play) {
     if click.click_count == 0 { session.fill() } else { session.click_fill(Press.of(click)) }
   }
 
-  <button class="ghost worded" on.click={fill(event)}><Icon name={icons.paint_bucket}/>"Fill"</button>
-  <button class="ghost worded" on.click={session.give_hint()}><Icon name={icons.lightbulb}/>"Hint"</button>
+  <button class="ghost worded" on.click={fill(event)}>
+    <Icon name={icons.paint_bucket}/>"Fill"
+  </button>
+  <button class="ghost worded" on.click={session.give_hint()}>
+    <Icon name={icons.lightbulb}/>"Hint"
+  </button>
   <button class="ghost worded" aria-pressed={session.is_erasing} on.click={session.toggle_eraser()}>
     <Icon name={icons.eraser}/>"Erase"
   </button>

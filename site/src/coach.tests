@@ -33,6 +33,45 @@ test "Start over asks once there's work, Escape keeps it, and Clear it can be un
   expect status(tab).starts_with("Age 1 is settled.")
 }
 
+test "Redo of Clear it asks too, and Keep playing leaves it and the later steps to redo" {
+  set_time_limit(2m)
+  tab = open_tab("/")
+  tab.click("Age 1 sank 2")
+  start_over(tab)
+  tab.click("Age 1 sank 3")
+  for _ in 0..2 {
+    press_all(tab, "ctrl+z ctrl+z")
+    tab.click("Redo")
+    expect tab.texts(css("dialog button")) == ["Keep playing", "Clear it"]
+    tab.click("Keep playing")
+    press_all(tab, "ctrl+shift+z ctrl+shift+z")
+    expect tab.count(css("dialog")) == 1 and tab.texts(css(".total")) == ["2 of 5 blocks"]
+    tab.click("Clear it")
+    expect tab.texts(css(".total")) == ["0 of 5 blocks"]
+    tab.click("Redo")
+    expect tab.count(css("dialog")) == 0 and tab.texts(css(".total")) == ["3 of 5 blocks"]
+  }
+}
+
+test "Redo doesn't ask about another step that leaves the atoll blank" {
+  tab = open_tab("/")
+  for _ in 0..2 { tab.click("Age 1 sank 2") }
+  for button in ["Start over", "Undo", "Redo"] { tab.click(button) }
+  expect tab.count(css("dialog")) == 0 and tab.texts(css(".total")) == ["0 of 5 blocks"]
+}
+
+test "Redo's question outlasts another tab's hint, and is withdrawn by its move" {
+  tab = open_tab("/")
+  other = open_tab("/")
+  tab.click("Age 1 sank 2")
+  start_over(tab)
+  press_all(tab, "ctrl+z ctrl+shift+z")
+  other.click("Hint")
+  expect tab.count(css("dialog")) == 1
+  other.click("Age 2 sank 1")
+  expect tab.count(css("dialog")) == 0 and tab.texts(css(".total")) == ["3 of 5 blocks"]
+}
+
 type Work = one_label | one_entry | solved
 type Slip = click | double_click | enter_twice | space_twice | held_enter
 

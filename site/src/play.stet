@@ -1,6 +1,5 @@
 // The state of one atoll while it's being played.
 import storage
-import extra/undo
 import widgets/dialog
 import ./game { Game, Refusal }
 import ./growth { Sinking }
@@ -14,6 +13,7 @@ import ./replay { replay }
 import ./score { score }
 import ./sea_marks { logged_level }
 import ./setter
+import ./steps { Steps }
 import ./stroke { Brush, Stroke }
 import ./tally { Miss }
 import ./voyage
@@ -46,7 +46,7 @@ pub helper play(atoll: Atoll) {
   var replay_press: Press? = none
   var dialog_press: Press? = none
   var fill_press: Press? = none
-  var history = undo.History<Game>.new()
+  var history = Steps()
 
   pub live settled = @game.settled()
   pub live is_solved = @game.is_solved()
@@ -191,8 +191,14 @@ pub helper play(atoll: Atoll) {
     if @history.undo(edit @game) { finish_move(before) }
   }
 
-  pub fn go_forward() {
+  pub action go_forward() {
+    skip if running
+
     interrupt()
+    if not @history.would_redo_clearing(@game) or await agrees_to_clear() { redo() }
+  }
+
+  fn redo() {
     before = @game
     if @history.redo(edit @game) { finish_move(before) }
   }
@@ -208,7 +214,7 @@ pub helper play(atoll: Atoll) {
     choose_age(1)
     @crossed_out.clear()
     @hint = none
-    record(replace(edit @game, Game(@game.puzzle)))
+    record(replace(edit @game, Game(@game.puzzle)), is_clearing: true)
   }
 
   fn cross_out(open_age: Int, sinking: Sinking) {
@@ -228,9 +234,9 @@ pub helper play(atoll: Atoll) {
     @fill_press = none
   }
 
-  fn record(before: Game) {
+  fn record(before: Game, is_clearing: Bool = false) {
     if before == @game { return }
-    @history.record(before)
+    @history.record(before, is_clearing)
     finish_move(before)
 
     // The wait lets the last age finish setting.
@@ -244,14 +250,15 @@ pub helper play(atoll: Atoll) {
     if @is_solved { @scoring.count_win() }
   }
 
-  // Undo would erase the other tab's work, so the history goes, and so does Start over's question.
+  // Undo would erase the other tab's work, so the history goes, and so does any question.
   fn follow_other_tab() {
     start_over.stop()
+    go_forward.stop()
     @game = @saved.value.resume(@game.puzzle)
     @stroke = none
     @hint = none
     interrupt()
-    @history.clear()
+    @history = Steps()
   }
 
   fn report(reason: Refusal?) {

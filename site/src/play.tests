@@ -5,12 +5,13 @@ import ./player { block, expect_labels, open_saved }
 
 type Step = paint | erase | log | hint | undo | redo | start_over | reload | log_in_other_tab
 
-// The games that Undo and Redo would bring back, with the nearest last.
-data Model { game: Game, earlier: List<Game> = [], later: List<Game> = [] }
+// The games that Undo and Redo would bring back, with the nearest last. With each is whether the
+// step between was Start over's.
+data Model { game: Game, earlier: List<(Game, Bool)> = [], later: List<(Game, Bool)> = [] }
 
-fn Model.move_to(edit self, take next: Game) {
+fn Model.move_to(edit self, take next: Game, clears: Bool = false) {
   if next == @game { return }
-  @earlier.push(replace(edit @game, next))
+  @earlier.push((replace(edit @game, next), clears))
   @later.clear()
 }
 
@@ -55,18 +56,19 @@ test "moves, Undo, Redo, reloads and a second tab agree with a plain list of gam
         model.move_to(next)
       }
       :hint => tab.click("Hint")
-      :undo => if model.earlier.pop() is some(game) {
+      :undo => if model.earlier.pop() is some((game, clears)) {
         tab.click("Undo")
-        model.later.push(replace(edit model.game, game))
+        model.later.push((replace(edit model.game, game), clears))
       }
-      :redo => if model.later.pop() is some(game) {
+      :redo => if model.later.pop() is some((game, clears)) {
         tab.click("Redo")
-        model.earlier.push(replace(edit model.game, game))
+        if clears { tab.click("Clear it") }
+        model.earlier.push((replace(edit model.game, game), clears))
       }
       :start_over => {
         tab.click("Start over")
         if next != Game(next.puzzle) { tab.click("Clear it") }
-        model.move_to(Game(next.puzzle))
+        model.move_to(Game(next.puzzle), clears: true)
       }
       :reload => {
         tab.reload()

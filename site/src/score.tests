@@ -25,8 +25,9 @@ test "a hint counts unless it's already up, and two tabs add to one tally" {
   expect tally(tab) == "Hints 4 · Misses 0" and tally(other) == "Hints 4 · Misses 0"
   expect status(tab) == hint and not tab.is_disabled("Undo")
   start_over(tab)
-  for button in ["Undo", "Redo"] { tab.click(button) }
+  for button in ["Undo", "Redo", "Keep playing"] { tab.click(button) }
   tab.reload()
+  expect tab.attribute("Age 1 sank 3", "aria-pressed") == "true"
   expect tally(tab) == "Hints 4 · Misses 0"
   tab.click("Next atoll")
   expect tally(tab) == "Hints 0 · Misses 0"
