@@ -155,7 +155,7 @@ test "no level is wider than the window, at either side of each change of layout
   tab = open_blank_tab()
   tab.store(:local, "voyage", `{"solved":["easy-912","medium-912","hard-912"],"last":""}`)
   tab.visit("/?atoll={code}")
-  for width in [320, 340, 360, 390, 560, 561, 860, 861, 1120, 1121, 2560] {
+  for width in [320, 340, 360, 390, 560, 561, 860, 861, 1000, 1001, 1200, 1201, 2560] {
     tab.resize(width, 700)
     expect not tab.overflows_horizontally(css("html"))
   }

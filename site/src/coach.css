@@ -8,7 +8,15 @@
   padding: 0 12px 0 18px;
 }
 
-p { grid-area: words; max-height: 100%; margin: 0; overflow-y: auto; line-height: 1.4 }
+p {
+  grid-area: words;
+  max-height: 100%;
+  margin: 0;
+  overflow-y: auto;
+  font-size: 0.875rem;
+  line-height: 1.4;
+}
+
 .refused { color: light-dark(#a8321c, #ffab99) }
 
 .tools { display: flex; grid-area: tools; justify-self: end; gap: 2px }
@@ -24,11 +32,11 @@ p { grid-area: words; max-height: 100%; margin: 0; overflow-y: auto; line-height
   white-space: nowrap;
 }
 
-@media (max-width: 1120px) {
+@media (max-width: 1200px) {
   .coach {
     grid-template: "tools tally" auto "words words" minmax(0, 1fr) / auto 1fr;
     gap: 2px 0;
-    height: 7rem;
+    height: 7.5rem;
     padding: 4px 12px;
   }
   p { align-self: start }
@@ -36,13 +44,17 @@ p { grid-area: words; max-height: 100%; margin: 0; overflow-y: auto; line-height
 }
 
 @media (max-width: 860px) {
-  .coach { grid-template: "tools" "words" "tally" / minmax(0, 1fr); height: auto; padding-bottom: 8px }
-  p { min-height: 4.2em; font-size: 0.875rem }
+  .coach {
+    grid-template: "tools" "words" "tally" / minmax(0, 1fr);
+    height: auto;
+    padding-bottom: 8px;
+  }
+  p { min-height: 4.2em }
   .tools { justify-content: space-between; justify-self: stretch }
 }
 
-/* With their words under their icons, six tools share one row even at 320 pixels. */
-@media (max-width: 440px) {
+/* With their words under their icons, six tools fit a phone, or beside the tally on a tablet. */
+@media (max-width: 440px), (min-width: 861px) and (max-width: 1000px) {
   .worded {
     flex-direction: column;
     gap: 2px;

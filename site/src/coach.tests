@@ -1,4 +1,4 @@
-import test_tabs { css, open_tab, role, wait }
+import test_tabs { css, open_blank_tab, open_tab, role, wait }
 import ./examples { date_all, first_game }
 import ./player { labels, open_saved, point_at, press_all, settle, start_over, status, work_shown }
 
@@ -206,4 +206,27 @@ test "a double click on an answer doesn't paint the block that's behind it" {
     .any(it => it.overlaps(tab.bounding_box(answer)))
   tab.double_click(answer)
   expect tab.count(css("dialog")) == 0 and tab.texts(css(".block")) == blocks
+}
+
+test "the longest next step and a long tally fit beside the tools, from 320 pixels wide" {
+  set_time_limit(2m)
+  tab = open_blank_tab()
+  if each(false, true) { tab.add_touch_screen() }
+  tab.store(:local, "tally/hard-1", `{"hints":128}`)
+  tab.visit("/?atoll=hard-1")
+  tab.click("Age 1 sank 1")
+  for width in [320, 440, 441, 860, 861, 1000, 1001, 1200, 1201, 1280] {
+    tab.resize(width, 700)
+    words = tab.bounding_box(css(".coach p"))
+    tools = tab.bounding_box(css(".tools"))
+    tally = tab.bounding_box(css(".tally"))
+    panel = tab.bounding_box(css(".coach"))
+
+    // Words that had to scroll would reach the panel's padding.
+    expect (width, words.y + words.height < panel.y + panel.height - 5.5) == (width, true)
+    expect not tally.overlaps(words) and not tally.overlaps(tools)
+    expect width <= 860 or not panel.overlaps(tab.bounding_box(css(".margin")))
+    expect tally.x + tally.width <= panel.x + panel.width
+    expect tally.y + tally.height <= panel.y + panel.height
+  }
 }

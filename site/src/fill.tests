@@ -215,7 +215,7 @@ test "the tools keep their size, in one row inside their panel, from 320 pixels 
   tab = open_blank_tab()
   if each(false, true) { tab.add_touch_screen() }
   tab.visit("/")
-  for width in [320, 360, 440, 441, 860, 861, 1120, 1121] {
+  for width in [320, 360, 440, 441, 860, 861, 1000, 1001, 1200, 1201] {
     tab.resize(width, 700)
     panel = tab.bounding_box(css(".coach"))
     tools = tab.bounding_boxes(css(".tools button"))

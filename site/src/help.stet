@@ -44,11 +44,19 @@ pub view HelpDialog(on.close, ...dialog) {
         "log fits, though on Medium and Hard you'll have to think an age or two ahead."
       </li>
       <li>
-        <b>"Paint that age's blocks,"</b>
-        " by clicking or dragging. Ages set from the oldest, once their sinking and their blocks "
-        "are right."
+        <b>"Paint that age in the cores,"</b>
+        " by clicking or dragging its blocks in each drilled column."
+      </li>
+      <li>
+        <b>"Fill"</b>
+        " carries the oldest unsettled age across by your log, or you can paint it all by hand. "
+        "Ages set from the oldest, once their sinking and their blocks are right."
       </li>
     </ol>
+    <p>
+      "If an age doesn't set after Fill, that counts as a miss. Solve an atoll the first time with "
+      "no hints and no misses to earn a star."
+    </p>
     <details>
       <summary>"Keyboard"</summary>
       <p>

@@ -1,4 +1,5 @@
 import test_tabs { css, open_tab, wait }
+import ./player { status }
 
 with test_tabs
 
@@ -34,4 +35,13 @@ test "no double click that closes a dialog paints behind it, and a later click t
   tab.pointer_down()
   tab.pointer_up()
   expect (closer, tab.texts(css(".block")) != blocks) == (closer, true)
+}
+
+test "the coach and the help teach Fill, and say that a miss counts" {
+  tab = open_tab("/")
+  tab.click("Age 1 sank 2")
+  expect status(tab).ends_with("then Fill. If it doesn't set, it counts as a miss.")
+  tab.click("How to play")
+  expect tab.has_text(css("dialog"), "Fill carries the oldest unsettled age across")
+  expect tab.has_text(css("dialog"), "that counts as a miss")
 }

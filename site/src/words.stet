@@ -70,7 +70,7 @@ pub fn next_step(game: Game) -> Text {
 
   row = logged_level(game.log, puzzle.survey.sea, age) else return about_too_high_a_sea(age)
   "By your log, the sea of age {age} reached the top of row {row}. "
-    + "Paint the blocks that it left. They set once they and the log are right."
+    + "Paint that age in the cores, then Fill. If it doesn't set, it counts as a miss."
 }
 
 pub fn hint_notice(hint: Hint, game: Game) -> Notice {
