@@ -2,7 +2,8 @@
 //
 // An age is settled once it and every age before it has the right sinking and just the right
 // blocks. Its rock then sets, and can't be changed.
-import ./growth { Sinking }
+import ./fill_rule { has_possible_sea, is_mismatched, label_after_fill }
+import ./growth { Sinking, sea_level }
 import ./puzzle { Place, Puzzle }
 import ./sight { Column, FillRefusal, Sight }
 import ./stack { Stack, are_in_order }
@@ -193,15 +194,70 @@ pub fn Game.write_log(edit self, age: Int, sinking: Sinking?) {
 pub fn Game.fill(edit self) -> FillRefusal? {
   require @settled() < @log.size
 
+  spec before = old self
+  spec age = before.settled() + 1
+
+  // The first reason that applies is given, with the leftmost column.
+  claim match result {
+    some(:no_entry) => before.log[age - 1] is none
+    some(:above_todays_sea) => before.log[age - 1] is not none and not has_possible_sea(before)
+    some(:mismatch(column)) => has_possible_sea(before)
+      and is_mismatched(before, column)
+      and every left in 0..column { not is_mismatched(before, left) }
+    none => has_possible_sea(before) and every column: Size { not is_mismatched(before, column) }
+  }
+
+  claim if result is not none { identical(self, before) }
+  claim if result is none {
+    every place: Place { @label_at(place) == label_after_fill(before, place) }
+  }
+
+  // A right entry is never a miss, a wrong one never sets, and no work that counts is spoiled.
+  claim if result is none {
+    (@settled() >= age) == (@log[age - 1] == @puzzle.history[age - 1])
+  }
+
+  claim @log == before.log and @keeps_what_is_known(before)
+  claim every core in @puzzle.survey.cores { @stacks[core.column] == before.stacks[core.column] }
+
   seen = @sight()
+  prove every column, it in seen.columns {
+    if seen.filled(it) returns filled {
+      @log[age - 1] is none or fill_rule.is_filled(self, column, filled)
+    }
+  } by {
+    fill_rule.layer_follows_from_labels(self, column)
+  }
+
+  prove every column, it in seen.columns {
+    if seen.filled(it) returns filled {
+      @log[age - 1] is none or is_mismatched(self, column) == (it.is_drilled and filled != it.stack)
+    }
+  } by {
+    fill_rule.mismatch_is_a_change(self, column)
+  }
+
   if seen.refusal() is some(refusal) { return refusal }
   @stacks = seen.columns.map(column => seen.filled(column))
+  proof fill_rule.right_entry_settles(before, self)
+  prove every earlier in 1..age { @has_right(earlier) }
   none
 }
 
+// Fill is told the labels, the log, and the rest of what's on show, and nothing else.
 fn Game.sight(self) -> Sight {
   require @settled() < @log.size
+  claim result.log == @log and result.age == @settled() + 1
+  claim result.todays_sea == sea_level(@puzzle.history)
+  claim if @log[@settled()] is not none { result.sea() == sea_level(fill_rule.guess(self)) }
+  claim result.columns.size == @stacks.size
+  claim every column, it in result.columns {
+    it.floor == @puzzle.floors[column]
+      and it.stack == @stacks[column]
+      and it.is_drilled == fill_rule.is_drilled(self, column)
+  }
 
+  proof fill_rule.settled_log_is_right(self)
   columns = List.filled_by(@stacks.size, column => Column {
     floor: @puzzle.floors[column],
     stack: @stacks[column],

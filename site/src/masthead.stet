@@ -42,7 +42,9 @@ pub view Masthead(atoll: Atoll, has_star: Bool) {
         <span class="which">
           "No. {atoll.number}"
           if has_star {
-            <span class="star" role="img" aria-label="Solved unaided"><Icon name={icons.star}/></span>
+            <span class="star" role="img" aria-label="Solved unaided">
+              <Icon name={icons.star}/>
+            </span>
           } else if voyage.has_solved(atoll) {
             <span class="solved" role="img" aria-label="Solved"><Icon name={icons.check}/></span>
           }

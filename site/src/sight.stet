@@ -24,4 +24,4 @@ pub fn Sight.filled(self, column: Column) -> Stack {
   column.stack.with_layer(@age, layer(@age, depth).size)
 }
 
-fn Sight.sea(self) -> Int { logged_total(@log[..@age]) }
+pub fn Sight.sea(self) -> Int { logged_total(@log[..@age]) }

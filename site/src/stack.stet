@@ -64,6 +64,10 @@ pub fn Stack.erase(edit self, at: Size) {
 
 // How many blocks there are, up to the highest that's labeled as older than an age.
 pub fn Stack.height_before(self, age: Int) -> Size {
+  claim result <= @ages.size
+  claim result == 0 or @ages[result - 1] is some(its_age) and its_age < age
+  claim every at in result..@ages.size { are_in_order(age, @ages[at]) }
+
   highest = @ages.find_last_where(label => label is some(its_age) and its_age < age) else return 0
   highest + 1
 }

@@ -16,6 +16,12 @@ pub type Tally {
   claim every method {
     if old @is_fixed { identical(self, old self) }
   }
+  // Once there has been a hint or a miss, nothing leads to a star.
+  claim every method {
+    if (old self).is_aided() { @is_aided() and not @has_star() }
+  }
+
+spec fn Tally.is_aided(self) -> Bool { @hints > 0 or @misses.size > 0 }
 
 pub Tally is Json
 
@@ -27,6 +33,7 @@ pub fn Tally.new() -> Tally {
 
 pub fn Tally.count_hint(edit self) {
   claim @misses == old @misses and @is_fixed == old @is_fixed
+  claim @is_fixed or @is_aided()
   claim if not @is_fixed { @hints == old @hints + 1 }
 
   if not @is_fixed { @hints += 1 }
@@ -34,6 +41,7 @@ pub fn Tally.count_hint(edit self) {
 
 pub fn Tally.count_miss(edit self, miss: Miss) {
   claim @hints == old @hints and @is_fixed == old @is_fixed
+  claim @is_fixed or @is_aided()
   claim if not @is_fixed {
     @misses == if (old @misses).has(miss) { old @misses } else { old @misses + [miss] }
   }
@@ -43,6 +51,7 @@ pub fn Tally.count_miss(edit self, miss: Miss) {
 
 pub fn Tally.fix(edit self) {
   claim @is_fixed and @hints == old @hints and @misses == old @misses
+  claim @has_star() == not @is_aided()
 
   @is_fixed = true
 }
