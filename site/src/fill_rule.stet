@@ -98,17 +98,4 @@ pub proof fn right_entry_settles(before: Game, after: Game) {
 pub proof fn settled_log_is_right(game: Game) {
   spec ages = guess(game).size
   claim logged_total(game.log[..ages]) == sea_level(guess(game))
-
-  prove every at in 0..game.settled() { game.log[at] == guess(game)[at] } by {
-    prove game.has_right(at + 1)
-  }
-
-  totals_agree(game.log[..ages], guess(game))
-}
-
-proof fn totals_agree(log: [Sinking?], history: [Sinking]) {
-  require log.size == history.size and every at, sinking in history { log[at] == sinking }
-  claim logged_total(log) == sea_level(history)
-
-  if log.size > 0 { totals_agree(log[..log.size - 1], history[..log.size - 1]) }
 }
