@@ -1,10 +1,13 @@
 // Fill, as it's used on the page.
 import test_tabs { BrowserTab, css, open_blank_tab, open_tab, role, wait }
 import ./examples { first_game, settle }
+import ./layout { place_name }
+import ./level { Atoll }
 import ./player {
   date_cores, expect_labels, fill_age, labels, open_saved, paint, point_at, status, tally,
   work_shown,
 }
+import ./setter
 
 with test_tabs
 
@@ -228,4 +231,43 @@ test "the tools keep their size, in one row inside their panel, from 320 pixels 
     expect tools.size == 6 and left <= panel.x + panel.width
     expect not tab.overflows_horizontally(css("html")) and panel.x * 2.0 + panel.width <= F64(width)
   }
+}
+
+test "a double click that closes the help doesn't press the Fill behind it" {
+  set_time_limit(2m)
+  tab = open_two_fills_from_a_win()
+  tab.resize(320, 420)
+  tab.hover("Hard")
+  fill = tab.bounding_box("Fill")
+  tab.press("?")
+  tab.hover("Back to the reef")
+  back = tab.bounding_box("Back to the reef")
+  tab.point_at("Back to the reef", fill.x + 40.0 - back.x, fill.y + 18.0 - back.y)
+  tab.double_click("Back to the reef")
+  expect tab.count(css("dialog")) == 0 and settled(tab) == 2
+  wait(1s)
+  tab.pointer_down()
+  tab.pointer_up()
+  expect settled(tab) == 3
+}
+
+test "a Hard atoll is won from its cores alone" {
+  set_time_limit(3m)
+  puzzle = setter.set(Atoll { level: :hard, number: 1 })
+  tab = open_tab("/?atoll=hard-1")
+  tab.set_frame_rate(4)
+  for index, sinking in puzzle.history {
+    tab.click("Age {index + 1} sank {sinking}")
+    for core in puzzle.survey.cores {
+      for at, truth in puzzle.columns[core.column] {
+        if truth.age != index + 1 or core.samples[at].age is not none { continue }
+        paint(tab, place_name(puzzle.place(core.column, at)))
+      }
+    }
+
+    tab.press("f")
+    expect settled(tab) == index + 1
+  }
+
+  expect tally(tab) == "Hints 0 · Misses 0" and tab.is_visible(role(:img, "Solved unaided"))
 }
