@@ -76,9 +76,10 @@ Each atoll has a tally of hints and misses, which never goes down.
 
 ## Saving and addresses
 
-Your work is saved in the browser's ordinary storage. A browser that's killed can lose its last
-minute or so of saves, and if two tabs save one atoll in the same instant, one's move is lost. Undo's
-steps and the hints' crossings-out last only until you reload or leave the atoll.
+Your work and your tallies are saved in the browser's ordinary storage. A browser that's killed can
+lose its last minute or so of saves, and if two tabs save one atoll in the same instant, one's move or
+count is lost. Undo's steps and the log's crossings-out last only until you reload or leave the atoll.
+A tally whose save can't be read shows as zero, and earns no star.
 
 A bare address stays as it is, and opens the atoll that was last opened or played in any tab, so a
 bookmark of it resumes. After a reload it can therefore be another atoll than it was, and so can Back
@@ -132,6 +133,27 @@ The game (stack.stet, game.stet, face.stet, stroke.stet, notes.stet):
 - A game counts as having work just when it has an entry in the log or a label that no core gave,
   and Start over only clears after it has found no work or been told yes (app.stet). That the
   question holds off keys, drags and double taps, and goes at another tab's change, is only tested.
+- Redo only repeats a step that's marked as a clearing after it has been told yes (app.stet). Marking
+  the steps is only tested.
+
+Fill (game.stet, in the terms of fill_rule.stet):
+
+- It's refused just for the three reasons above. It gives the first that applies and the leftmost
+  column, and then changes nothing.
+- Otherwise the layer takes the age, the age comes off every other block, and all other labels stay.
+- It then settles its age just when the entry is right. It never changes the log, a drilled column or
+  a settled age, or puts younger rock under older.
+- What it works from is just the floors, the labels, the log, which columns are drilled, the oldest
+  unsettled age and today's sea. Its rule, in sight.stet, is handed those and no puzzle, so it can't
+  read the answer.
+
+The tally (tally.stet):
+
+- No change to a tally lowers it, and none alters it once it's fixed. Until then a hint adds one, and
+  a miss adds one just when its age and sinking are new.
+- Fixing it gives a star just when it has no hint and no miss, and nothing leads to a star after
+  either. That the page counts each hint and miss, fixes the tally at the first win, and saves and
+  shows it, is only tested.
 
 The hints, whatever the labels and the log are (hints.stet):
 
@@ -158,6 +180,8 @@ The other claims say nothing about a call that panics. The claims and the code s
 - The hints' sentences. On generated atolls with scribbled labels and a random log, a test reads each
   one, checks it against the model, and does what it says until the game is won. Another follows
   the page's own hints to a win on Easy no. 1.
+- Fill's sentences, its step for Undo, and that a double click or a held key fills once. Its rule is
+  also compared with the model, for every entry in every age of scribbled atolls.
 - The coach's next step, for every entry in every age of generated atolls. It names the row of the
   log's sea, or asks for a smaller sinking if that would be above today's.
 - Saving, old and damaged saves, Undo, Redo and two tabs on one atoll. Four random sessions are also
@@ -177,10 +201,10 @@ It's all in site/src.
 
 | Part | Files |
 |-|-|
-| Rules | growth, survey, puzzle, stack, game, face |
+| Rules | growth, survey, puzzle, stack, game, face, sight, fill_rule, tally |
 | Setting puzzles | level, island, setter |
-| Other plain functions | hints, words, stroke, press, cursor, commands, notes, sea_marks, layout, contours |
-| State | play, replay, voyage |
+| Other plain functions | hints, words, stroke, press, cursor, commands, notes, steps, sea_marks, layout, contours |
+| State | play, replay, score, voyage |
 | Views | app, masthead, section, blocks, scenery, sea_lines, coach, log_panel, lookout, aerial, help |
 
 The page uses Stet's look, icons, dialog, tooltips, shortcuts and undo. It leaves these parts:
