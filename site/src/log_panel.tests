@@ -66,6 +66,7 @@ test "the puzzle is won when the last age settles" {
   tab = open_tab("/")
   for age in 1..=4 { settle(tab, age) }
   expect status(tab)
-    == "Every block is dated! In 4 ages the island sank 5 blocks, and left an atoll."
+    == "Every block is dated! In 4 ages the island sank 5 blocks, and left an atoll. "
+      + "Solved unaided, it has earned a star."
   expect tab.count(css(".block.set")) == 44
 }
