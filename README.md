@@ -42,6 +42,27 @@ sinking from the cores you may have to look one or two ages ahead. The reef's ou
 clue, which is never needed. The arrows to the previous and the next atoll keep the focus when
 they're used, and at no. 1 or no. 999 the disabled one hands it to the other.
 
+## Crossing out
+
+While the log's Cross out switch is on, pressing a number of an unsettled age crosses it out in
+pencil instead of logging it, and pressing it again rubs that out. A right click does the same at any
+time. The switch is off when an atoll opens, and only a press on it or X flips it. A held X flips it
+once.
+
+- A pencil mark is gray. The mark of a hint or a miss is red, and slants the other way. A screen
+  reader is told of each, as the number's description.
+- A red mark replaces a pencil one, and can't be rubbed out. A number can be both logged and marked.
+- Both kinds belong to their tab, and last until you start over, reload or leave the atoll. They
+  aren't steps for Undo, or work for Start over to ask about.
+- The pencil never changes a label, the log, the tally or the brush, and it leaves a hint showing.
+  Like any press, it ends a replay, a drag, and the sentence of a refusal or a miss.
+- When the oldest unsettled age has no entry, Hint passes over both kinds of mark, and gives the
+  answer once the other three numbers are crossed out. With an entry, it ignores the marks.
+
+**A hint is true even if your pencil is wrong.** If you've crossed out the answer, the one number
+that's left is wrong, so Hint rules it out and doesn't give it. With all four crossed out, it gives
+the true one, in the usual words, and leaves your mark on it.
+
 ## Fill
 
 Fill acts on the oldest unsettled age, and leaves the brush as it is. That age's *layer* is the
@@ -78,7 +99,7 @@ Each atoll has a tally of hints and misses, which never goes down.
 
 Your work and your tallies are saved in the browser's ordinary storage. A browser that's killed can
 lose its last minute or so of saves, and if two tabs save one atoll in the same instant, one's move or
-count is lost. Undo's steps and the log's crossings-out last only until you reload or leave the atoll.
+count is lost. Undo's steps and the log's marks last only until you reload or leave the atoll.
 A tally whose save can't be read shows as zero, and earns no star.
 
 A bare address stays as it is, and opens the atoll that was last opened or played in any tab, so a
