@@ -1,6 +1,6 @@
 // The log, which has a row for each age. A row is also where its brush is picked up.
 import icons { Icon }
-import ./growth { Sinking, most_sinking }
+import ./growth { most_sinking }
 import ./play { play }
 import ./sea_marks { logged_total }
 
@@ -44,7 +44,7 @@ view LogRow(session: play, age: Int) {
       for sinking in 0..=most_sinking {
         <button
           class="plain"
-          class.crossed-out={(session.crossed_out.get(age) else []).has(Sinking(sinking))}
+          class.crossed-out={session.marks.at(age, sinking) == :red}
           aria-label="Age {age} sank {sinking}"
           aria-pressed={session.game.log[age - 1] == sinking}
           disabled={@is_settled}

@@ -6,6 +6,7 @@ import ./growth { Sinking }
 import ./hints { Hint, next_hint }
 import ./layout { Square }
 import ./level { Atoll }
+import ./marks { Marks }
 import ./notes { Notes }
 import ./press { Press }
 import ./puzzle { Place }
@@ -38,8 +39,7 @@ pub helper play(atoll: Atoll) {
     @hint
   }
 
-  // The sinkings that hints and misses have ruled out, by age.
-  pub var crossed_out = Map<Int, List<Sinking>>()
+  pub var marks = Marks()
 
   var chosen_age = 1
   var stroke: Stroke? = none
@@ -167,7 +167,7 @@ pub helper play(atoll: Atoll) {
 
     @hint = none
     if @settled < open_age and @game.log[open_age - 1] is some(sinking) {
-      cross_out(open_age, sinking)
+      @marks.rule_out(open_age, sinking)
       @scoring.count_miss(Miss { age: open_age, sinking })
       @remark = words.miss_notice(open_age, sinking)
     }
@@ -178,8 +178,8 @@ pub helper play(atoll: Atoll) {
   pub fn give_hint() {
     interrupt()
     open_age = @settled + 1
-    found = next_hint(@game, @crossed_out.get(open_age) else []) else return
-    if found is :rule_out(sinking, _) { cross_out(open_age, sinking) }
+    found = next_hint(@game, @marks.crossed_out(open_age)) else return
+    if found is :rule_out(sinking, _) { @marks.rule_out(open_age, sinking) }
     if @hint != found { @scoring.count_hint() }
     choose_age(open_age)
     @hint = found
@@ -212,13 +212,9 @@ pub helper play(atoll: Atoll) {
 
   fn clear() {
     choose_age(1)
-    @crossed_out.clear()
+    @marks = Marks()
     @hint = none
     record(replace(edit @game, Game(@game.puzzle)), is_clearing: true)
-  }
-
-  fn cross_out(open_age: Int, sinking: Sinking) {
-    @crossed_out.get_or_insert(open_age, []).push(sinking)
   }
 
   fn take_stroke(pointer: Int) -> Stroke? {
