@@ -99,7 +99,8 @@ spec fn can_mend(game: Game, place: Place, age: Int) -> Bool {
   if game.label_at(place) == age { game.can_change(place) } else { game.can_date(place, age) }
 }
 
-// `crossed_out` has the sinkings that earlier hints have ruled out for this age.
+// `crossed_out` has this age's marked sinkings. The player's pencil may have put the truth among
+// them, so the one that's left can't be taken for the answer.
 pub fn next_hint(game: Game, crossed_out: [Sinking]) -> Hint? {
   // The functions that are let off would overflow on an island some 2^63 blocks deep.
   claim never panics except [

@@ -3,7 +3,7 @@ import test_tabs { BrowserTab, css, open_tab }
 import ./examples { blocks_by_age, date_all, first_game }
 import ./layout { place_name }
 import ./level { Atoll, Level }
-import ./player { block, drag_through, labels, open_saved, point_at, settle, status }
+import ./player { block, drag_through, hint, labels, open_saved, point_at, settle, status }
 import ./setter
 
 test "following the hints alone solves an atoll, and none rules out the truth" {
@@ -28,11 +28,6 @@ test "following the hints alone solves an atoll, and none rules out the truth" {
   }
 
   expect game.is_solved()
-}
-
-fn hint(tab: BrowserTab) -> Text {
-  tab.click("Hint")
-  status(tab)
 }
 
 fn is_marked(tab: BrowserTab, names: Str) -> Bool {

@@ -60,6 +60,12 @@ h2 { margin: 0; font-size: 1.1rem }
   background-image: linear-gradient(to top right, #0000 47%, #d8462f 48% 52%, #0000 53%);
 }
 
+/* The pencil slants the other way, so that color isn't all that tells the marks apart. */
+.amounts button.penciled {
+  --lead: color-mix(in srgb, currentColor 60%, transparent);
+  background-image: linear-gradient(to top left, #0000 47%, var(--lead) 48% 52%, #0000 53%);
+}
+
 @media (min-width: 861px) and (max-height: 780px) {
   .log { padding-block: 8px }
   li { padding-block: 2px }

@@ -1,6 +1,7 @@
 // The log, which has a row for each age. A row is also where its brush is picked up.
 import icons { Icon }
 import ./growth { most_sinking }
+import ./marks { Mark }
 import ./play { play }
 import ./sea_marks { logged_total }
 
@@ -42,13 +43,17 @@ view LogRow(session: play, age: Int) {
     </button>
     <div class="amounts" role="group" aria-label="Sinking in age {age}">
       for sinking in 0..=most_sinking {
+        mark = session.marks.at(age, sinking)
         <button
           class="plain"
-          class.crossed-out={session.marks.at(age, sinking) == :red}
+          class.crossed-out={mark == :red}
+          class.penciled={mark == :pencil}
           aria-label="Age {age} sank {sinking}"
+          aria-description={mark.map(it => about_mark(it))}
           aria-pressed={session.game.log[age - 1] == sinking}
           disabled={@is_settled}
           on.click={session.log_sinking(age, sinking)}
+          on.contextmenu.prevent={session.toggle_pencil(age, sinking)}
         >
           "{sinking}"
         </button>
@@ -60,4 +65,9 @@ view LogRow(session: play, age: Int) {
       }
     </span>
   </li>
+}
+
+table about_mark(mark: Mark) -> Str {
+  :pencil => "Crossed out in pencil"
+  :red    => "Ruled out by a hint or a miss"
 }

@@ -94,6 +94,13 @@ pub helper play(atoll: Atoll) {
     record(before)
   }
 
+  pub fn toggle_pencil(marked_age: Int, sinking: Sinking) {
+    // A right click reaches a button even when it's disabled.
+    if marked_age <= @settled { return }
+    interrupt()
+    @marks.toggle_pencil(marked_age, sinking)
+  }
+
   pub fn note_dialog_press(press: Press) { @dialog_press = press }
 
   pub fn begin_stroke(pointer: Int, square: Square, press: Press) {

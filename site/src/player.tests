@@ -57,6 +57,11 @@ pub fn press_all(tab: BrowserTab, keys: Str) {
 
 pub fn status(tab: BrowserTab) -> Text { tab.texts(css(".coach [role=status]")).join(" ") }
 
+pub fn hint(tab: BrowserTab) -> Text {
+  tab.click("Hint")
+  status(tab)
+}
+
 pub fn tally(tab: BrowserTab) -> Text { tab.texts(css(".tally")).join(" ") }
 
 // Logs an age of the first atoll rightly, and clicks each of its blocks that's blank.

@@ -1,0 +1,152 @@
+// Crossing out, as it's done on the page.
+import test_tabs { BrowserTab, css, open_tab, role }
+import ./player { fill_age, hint, labels, paint, start_over, status, tally }
+
+with test_tabs
+
+fn right_click_all(tab: BrowserTab, age: Int, sinkings: [Int]) {
+  for sinking in sinkings { tab.right_click("Age {age} sank {sinking}") }
+}
+
+fn penciled(tab: BrowserTab, age: Int) -> Text { tab.texts(css(".age-{age} .penciled")).join(" ") }
+
+fn red(tab: BrowserTab, age: Int) -> Text { tab.texts(css(".age-{age} .crossed-out")).join(" ") }
+
+fn logged(tab: BrowserTab, age: Int) -> Text {
+  tab.texts(css(".age-{age} .amounts [aria-pressed=true]")).join(" ")
+}
+
+test "Hint passes over the pencil, and a right click can't rub out a red mark" {
+  tab = open_tab("/")
+  right_click_all(tab, 1, [0, 1])
+  expect hint(tab)
+    == "The island can't have sunk 3 in age 1. That would make C1 sand of age 1, but a core shows coral."
+  for _ in 0..2 {
+    right_click_all(tab, 1, [3])
+    expect penciled(tab, 1) == "0 1" and red(tab, 1) == "3"
+  }
+
+  expect hint(tab) == "That leaves one answer: the island sank 2 in age 1."
+  expect tally(tab) == "Hints 2 · Misses 0"
+}
+
+test "Hint gives the one number that's left, and stays while a mark is rubbed out" {
+  tab = open_tab("/")
+  right_click_all(tab, 1, [0, 1, 3])
+  given = hint(tab)
+  expect given == "That leaves one answer: the island sank 2 in age 1."
+  expect logged(tab, 1) == "" and tally(tab) == "Hints 1 · Misses 0"
+  right_click_all(tab, 1, [1])
+  expect penciled(tab, 1) == "0 3" and status(tab) == given
+  expect hint(tab).starts_with("The island can't have sunk 1 in age 1.")
+}
+
+test "with the answer crossed out, Hint rules out the wrong number that's left, and then tells" {
+  tab = open_tab("/")
+  right_click_all(tab, 1, [0, 1, 2])
+  expect hint(tab).starts_with("The island can't have sunk 3 in age 1.")
+  for _ in 0..2 {
+    expect hint(tab) == "That leaves one answer: the island sank 2 in age 1."
+  }
+
+  expect penciled(tab, 1) == "0 1 2" and tally(tab) == "Hints 2 · Misses 0"
+  fill_age(tab, 1)
+  expect status(tab).starts_with("Age 1 is settled.")
+  expect hint(tab).starts_with("The island can't have sunk 0 in age 2.")
+}
+
+test "a number can be logged and in pencil, and a hint about it turns the mark red" {
+  tab = open_tab("/")
+  is_logged_first = each(false, true)
+  if is_logged_first { tab.click("Age 1 sank 3") }
+  right_click_all(tab, 1, [3])
+  if not is_logged_first { tab.click("Age 1 sank 3") }
+  expect logged(tab, 1) == "3" and penciled(tab, 1) == "3"
+  expect hint(tab).starts_with("The island can't have sunk 3 in age 1.")
+  expect logged(tab, 1) == "3" and penciled(tab, 1) == "" and red(tab, 1) == "3"
+}
+
+test "a miss turns its pencil mark red, and leaves the others" {
+  set_time_limit(2m)
+  tab = open_tab("/?atoll=medium-1")
+  for (age, names) in [(1, "E2 J2 L2"), (2, "E3 J4 L3 L4")] {
+    tab.click("Age {age} sank 2")
+    paint(tab, names)
+    tab.click("Fill")
+  }
+
+  right_click_all(tab, 3, [0, 3])
+  tab.click("Age 3 sank 3")
+  paint(tab, "E5")
+  tab.click("Fill")
+  expect status(tab) == "Age 3 didn't set, so the island can't have sunk 3."
+  expect red(tab, 3) == "3" and penciled(tab, 3) == "0" and tally(tab) == "Hints 0 · Misses 1"
+  tab.click("Age 3 sank 3")
+  expect hint(tab).starts_with("The island can't have sunk 2 in age 3.")
+}
+
+test "pencil marks go at Start over, a reload or leaving, and don't cost the star" {
+  set_time_limit(2m)
+  tab = open_tab("/")
+  for way in ["Start over", "reload", "Next atoll"] {
+    right_click_all(tab, 1, [0])
+    expect penciled(tab, 1) == "0"
+    if way == "reload" { tab.reload() } else { tab.click(way) }
+    expect (way, tab.count(css("dialog, .penciled"))) == (way, 0)
+  }
+
+  tab.click("Previous atoll")
+  expect penciled(tab, 1) == ""
+  right_click_all(tab, 2, [0, 3])
+  for age in 1..=4 { fill_age(tab, age) }
+  expect tab.is_visible(role(:img, "Solved unaided"))
+}
+
+test "pencil marks stay in their tab, through another's moves and Keep playing" {
+  tab = open_tab("/")
+  other = open_tab("/")
+  right_click_all(tab, 1, [0])
+  other.click("Age 1 sank 1")
+  for button in ["Start over", "Keep playing"] { tab.click(button) }
+  expect penciled(tab, 1) == "0" and penciled(other, 1) == ""
+  start_over(tab)
+  tab.click("Undo")
+  expect penciled(tab, 1) == "" and logged(tab, 1) == "1"
+}
+
+test "the pencil leaves the brush and a column's hint, and ends a refusal" {
+  tab = open_tab("/")
+  tab.click("Age 1 sank 2")
+  given = hint(tab)
+  tab.click("Fill")
+  expect status(tab) != given
+  right_click_all(tab, 3, [1])
+  expect status(tab) == given and tab.count(css(".marker")) == 1
+  paint(tab, "B1")
+  expect labels(tab, "B1") == "1"
+}
+
+test "the marks of a settled age can't be changed" {
+  tab = open_tab("/")
+  right_click_all(tab, 1, [0])
+  fill_age(tab, 1)
+
+  // A test can't aim at a disabled button, so this aims at its place in the row.
+  for age in [1, 2] {
+    row = css(".age-{age} .amounts")
+    for eighths in [1.0, 3.0] {
+      tab.point_at(row, tab.bounding_box(row).width * eighths / 8.0, 10.0)
+      tab.right_click(row)
+    }
+  }
+
+  expect penciled(tab, 1) == "0" and penciled(tab, 2) == "0 1"
+}
+
+test "a screen reader is told of each kind of mark" {
+  tab = open_tab("/")
+  right_click_all(tab, 1, [0])
+  tab.click("Hint")
+  expect [0, 1, 2].map(sinking => tab.attribute("Age 1 sank {sinking}", "aria-description") else "")
+    == ["Crossed out in pencil", "Ruled out by a hint or a miss", ""]
+}
