@@ -45,6 +45,7 @@ view AtollPage(atoll: Atoll) {
     match chosen {
       :pick_age(age) => @session.choose_age(age)
       :erase => @session.toggle_eraser()
+      :cross_out => if not key.repeat { @session.toggle_crossing_out() }
       :fill => if not key.repeat { @session.fill() }
       :hint => @session.give_hint()
       :undo => @session.go_back()

@@ -142,7 +142,7 @@ test "no key or press changes the game behind the question, nor does a drag that
       tab.pointer_up()
     }
 
-    for key in "ctrl+z ctrl+shift+z f h e 3 ? delete shift+up".words() {
+    for key in "ctrl+z ctrl+shift+z f h e x 3 ? delete shift+up".words() {
       tab.press(key)
       expect (key, work_shown(tab), tab.count(css("dialog"))) == (key, work, 1)
     }
@@ -151,7 +151,7 @@ test "no key or press changes the game behind the question, nor does a drag that
   tab.click("Keep playing")
   expect work_shown(tab) == work and labels(tab, "B1 B2 B3") == "2 - -"
   expect tab.attribute("Paint age 2", "aria-pressed") == "true"
-  expect tab.count(css(".marker")) == 0
+  expect tab.count(css(".marker")) == 0 and not tab.is_checked("Cross out")
 }
 
 test "a change from another tab withdraws the question" {

@@ -1,10 +1,11 @@
 // The shortcuts that work anywhere on the page.
 import widgets/shortcuts { Command }
 
-pub type Action = pick_age(Int) | erase | fill | hint | undo | redo | help
+pub type Action = pick_age(Int) | erase | cross_out | fill | hint | undo | redo | help
 
 pub const general: List<Command<Action>> = [
   Command { id: Action.erase, label: "Eraser", keys: "e" },
+  Command { id: Action.cross_out, label: "Cross out", keys: "x" },
   Command { id: Action.fill, label: "Fill", keys: "f" },
   Command { id: Action.hint, label: "Hint", keys: "h" },
   Command { id: Action.undo, label: "Undo", keys: "mod+z" },

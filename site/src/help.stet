@@ -57,6 +57,11 @@ pub view HelpDialog(on.close, ...dialog) {
       "If an age doesn't set after Fill, that counts as a miss. Solve an atoll the first time with "
       "no hints and no misses to earn a star."
     </p>
+    <p>
+      "To rule out a sinking yourself, switch on "<b>"Cross out"</b>" in the log and press its "
+      "number, or just right-click the number. Do it again to rub the mark out. Your pencil costs "
+      "nothing, and Hint passes over its marks."
+    </p>
     <details>
       <summary>"Keyboard"</summary>
       <p>

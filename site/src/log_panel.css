@@ -28,9 +28,16 @@ li.held { background: color-mix(in srgb, var(--age) 28%, transparent) }
 
 .held .brush { box-shadow: 0 0 0 2px var(--foreground) }
 
-header { display: flex; align-items: baseline; justify-content: space-between; margin: 0 6px 6px }
-h2 { margin: 0; font-size: 1.1rem }
-.total { margin: 0; font-size: 0.85rem; font-variant-numeric: tabular-nums }
+header {
+  display: grid;
+  grid-template: "title switch" "total switch" / 1fr auto;
+  column-gap: 8px;
+  margin: 0 6px 6px;
+  line-height: 1.2;
+}
+h2 { margin: 0; font-size: 1.1rem; line-height: inherit }
+label { grid-area: switch; align-items: center; gap: 6px; font-size: 0.85rem; white-space: nowrap }
+.total { justify-self: start; margin: 0; font-size: 0.85rem; font-variant-numeric: tabular-nums }
 .total:not(.danger) { color: var(--muted-foreground) }
 
 .amounts { display: flex; flex: 1; gap: 4px }

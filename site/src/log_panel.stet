@@ -20,6 +20,15 @@ pub view LogPanel(session: play) {
       >
         "{@total} of {@today} blocks"
       </p>
+      <label>
+        <input
+          type="checkbox"
+          role="switch"
+          checked={session.is_crossing_out}
+          on.change={session.toggle_crossing_out()}
+        />
+        "Cross out"
+      </label>
     </header>
     <ol>
       for age in 1..=session.game.puzzle.ages() { <LogRow session={session} age={age}/> }
@@ -52,7 +61,7 @@ view LogRow(session: play, age: Int) {
           aria-description={mark.map(it => about_mark(it))}
           aria-pressed={session.game.log[age - 1] == sinking}
           disabled={@is_settled}
-          on.click={session.log_sinking(age, sinking)}
+          on.click={session.press_number(age, sinking)}
           on.contextmenu.prevent={session.toggle_pencil(age, sinking)}
         >
           "{sinking}"

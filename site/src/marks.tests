@@ -1,5 +1,5 @@
 // Crossing out, as it's done on the page.
-import test_tabs { BrowserTab, css, open_tab, role }
+import test_tabs { BrowserTab, css, open_blank_tab, open_tab, role, wait }
 import ./player { fill_age, hint, labels, paint, start_over, status, tally }
 
 with test_tabs
@@ -14,6 +14,73 @@ fn red(tab: BrowserTab, age: Int) -> Text { tab.texts(css(".age-{age} .crossed-o
 
 fn logged(tab: BrowserTab, age: Int) -> Text {
   tab.texts(css(".age-{age} .amounts [aria-pressed=true]")).join(" ")
+}
+
+test "while the switch is on, a press crosses out or rubs out, and is no step for Undo" {
+  tab = open_tab("/")
+  expect not tab.is_checked(role(:switch, "Cross out"))
+  tab.click("Cross out")
+  for number in ["1 sank 0", "1 sank 1", "3 sank 3"] { tab.click("Age {number}") }
+  expect penciled(tab, 1) == "0 1" and penciled(tab, 3) == "3"
+  expect tab.texts(css(".total")) == ["0 of 5 blocks"] and tab.is_disabled("Undo")
+  tab.click("Age 1 sank 1")
+  expect penciled(tab, 1) == "0"
+  tab.press("x")
+  tab.click("Age 1 sank 2")
+  expect logged(tab, 1) == "2"
+  tab.click("Undo")
+  expect logged(tab, 1) == "" and penciled(tab, 1) == "0" and penciled(tab, 3) == "3"
+}
+
+test "the switch leaves a hint showing, and a held X flips it once, even when it has the focus" {
+  tab = open_tab("/")
+  given = hint(tab)
+  tab.click("Cross out")
+  tab.key_down("x")
+  tab.key_repeat("x")
+  tab.key_up("x")
+  expect not tab.is_checked("Cross out")
+  tab.press("space")
+  expect tab.is_checked("Cross out") and status(tab) == given
+  tab.press_in("Age 1 sank 1", "enter")
+  expect penciled(tab, 1) == "1" and logged(tab, 1) == ""
+}
+
+test "the switch stays on through Start over, and is off on the next atoll" {
+  tab = open_tab("/")
+  for button in ["Cross out", "Start over"] { tab.click(button) }
+  expect tab.is_checked("Cross out")
+  tab.click("Next atoll")
+  expect not tab.is_checked("Cross out")
+}
+
+test "a finger crosses out on the narrowest phone, and the switch fits at every width" {
+  set_time_limit(2m)
+  tab = open_blank_tab()
+  tab.add_touch_screen()
+  tab.resize(320, 568)
+  tab.visit("/?atoll=hard-12")
+  tab.tap("Cross out")
+  tab.tap("Age 1 sank 2")
+  expect penciled(tab, 1) == "2" and logged(tab, 1) == ""
+  for width in [320, 560, 860, 861, 1280] {
+    tab.resize(width, 680)
+    expect not tab.overflows_horizontally(css("html"))
+    expect not tab.overflows_horizontally(css(".log"))
+    label = tab.bounding_box(css(".log label"))
+    expect label.height >= 32.0
+    expect not tab.bounding_boxes(css(".log h2, .total, .log li")).any(it => it.overlaps(label))
+  }
+}
+
+test "the switch and the pencil each end a replay" {
+  tab = open_tab("/")
+  fill_age(tab, 1)
+  tab.click("Watch")
+  wait(1s)
+  expect status(tab).starts_with("The start.")
+  if each(false, true) { tab.press("x") } else { right_click_all(tab, 2, [0]) }
+  expect status(tab).starts_with("Age 1 is settled.")
 }
 
 test "Hint passes over the pencil, and a right click can't rub out a red mark" {
@@ -32,7 +99,8 @@ test "Hint passes over the pencil, and a right click can't rub out a red mark" {
 
 test "Hint gives the one number that's left, and stays while a mark is rubbed out" {
   tab = open_tab("/")
-  right_click_all(tab, 1, [0, 1, 3])
+  tab.click("Cross out")
+  for sinking in [0, 1, 3] { tab.click("Age 1 sank {sinking}") }
   given = hint(tab)
   expect given == "That leaves one answer: the island sank 2 in age 1."
   expect logged(tab, 1) == "" and tally(tab) == "Hints 1 · Misses 0"

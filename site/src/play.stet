@@ -26,6 +26,7 @@ pub helper play(atoll: Atoll) {
 
   pub var game = @saved.value.resume(setter.set(atoll))
   pub var is_erasing = false
+  pub var is_crossing_out = false
 
   // A remark on a refusal or a miss covers any hint, and lasts until the next press of any kind.
   pub live notice: Notice? = @remark else @hint_now.map(it => words.hint_notice(it, @game))
@@ -86,8 +87,17 @@ pub helper play(atoll: Atoll) {
     @is_erasing = not @is_erasing
   }
 
+  pub fn toggle_crossing_out() {
+    interrupt()
+    @is_crossing_out = not @is_crossing_out
+  }
+
+  pub fn press_number(its_age: Int, sinking: Sinking) {
+    if @is_crossing_out { toggle_pencil(its_age, sinking) } else { log_sinking(its_age, sinking) }
+  }
+
   // Choosing the number that's already in the log takes it out.
-  pub fn log_sinking(logged_age: Int, sinking: Sinking) {
+  fn log_sinking(logged_age: Int, sinking: Sinking) {
     choose_age(logged_age)
     before = @game
     @game.write_log(logged_age, if before.log[logged_age - 1] == sinking { none } else { sinking })
