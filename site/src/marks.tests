@@ -1,6 +1,7 @@
 // Crossing out, as it's done on the page.
+import random
 import test_tabs { BrowserTab, css, open_blank_tab, open_tab, role, wait }
-import ./player { fill_age, hint, labels, paint, start_over, status, tally }
+import ./player { fill_age, hint, labels, paint, start_over, status, tally, work_shown }
 
 with test_tabs
 
@@ -218,3 +219,59 @@ test "a screen reader is told of each kind of mark" {
   expect [0, 1, 2].map(sinking => tab.attribute("Age 1 sank {sinking}", "aria-description") else "")
     == ["Crossed out in pencil", "Ruled out by a hint or a miss", ""]
 }
+
+type Step = press | right_click | flip | hint | undo
+
+// The model is the marks that age 1 should show. Its answer is 2.
+test "in any order of presses, the pencil changes just its own mark" {
+  set_time_limit(2m)
+  var rng = random.new(each(1..=3))
+  var in_pencil = Set<Int>(), in_red = Set<Int>(), is_on = false
+  tab = open_tab("/")
+  paint(tab, "B1")
+  steps: List<Step> = [:press, :press, :right_click, :right_click] + Step.all
+  for _ in 0..40 {
+    sinking = rng.below(4)
+    step = steps[rng.below(steps.size)]
+    before = (work_shown(tab), tally(tab), status(tab), tab.is_disabled("Redo"))
+    match step {
+      :press => tab.click("Age 1 sank {sinking}")
+      :right_click => tab.right_click("Age 1 sank {sinking}")
+      :flip => {
+        tab.press("x")
+        is_on = not is_on
+      }
+      :undo => tab.press("ctrl+z")
+      :hint => {
+        entry = logged(tab, 1).to_int()
+        wrong = [0, 1, 3].first_where(it => if entry is none {
+          not in_pencil.has(it) and not in_red.has(it)
+        } else {
+          entry == it
+        })
+
+        given = hint(tab)
+        if wrong is some(it) {
+          expect given.starts_with("The island can't have sunk {it} in age 1.")
+          in_pencil.swap_remove(it)
+          in_red.add(it)
+        } else if entry is none {
+          expect given == "That leaves one answer: the island sank 2 in age 1."
+        }
+      }
+    }
+
+    if step == :right_click or step == :press and is_on {
+      expect (work_shown(tab), tally(tab), status(tab), tab.is_disabled("Redo")) == before
+      if in_pencil.has(sinking) {
+        in_pencil.swap_remove(sinking)
+      } else if not in_red.has(sinking) {
+        in_pencil.add(sinking)
+      }
+    }
+
+    expect penciled(tab, 1) == listed(in_pencil) and red(tab, 1) == listed(in_red)
+  }
+}
+
+fn listed(numbers: Set<Int>) -> Text { numbers.keys().sorted().map(it => "{it}").join(" ") }

@@ -4,13 +4,14 @@ import ./examples { spot }
 import ./growth { Sinking }
 import ./hints { next_hint }
 import ./level { Atoll, Level, Number }
+import ./marks { Marks }
 import ./model { can_add_up, goes_against, grown, sequences }
 import ./setter
 import ./survey { Core }
 
 type Move = paint(block: u8, age: u8) | erase(block: u8) | log(age: u8, sinking: Sinking?)
 
-test "from any mess of labels and log, the hints' sentences are true and lead to the answer" (
+test "from any mess of labels, log and pencil, the hints' sentences are true and lead to the answer" (
   level: Level,
   number: Number,
   moves: List<Move>,
@@ -35,7 +36,13 @@ test "from any mess of labels and log, the hints' sentences are true and lead to
     }
   }
 
-  follow_hints(edit game)
+  // The pencil crosses out the answer as often as any other number.
+  var marks = Marks()
+  for _ in 0..rng.below(3) * 2 * level.ages {
+    marks.toggle_pencil(rng.between(1, level.ages), Sinking(rng.below(4)))
+  }
+
+  follow_hints(edit game, edit marks)
   expect game.is_solved()
 }
 
@@ -77,20 +84,20 @@ test "whatever is logged for the open age, the next step names its sea's row or 
 
 // Does only what the sentences and the marks say. An age takes at most four hints for its sinking,
 // and one for each column.
-fn follow_hints(edit game: Game) {
-  var crossed_out = Map<Int, List<Sinking>>()
+fn follow_hints(edit game: Game, edit marks: Marks) {
   for _ in 0..game.puzzle.ages() * (4 + game.puzzle.floors.size) {
     age = game.settled() + 1
-    hint = next_hint(game, crossed_out.get(age) else []) else return
+    hint = next_hint(game, marks.crossed_out(age)) else return
     text = about_hint(hint, game)
     known = game.puzzle.history[..age - 1].map(sinking => Int(sinking))
     expect number_after(text.lower_ascii(), "in age ") == age
     if text.starts_with("The island can't") {
       sinking = number_after(text, "have sunk ")
       check_objection(text, hint.places(), game.puzzle, known + [sinking])
-      crossed_out.get_or_insert(age, []).push(sinking)
+      marks.rule_out(age, sinking)
       game.write_log(age, none)
     } else if text.starts_with("That leaves one answer") {
+      expect number_after(text, "island sank ") == game.puzzle.history[age - 1]
       game.write_log(age, number_after(text, "island sank "))
     } else {
       repaint(edit game, text, hint.places(), known)
