@@ -176,14 +176,22 @@ The tally (tally.stet):
   either. That the page counts each hint and miss, fixes the tally at the first win, and saves and
   shows it, is only tested.
 
-The hints, whatever the labels and the log are (hints.stet):
+The log's marks (marks.stet):
+
+- No change to the marks removes a red one or turns it to pencil. Start over begins a new, empty set.
+- The pencil crosses out a number that has no mark, and rubs out a pencil mark. Ruling a number out
+  makes its mark red. Neither touches another number.
+- The list that's made for Hint has just the age's marked numbers, of both kinds. That the page
+  passes it on, and that the pencil leaves the labels, the log and the tally alone, is only tested.
+
+The hints, whatever the labels, the log and the marks are (hints.stet):
 
 - There's a hint just when the game isn't won, and it never rules out the truth.
 - Its reason is true: the sum, the sample that clashes, the samples that stop every way of going on,
   or a column's depth and just its wrong blocks. Putting that into words is only tested.
-- It takes up a wrong entry in the log, crosses out a new sinking, gives the only one left, or marks
-  blocks of which the lowest can be put right at once. That these steps add up to a win is only
-  tested.
+- It takes up a wrong entry in the log, rules out a sinking that has no mark, gives the true one
+  once the other three are marked, or marks blocks of which the lowest can be put right at once.
+  That these steps add up to a win is only tested.
 - A column's hint outlasts a move just when that only put marked blocks right, left some wrong and
   reopened no settled age. It then marks just the column's blocks that are still wrong for its age.
   That the page asks this at every move, and in mid-drag, is only tested.
@@ -198,9 +206,12 @@ The other claims say nothing about a call that panics. The claims and the code s
 - That the setter finds a puzzle, that it's an atoll, and that its cores stand apart. A test sets all
   2,997, and nine of them are also solved by trying every history with the model (model.tests).
 - That the setter favors telling columns. On Medium, its choice is compared with the model's.
-- The hints' sentences. On generated atolls with scribbled labels and a random log, a test reads each
-  one, checks it against the model, and does what it says until the game is won. Another follows
-  the page's own hints to a win on Easy no. 1.
+- The hints' sentences. On generated atolls with scribbled labels, a random log and random pencil
+  marks, a test reads each one, checks it against the model, and does what it says until the game is
+  won. Another follows the page's own hints to a win on Easy no. 1.
+- The Cross out switch, its key, the right click, how long marks last, and their descriptions. Three
+  random sessions are also compared with a plain model of the marks. No test can see the browser's
+  menu, so that it stays shut was checked by hand.
 - Fill's sentences, its step for Undo, and that a double click or a held key fills once. Its rule is
   also compared with the model, for every entry in every age of scribbled atolls.
 - The coach's next step, for every entry in every age of generated atolls. It names the row of the
@@ -222,7 +233,7 @@ It's all in site/src.
 
 | Part | Files |
 |-|-|
-| Rules | growth, survey, puzzle, stack, game, face, sight, fill_rule, tally |
+| Rules | growth, survey, puzzle, stack, game, face, sight, fill_rule, tally, marks |
 | Setting puzzles | level, island, setter |
 | Other plain functions | hints, words, stroke, press, cursor, commands, notes, steps, sea_marks, layout, contours |
 | State | play, replay, score, voyage |

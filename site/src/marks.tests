@@ -1,7 +1,7 @@
 // Crossing out, as it's done on the page.
 import random
 import test_tabs { BrowserTab, css, open_blank_tab, open_tab, role, wait }
-import ./player { fill_age, hint, labels, paint, start_over, status, tally, work_shown }
+import ./player { fill_age, hint, labels, paint, point_at, start_over, status, tally, work_shown }
 
 with test_tabs
 
@@ -193,6 +193,19 @@ test "the pencil leaves the brush and a column's hint, and ends a refusal" {
   expect status(tab) == given and tab.count(css(".marker")) == 1
   paint(tab, "B1")
   expect labels(tab, "B1") == "1"
+}
+
+test "the pencil ends a drag, which keeps what it has painted as one step" {
+  tab = open_tab("/")
+  tab.click("Cross out")
+  point_at(tab, "B1")
+  tab.pointer_down()
+  tab.press_in("Age 1 sank 0", "enter")
+  point_at(tab, "B2")
+  tab.pointer_up()
+  expect labels(tab, "B1 B2") == "1 -"
+  tab.click("Undo")
+  expect labels(tab, "B1") == "-" and penciled(tab, 1) == "0" and tab.is_disabled("Undo")
 }
 
 test "the marks of a settled age can't be changed" {
