@@ -122,84 +122,97 @@ that's what gives a lagoon.
 
 ## What's proved
 
+The proofs cover the game's rules, and not the page around them. **It's only tested that the page
+applies the right rule at each press, and that it draws, words and saves the result.** The one
+exception is the question before clearing, below.
+
 The puzzle (growth.stet, survey.stet, puzzle.stet, setter.stet):
 
 - Every column comes from one history, by the rules above. No rock is above the sea, and an age's
   coral ends at the same height in every column.
-- The cores agree with the answer, and each sample has a block to itself. No other history fits the
-  samples on the blocks and today's sea.
+- The cores agree with the answer, and each sample has a block to itself.
+- No other history fits the samples and today's sea.
 - Given the ages before it, each wrong sinking can be ruled out from the cores and today's sea. That
   takes no looking ahead on Easy, at most one age on Medium, and at most two on Hard.
 
-Those last two are checked each time that a puzzle is made, and the check is proved never to pass a
+The last three are checked each time that a puzzle is made, and the check is proved never to pass a
 puzzle that breaks them. That the setter finds one that passes is only tested.
 
 The game (stack.stet, game.stet, face.stet, stroke.stet, notes.stet):
 
-- Younger rock never lies under older rock, in the answer or in the player's labels.
-- A new game has just the cores' dates and an empty log. A block always shows what its core tells,
-  and no more than that and the player's label until its age is settled. The proof stops at the
-  block's `Face`, and drawing that is only tested.
-- Painting or erasing a block changes no other block, and not the log. It's refused just when
-  there's no block, a core has dated it, its age or the brush's is settled, or its column would be
-  out of order, and the reason that's given is true. Painting a block with the age that it has is
-  allowed, and changes nothing.
-- Logging writes just that age's entry, unless the age is settled.
-- None of those moves changes a core's date or spoils a settled age. Undo and Start over do go back
-  past settled ages.
+- Younger rock never lies under older rock, in the answer or in your labels.
+- A new game has just the cores' dates and an empty log.
+- A block always shows what its core tells. Until its age is settled, it shows only that and your
+  label.
+- Painting or erasing a block changes no other block, and not the log.
+- Painting or erasing is refused just when there's no block, a core has dated it, its age or the
+  brush's is settled, or its column would be out of order. The reason that's given is true.
+- Painting a block with the age that it already has is never refused. A drag leaves that label as it
+  is, and a click clears it unless it's a core's date or settled.
 - In a column that has no wrong label, an undated block is never refused its true age.
-- A drag leaves no label but its brush's. Which blocks it crosses is only tested.
-- A game counts as won just when every sinking and every block's age is right.
-- A game's notes bring back all of its labels and its log. Storing them is only tested.
-- A game counts as having work just when it has an entry in the log or a label that no core gave,
-  and Start over only clears after it has found no work or been told yes (app.stet). That the
-  question holds off keys, drags and double taps, and goes at another tab's change, is only tested.
-- Redo only repeats a step that's marked as a clearing after it has been told yes (app.stet). Marking
-  the steps is only tested.
+- A drag gives the brush's age to any block that it changes, or clears it if the brush is the eraser.
+  Which blocks it crosses is only tested.
+- Logging changes just that age's entry, and nothing if the age is settled.
+- Painting, erasing and logging never change a core's date or spoil a settled age. Undo and Start
+  over do go back past settled ages.
+- A game is won just when every sinking and every block's age is right.
+- A save that's read back intact restores all of your labels and your log.
 
-Fill (game.stet, in the terms of fill_rule.stet):
+The question before clearing (app.stet):
 
-- It's refused just for the three reasons above. It gives the first that applies and the leftmost
-  column, and then changes nothing.
+- Start over never clears an entry in the log or a label of yours until you've said yes. It does
+  clear the log's marks without asking.
+- Redo never repeats a step that was recorded as a clearing until you've said yes. That "Clear it" is
+  recorded as one is only tested.
+
+Fill (game.stet, fill_rule.stet, sight.stet):
+
+- It's refused just for the three reasons under "Fill". It gives the first that applies and the
+  leftmost column, and then changes nothing.
 - Otherwise the layer takes the age, the age comes off every other block, and all other labels stay.
-- It then settles its age just when the entry is right. It never changes the log, a drilled column or
-  a settled age, or puts younger rock under older.
-- What it works from is just the floors, the labels, the log, which columns are drilled, the oldest
-  unsettled age and today's sea. Its rule, in sight.stet, is handed those and no puzzle, so it can't
-  read the answer.
+  The age then settles just when its entry is right.
+- It never changes the log, a drilled column or a settled age, or puts younger rock under older.
+- It can't read the answer. It's given only the reef's outline, the labels, the log, which columns
+  are drilled, the oldest unsettled age and today's sea.
 
 The tally (tally.stet):
 
-- No change to a tally lowers it, and none alters it once it's fixed. Until then a hint adds one, and
-  a miss adds one just when its age and sinking are new.
-- Fixing it gives a star just when it has no hint and no miss, and nothing leads to a star after
-  either. That the page counts each hint and miss, fixes the tally at the first win, and saves and
-  shows it, is only tested.
+- Counting a hint adds one. Counting a miss adds one just when its age and sinking are new.
+- Counting never lowers a tally, and nothing alters it once it's fixed.
+- A tally has a star just when it's fixed with no hint and no miss in it.
+
+When to count, and fixing the tally at the first win, are up to the page, so they're only tested. A
+count that couldn't be saved is gone after a reload, and then doesn't cost the star.
 
 The log's marks (marks.stet):
 
-- No change to the marks removes a red one or turns it to pencil. Start over begins a new, empty set.
-- The pencil crosses out a number that has no mark, and rubs out a pencil mark. Ruling a number out
-  makes its mark red. Neither touches another number.
-- The list that's made for Hint has just the age's marked numbers, of both kinds. That the page
-  passes it on, and that the pencil leaves the labels, the log and the tally alone, is only tested.
+- The pencil crosses out a number that has no mark, and rubs out a pencil mark. It never removes a
+  red mark or turns it to pencil.
+- Ruling a number out makes its mark red. Neither that nor the pencil changes another number's mark.
+- An age's crossed-out numbers, which Hint passes over, are just those with either kind of mark.
+
+It's only tested that the pencil leaves the labels, the log and the tally alone, and that red marks
+last until you start over, reload or leave.
 
 The hints, whatever the labels, the log and the marks are (hints.stet):
 
-- There's a hint just when the game isn't won, and it never rules out the truth.
-- Its reason is true: the sum, the sample that clashes, the samples that stop every way of going on,
-  or a column's depth and just its wrong blocks. Putting that into words is only tested.
-- It takes up a wrong entry in the log, rules out a sinking that has no mark, gives the true one
-  once the other three are marked, or marks blocks of which the lowest can be put right at once.
-  That these steps add up to a win is only tested.
-- A column's hint outlasts a move just when that only put marked blocks right, left some wrong and
-  reopened no settled age. It then marks just the column's blocks that are still wrong for its age.
-  That the page asks this at every move, and in mid-drag, is only tested.
-- Finding a hint always ends, and never runs out of reasons. That claim leaves out running out of
-  stack, and panics in four helpers whose sums could overflow on an absurdly deep island.
+- There's a hint just when the game isn't won. It never rules out the true sinking, or gives a false
+  one.
+- Its reason is true, whether that's the log's total, the samples that a sinking would contradict, or
+  a column's depth and its wrong blocks.
+- If the oldest unsettled age has no entry, it rules out a wrong sinking that has no mark. Once all
+  three wrong ones are marked, it gives the true one.
+- If the entry is wrong, it rules that out. If it's right, it marks a column's wrong blocks, and the
+  lowest of them can be put right at once. That following hints leads to a win is only tested.
+- A column's hint outlasts a move just when the move only put marked blocks right, left some wrong
+  and reopened no settled age. It then marks just the column's blocks that are still wrong for its
+  age.
+- Finding a hint always ends, and never runs out of reasons. This leaves out running out of stack,
+  and sums that would overflow on an absurdly deep island.
 
-The other claims say nothing about a call that panics. The claims and the code share `shallow`,
-`most_sinking` and the sum in `sea_level`, which are tested against a model that has its own.
+Apart from that last rule, the proofs don't say that the code never panics. They also share three
+things with the code: how deep coral grows, the most that an age can sink, and the sum that gives the
+sea's level. Those are tested against a separate model.
 
 ## What's only tested
 
@@ -216,6 +229,7 @@ The other claims say nothing about a call that panics. The claims and the code s
   also compared with the model, for every entry in every age of scribbled atolls.
 - The coach's next step, for every entry in every age of generated atolls. It names the row of the
   log's sea, or asks for a smaller sinking if that would be above today's.
+- That Start over's question holds off keys, drags and double taps, and goes at another tab's change.
 - Saving, old and damaged saves, Undo, Redo and two tabs on one atoll. Four random sessions are also
   compared with a plain list of games.
 - All that the page draws and does: the cores on each level, the mouse, touch and keys, how long a
