@@ -147,8 +147,8 @@ The game (stack.stet, game.stet, face.stet, stroke.stet, notes.stet):
 - Painting or erasing a block changes no other block, and not the log.
 - Painting or erasing is refused just when there's no block, a core has dated it, its age or the
   brush's is settled, or its column would be out of order. The reason that's given is true.
-- Painting a block with the age that it already has is never refused. A drag leaves that label as it
-  is, and a click clears it unless it's a core's date or settled.
+- Painting a block with the age that it already has is allowed, and changes nothing. A click, unlike
+  a drag, then tries to erase it.
 - In a column that has no wrong label, an undated block is never refused its true age.
 - A drag gives the brush's age to any block that it changes, or clears it if the brush is the eraser.
   Which blocks it crosses is only tested.
@@ -177,9 +177,10 @@ Fill (game.stet, fill_rule.stet, sight.stet):
 
 The tally (tally.stet):
 
-- Counting a hint adds one. Counting a miss adds one just when its age and sinking are new.
 - Counting never lowers a tally, and nothing alters it once it's fixed.
-- A tally has a star just when it's fixed with no hint and no miss in it.
+- Until then, a hint adds one, and a miss adds one just when its age and sinking are new.
+- Fixing a tally gives a star just when it has no hint and no miss. One that has either never gets a
+  star.
 
 When to count, and fixing the tally at the first win, are up to the page, so they're only tested. A
 count that couldn't be saved is gone after a reload, and then doesn't cost the star.
