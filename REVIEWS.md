@@ -57,3 +57,62 @@ All on the built site, in Chromium. I tried no other browser, real phone or scre
   from 360 to 1280. Held keys, capital letters, the menu key, long presses and dark mode.
 - Back while Start over asks, coming back to the page after another tab has played, odd addresses,
   and damaged games and tallies.
+
+## 2027-01-09, of b9c2d6c (a second look at the same code)
+
+Two more bugs, both in how the page looks. I found no wrong answer, panic or wrongly given star. The
+code hasn't changed since the review above, so its two bugs are still open. Each case starts with
+nothing saved.
+
+### Bugs
+
+1. **With the browser's text set very large, the log covers part of the puzzle.**
+   - Input: set Chromium's default font size to 24, which is "Very large" in its settings. Open Hard
+     no. 12 in a window of 1024 by 768.
+   - Right answer: the whole section shows, with its three cores. README.md says that the page fits
+     windows from 320 pixels wide, and the puzzle needs every core.
+   - What it did: the log and the picture from the air lie over columns N and O. One of the three
+     cores is in N, and it can't be read or clicked. The tally and part of the coach's sentence are
+     covered too, and nothing scrolls sideways. Easy no. 1 loses columns J and K. I saw blocks covered
+     at widths of 861 to 960 and 1001 to 1080, and up to five columns of them. None were covered from
+     1150, or at a font size of 20.
+2. **On a touch screen, Erase still looks on after it's switched off.**
+   - Input: on Easy no. 1, on a touch screen 390 pixels wide, tap Erase, and then tap it again. I
+     used Chromium's emulation of touch.
+   - Right answer: the button looks as it did at first, since the eraser is off.
+   - What it did: three seconds later it was still shaded, pixel for pixel as when it was on. It
+     cleared at the next tap elsewhere. A tap on B1 then painted age 1, with a tool that looked like
+     the eraser. The only sign is in the log, where the held age is lit again.
+
+### For the owner to decide
+
+I saw each of these. They could be what you want.
+
+- **After a click, Delete and Space act on another block.** A click doesn't move the keys' cursor, and
+  hides it. On Easy no. 1, paint A-2, click E1 and press Delete. A-2 is cleared, and E1 keeps its age.
+- **Just after a replay, a click paints a block that isn't under the pointer.** The island slides back
+  for longer than the half second in which presses are ignored. On Hard no. 12, settle age 1, press
+  Watch, and a second later click the section. A click 0.55 seconds after that one landed on L5, and
+  painted L8, which came to rest there. It was right by 0.75 seconds. When a key or Back to the cores
+  ends the replay, or it runs out, the same happens, and clicks were up to four rows off.
+- **On a phone held sideways, most of the screen doesn't scroll.** At 844 by 390, on Hard no. 12, the
+  log and the coach's words are below the screen. A swipe on the open sea, far from any block, does
+  nothing. The player has to find the strip above the section or below it.
+- **One damaged save drops every tick.** All the ticks are in one entry, "voyage". I cut its end off,
+  and the next visit started it empty. An atoll that's still solved gets its tick back when it's
+  opened, and keeps its star.
+- **With a Russian keyboard layout, H does nothing,** though Ctrl+Z works.
+
+### What I tried
+
+All on the built site, in Chromium. I tried no other browser, real phone or screen reader.
+
+- 24 atolls of all levels, played to a win with three hints in each age. For all 164 ages, the replay's
+  sentence and its blocks agreed with a separate model. The longest hint fit from 320 to 1366 wide.
+- Wins by hand, with the last press held for up to three seconds, by mouse and by touch. Wins with a
+  second tab watching, and with tabs frozen on the same atoll and on another. Each kept its star.
+- Storage that's blocked, which the page warns of, and storage that's cleared in mid-game. With 2,994
+  atolls solved, a move still took under a tenth of a second.
+- Keys after the focused button is disabled, and with the switch or the slider focused. The slider
+  through Undo, a drag after Select All, and Back while the help is open.
+- Font sizes from 16 to 32, short windows, a tablet, and phones held sideways.
