@@ -131,6 +131,10 @@ class Tab {
     });
   }
 
+  text(selector) {
+    return this.run((it) => document.querySelector(it).textContent, selector);
+  }
+
   attribute(selector, name) {
     return this.run((it, name) => document.querySelector(it).getAttribute(name), selector, name);
   }
