@@ -95,6 +95,12 @@ Each atoll has a tally of hints and misses, which never goes down.
 - A game from before there were tallies starts at zero. An atoll that was solved by then keeps its
   tick, and never has a tally or a star.
 
+## How it looks
+
+- At any browser font size from 16 to 24, and any width from 320 pixels, no panel covers a block, a
+  tool, the tally or the coach's words. Larger text gets the one-column layout in a larger window,
+  and tools that don't fit take a second row.
+
 ## Saving and addresses
 
 Your work and your tallies are saved in the browser's ordinary storage. A browser that's killed can
@@ -236,6 +242,8 @@ sea's level. Those are tested against a separate model.
 - All that the page draws and does: the cores on each level, the mouse, touch and keys, how long a
   hint stays, the sea lines, the replay, the arrows' focus and fitting windows from 320 pixels wide.
   The picture from the air is an impression, which is blended from the section.
+- Large text. Stet's test tabs can't set the browser's font size, so test/large_text.mjs drives
+  Chromium itself, through test/chromium.mjs.
 
 A number has to go on giving the same atoll, since saved games and links rely on that. Any change to
 island.stet, setter.stet or the levels' table is likely to break it, so setter.tests pins the floors,

@@ -21,22 +21,23 @@ body { background: light-dark(#f8f3e8, var(--background)) }
 
 .page {
   display: grid;
-  grid-template-rows: auto minmax(0, 1fr);
+  grid-template: auto minmax(0, 1fr) / minmax(0, 1fr);
   gap: 12px;
   height: 100dvh;
   min-height: 560px;
-  max-width: 1500px;
+  max-width: max(1500px, 93.75rem);
   margin-inline: auto;
   padding: 12px 20px 16px;
 }
 
 .desk { display: grid; grid-template-columns: minmax(0, 1fr) 21rem; gap: 12px }
-.drawing { display: grid; grid-template-rows: minmax(0, 1fr) auto; gap: 12px }
+.drawing { display: grid; grid-template: minmax(0, 1fr) auto / minmax(0, 1fr); gap: 12px }
 .margin { display: flex; flex-direction: column; gap: 12px; overflow-y: auto }
 .panel { border: 1px solid var(--border); border-radius: 14px; background: var(--card) }
 
-/* A narrow screen has one column, with the log right under the section that it's used with. */
-@media (max-width: 860px) {
+/* A narrow screen has one column, with the log right under the section that it's used with. Every
+   change of layout is measured in em, so that larger text gets it in a larger window. */
+@media (width <= 53.75em) {
   .page { height: auto; padding: 8px 8px 16px; gap: 8px }
   .desk, .drawing, .margin { gap: 8px }
   .desk, .drawing { display: flex; flex-direction: column }

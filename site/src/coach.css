@@ -19,7 +19,7 @@ p {
 
 .refused { color: light-dark(#a8321c, #ffab99) }
 
-.tools { display: flex; grid-area: tools; justify-self: end; gap: 2px }
+.tools { display: flex; flex-wrap: wrap; grid-area: tools; justify-self: end; gap: 2px }
 
 .tally {
   grid-area: tally;
@@ -32,7 +32,7 @@ p {
   white-space: nowrap;
 }
 
-@media (max-width: 1200px) {
+@media (width <= 75em) {
   .coach {
     grid-template: "tools tally" auto "words words" minmax(0, 1fr) / auto 1fr;
     gap: 2px 0;
@@ -43,7 +43,7 @@ p {
   .tally { margin: 0 }
 }
 
-@media (max-width: 860px) {
+@media (width <= 53.75em) {
   .coach {
     grid-template: "tools" "words" "tally" / minmax(0, 1fr);
     height: auto;
@@ -54,7 +54,7 @@ p {
 }
 
 /* With their words under their icons, six tools fit a phone, or beside the tally on a tablet. */
-@media (max-width: 440px), (min-width: 861px) and (max-width: 1000px) {
+@media (width <= 27.5em), (53.75em < width <= 62.5em) {
   .worded {
     flex-direction: column;
     gap: 2px;

@@ -73,14 +73,14 @@ label { grid-area: switch; align-items: center; gap: 6px; font-size: 0.85rem; wh
   background-image: linear-gradient(to top left, #0000 47%, var(--lead) 48% 52%, #0000 53%);
 }
 
-@media (min-width: 861px) and (max-height: 780px) {
+@media (width > 53.75em) and (height <= 48.75em) {
   .log { padding-block: 8px }
   li { padding-block: 2px }
   .brush, .amounts button { height: 1.65rem; min-height: 0 }
 }
 
 /* On a narrow screen the ages stand side by side, so that every brush is close to the section. */
-@media (max-width: 860px) {
+@media (width <= 53.75em) {
   .log { padding: 8px 4px }
   ol { flex-direction: row }
   li {
@@ -97,7 +97,7 @@ label { grid-area: switch; align-items: center; gap: 6px; font-size: 0.85rem; wh
   .tick { align-self: center; height: 1.1rem }
 }
 
-@media (max-width: 560px) {
+@media (width <= 35em) {
   .brush { line-height: 1.1 }
   .word { display: block; font-size: 0.7rem }
 }

@@ -23,7 +23,7 @@ p { right: 14px; font-size: 0.85rem }
 .timeline button { min-width: 5.4rem }
 .timeline input { flex: 1; min-width: 0 }
 
-@media (max-width: 860px) {
+@media (width <= 53.75em) {
   .lookout { order: 1; flex: none }
   .picture { flex: none; height: 13rem }
 }

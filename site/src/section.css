@@ -35,7 +35,7 @@ svg {
   .camera, .island { transition: translate 0.8s ease-in-out, scale 0.8s ease-in-out }
 }
 
-@media (max-width: 860px) {
+@media (width <= 53.75em) {
   .stage { container-type: inline-size }
   svg { width: min(100cqw, 70svh * var(--width) / var(--height)) }
 }
