@@ -46,8 +46,7 @@ they're used, and at no. 1 or no. 999 the disabled one hands it to the other.
 
 While the log's Cross out switch is on, pressing a number of an unsettled age crosses it out in
 pencil instead of logging it, and pressing it again rubs that out. A right click does the same at any
-time. The switch is off when an atoll opens, and only a press on it or X flips it. A held X flips it
-once.
+time. The switch is off when an atoll opens, and only a press on it or X flips it.
 
 - A pencil mark is gray. The mark of a hint or a miss is red, and slants the other way. A screen
   reader is told of each, as the number's description.
@@ -78,8 +77,11 @@ That's one step for Undo, or none if no label changed, and any hint goes. The ag
 its entry is right. If it doesn't, that's a *miss*: the labels stay, the sinking is crossed out, and
 the coach says so until the next press. Fill never changes the log, a drilled column or settled rock.
 
-A held key fills once, and so does a double click or tap, which is a second press on the same spot
-within half a second with no move between them.
+## Held keys and double clicks
+
+A held shortcut acts once, apart from Undo and Redo, which repeat. Separate presses of a key each act,
+however quick. A double click or tap fills once or takes one hint. It's a second press on the same
+spot within half a second, with no move between them.
 
 ## The tally
 
@@ -232,8 +234,9 @@ sea's level. Those are tested against a separate model.
 - The Cross out switch, its key, the right click, how long marks last, and their descriptions. Three
   random sessions are also compared with a plain model of the marks. No test can see the browser's
   menu, so that it stays shut was checked by hand.
-- Fill's sentences, its step for Undo, and that a double click or a held key fills once. Its rule is
-  also compared with the model, for every entry in every age of scribbled atolls.
+- Fill's sentences and its step for Undo. Its rule is also compared with the model, for every entry
+  in every age of scribbled atolls.
+- That a held shortcut acts once, and that a double click or tap fills once or takes one hint.
 - The coach's next step, for every entry in every age of generated atolls. It names the row of the
   log's sea, or asks for a smaller sinking if that would be above today's.
 - That Start over's question holds off keys, drags and double taps, and goes at another tab's change.

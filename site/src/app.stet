@@ -42,11 +42,12 @@ view AtollPage(atoll: Atoll) {
 
   fn press(key: KeyEvent) {
     chosen = @listener.press(key, @keys) else return
+    if key.repeat and not chosen.repeats_while_held() { return }
     match chosen {
       :pick_age(age) => @session.choose_age(age)
       :erase => @session.toggle_eraser()
-      :cross_out => if not key.repeat { @session.toggle_crossing_out() }
-      :fill => if not key.repeat { @session.fill() }
+      :cross_out => @session.toggle_crossing_out()
+      :fill => @session.fill()
       :hint => @session.give_hint()
       :undo => @session.go_back()
       :redo => @session.go_forward()

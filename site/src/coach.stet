@@ -1,7 +1,7 @@
 // The strip under the section, with what to do next and the tools for doing it.
 import icons { Icon }
 import ./level { Atoll }
-import ./play { play }
+import ./play { Tool, play }
 import ./press { Press }
 import ./voyage
 import ./words
@@ -44,14 +44,14 @@ pub view Coach(session: play, atoll: Atoll) {
 
 view Tools(session: play) {
   // Enter and Space make a click whose count is 0, and keys are never delayed.
-  fn fill(click: PointerEvent) {
-    if click.click_count == 0 { session.fill() } else { session.click_fill(Press.of(click)) }
+  fn use(tool: Tool, click: PointerEvent) {
+    session.click_tool(tool, if click.click_count == 0 { none } else { Press.of(click) })
   }
 
-  <button class="ghost worded" on.click={fill(event)}>
+  <button class="ghost worded" on.click={use(:fill, event)}>
     <Icon name={icons.paint_bucket}/>"Fill"
   </button>
-  <button class="ghost worded" on.click={session.give_hint()}>
+  <button class="ghost worded" on.click={use(:hint, event)}>
     <Icon name={icons.lightbulb}/>"Hint"
   </button>
   <button class="ghost worded" aria-pressed={session.is_erasing} on.click={session.toggle_eraser()}>

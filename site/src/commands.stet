@@ -3,6 +3,9 @@ import widgets/shortcuts { Command }
 
 pub type Action = pick_age(Int) | erase | cross_out | fill | hint | undo | redo | help
 
+// Any other key acts once, however long it's held.
+pub fn Action.repeats_while_held(self) -> Bool { self is :undo | :redo }
+
 pub const general: List<Command<Action>> = [
   Command { id: Action.erase, label: "Eraser", keys: "e" },
   Command { id: Action.cross_out, label: "Cross out", keys: "x" },

@@ -20,6 +20,8 @@ import ./tally { Miss }
 import ./voyage
 import ./words { Notice }
 
+pub type Tool = fill | hint
+
 pub helper play(atoll: Atoll) {
   live saved = storage.slot("notes/{atoll.code()}", Notes {}, on.outside_change: follow_other_tab())
   live scoring = score(atoll)
@@ -46,7 +48,7 @@ pub helper play(atoll: Atoll) {
   var stroke: Stroke? = none
   var replay_press: Press? = none
   var dialog_press: Press? = none
-  var fill_press: Press? = none
+  var tool_press: Press? = none
   var history = Steps()
 
   pub live settled = @game.settled()
@@ -126,7 +128,7 @@ pub helper play(atoll: Atoll) {
     // A second finger is ignored, but the same pointer again means that its release was missed.
     if @stroke is some(stroke) and stroke.pointer != pointer { return }
     end_stroke(pointer)
-    @fill_press = none
+    @tool_press = none
     held = @brush
     @stroke = Stroke { pointer, brush: held, before: @game, last: square }
     report(if square.place() is some(start) { held.apply(edit @game, start) } else { none })
@@ -164,11 +166,16 @@ pub helper play(atoll: Atoll) {
     record(before)
   }
 
-  // The rest of a double click would fill the next age too.
-  pub fn click_fill(press: Press) {
-    if @fill_press is some(first) and press.repeats(first) { return }
-    fill()
-    @fill_press = press
+  // The rest of a double click would fill the next age too, or take another hint. A key has no
+  // press, and always acts.
+  pub fn click_tool(tool: Tool, press: Press?) {
+    if @tool_press is some(first) and press is some(second) and second.repeats(first) { return }
+    match tool {
+      :fill => fill()
+      :hint => give_hint()
+    }
+
+    @tool_press = press
   }
 
   pub fn fill() {
@@ -244,7 +251,7 @@ pub helper play(atoll: Atoll) {
     if @stroke.take() is some(ended) { record(ended.before) }
     @past.show(none)
     @remark = none
-    @fill_press = none
+    @tool_press = none
   }
 
   fn record(before: Game, is_clearing: Bool = false) {

@@ -1,6 +1,6 @@
 // Steps that the page tests share.
 import json
-import test_tabs { BrowserTab, css, open_blank_tab }
+import test_tabs { BrowserTab, css, open_blank_tab, wait }
 import ./examples { blocks_by_age, spot }
 import ./game { Game }
 import ./notes { Notes }
@@ -57,7 +57,9 @@ pub fn press_all(tab: BrowserTab, keys: Str) {
 
 pub fn status(tab: BrowserTab) -> Text { tab.texts(css(".coach [role=status]")).join(" ") }
 
+// The wait keeps this click from being the rest of a double click.
 pub fn hint(tab: BrowserTab) -> Text {
+  wait(510ms)
   tab.click("Hint")
   status(tab)
 }

@@ -2,7 +2,7 @@ import json
 import test_tabs { BrowserTab, css, open_blank_tab, open_tab }
 import ./examples { first_game, settle }
 import ./notes { Notes }
-import ./player { fill_age, open_saved, paint, press_all, start_over, status, tally }
+import ./player { fill_age, hint, open_saved, paint, press_all, start_over, status, tally }
 
 with test_tabs
 
@@ -15,15 +15,15 @@ test "a hint counts unless it's already up, and two tabs add to one tally" {
   set_time_limit(2m)
   tab = open_tab("/")
   expect tally(tab) == "Hints 0 · Misses 0"
-  for _ in 0..2 { tab.click("Hint") }
+  for _ in 0..2 { _ = hint(tab) }
   tab.click("Age 1 sank 3")
-  for _ in 0..2 { tab.click("Hint") }
+  for _ in 0..2 { _ = hint(tab) }
   expect tally(tab) == "Hints 3 · Misses 0"
-  hint = status(tab)
+  given = status(tab)
   other = open_tab("/")
   other.click("Hint")
   expect tally(tab) == "Hints 4 · Misses 0" and tally(other) == "Hints 4 · Misses 0"
-  expect status(tab) == hint and not tab.is_disabled("Undo")
+  expect status(tab) == given and not tab.is_disabled("Undo")
   start_over(tab)
   for button in ["Undo", "Redo", "Keep playing"] { tab.click(button) }
   tab.reload()
