@@ -163,4 +163,38 @@ class Tab {
     }
     await this.settle();
   }
+
+  // Puts the mouse on an element.
+  async hover(selector) {
+    await this.send("Input.dispatchMouseEvent", { type: "mouseMoved", ...await this.middle(selector) });
+    await this.settle();
+  }
+
+  // An element's pixels as they are on the screen, each with its place and how light it is.
+  async picture(selector) {
+    await this.middle(selector);
+    const { data } = await this.send("Page.captureScreenshot", { optimizeForSpeed: true });
+    const { width, bytes } = await this.run(async (it, png) => {
+      const { x, y, width, height } = document.querySelector(it).getBoundingClientRect();
+      const file = new Blob([Uint8Array.from(atob(png), (char) => char.charCodeAt(0))]);
+      const image = await createImageBitmap(file, ...[x, y, width, height].map(Math.round));
+      const canvas = new OffscreenCanvas(image.width, image.height).getContext("2d");
+      canvas.drawImage(image, 0, 0);
+      return { width: image.width, bytes: [...canvas.getImageData(0, 0, image.width, image.height).data] };
+    }, selector, data);
+
+    return Array.from({ length: bytes.length / 4 }, (_, at) => {
+      const [r, g, b] = bytes.slice(4 * at, 4 * at + 3).map((byte) => (byte / 255) ** 2.2);
+      return { x: at % width, y: Math.floor(at / width), light: 0.2126 * r + 0.7152 * g + 0.0722 * b };
+    });
+  }
+}
+
+// The pixels that differ between two pictures by more than a contrast ratio, which goes by lightness
+// and not by hue.
+export function changes(before, after, ratio) {
+  return after.filter((pixel, at) => {
+    const lights = [pixel.light + 0.05, before[at].light + 0.05];
+    return Math.max(...lights) / Math.min(...lights) > ratio;
+  });
 }
