@@ -43,3 +43,41 @@ for (const scheme of ["light", "dark"]) {
       }
     }));
 }
+
+// Every look that one number can have, on the widest buttons and the narrowest.
+const devices = [{ width: 1280 }, { width: 860 }, { width: 320, atoll: "hard-12" }];
+for (const isForced of [false, true]) {
+  for (const scheme of ["light", "dark"]) {
+    const theme = `${scheme} ${isForced ? "contrast" : "plain"} theme`;
+
+    test(`in a ${theme}, each mark has its own slant, logged or not, and with the mouse on it`, async () => {
+      for (const device of devices) {
+        await withTab({ ...device, scheme, isForced }, async (tab) => {
+          async function looks() {
+            const found = {};
+            for (const state of ["logged", "unlogged"]) {
+              await tab.press(number(0));
+              found[`${state}, under the mouse`] = await tab.picture(number(0));
+              found[state] = await lookAt(tab, 0);
+            }
+            return found;
+          }
+
+          const bare = await looks();
+          async function expectStroke(stroke) {
+            for (const [state, picture] of Object.entries(await looks())) {
+              const found = strokeOver(bare[state], picture, isForced ? 3 : 2);
+              assert.equal(found, stroke, `${device.width} wide, ${state}: ${found}, not ${stroke}`);
+            }
+          }
+
+          await tab.press(number(0), "right");
+          await expectStroke("rising");
+          await tab.press(number(0), "right");
+          await tab.press(tool("Hint"));
+          await expectStroke("falling");
+        });
+      }
+    });
+  }
+}
