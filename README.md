@@ -49,7 +49,8 @@ pencil instead of logging it, and pressing it again rubs that out. A right click
 time. The switch is off when an atoll opens, and only a press on it or X flips it.
 
 - A pencil mark is gray. The mark of a hint or a miss is red, and slants the other way. A screen
-  reader is told of each, as the number's description.
+  reader is told of each, as the number's description. In a contrast theme, the marks on unlogged
+  numbers take the theme's color, and keep their slants.
 - A red mark replaces a pencil one, and can't be rubbed out. A number can be both logged and marked.
 - Both kinds belong to their tab, and last until you start over, reload or leave the atoll. They
   aren't steps for Undo, or work for Start over to ask about.
@@ -245,8 +246,8 @@ sea's level. Those are tested against a separate model.
 - All that the page draws and does: the cores on each level, the mouse, touch and keys, how long a
   hint stays, the sea lines, the replay, the arrows' focus and fitting windows from 320 pixels wide.
   The picture from the air is an impression, which is blended from the section.
-- Large text. Stet's test tabs can't set the browser's font size, so test/large_text.mjs drives
-  Chromium itself, through test/chromium.mjs.
+- Large text, and how the marks look in each theme. Stet's test tabs can't set the browser's font
+  size, force colors or read the screen, so the .mjs scripts in test/ drive Chromium themselves.
 
 A number has to go on giving the same atoll, since saved games and links rely on that. Any change to
 island.stet, setter.stet or the levels' table is likely to break it, so setter.tests pins the floors,

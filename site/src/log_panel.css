@@ -64,13 +64,30 @@ label { grid-area: switch; align-items: center; gap: 6px; font-size: 0.85rem; wh
 .tick { display: flex; flex: none; width: 1.1rem; color: light-dark(#1c7c3c, #7cd992) }
 
 .amounts button.crossed-out {
-  background-image: linear-gradient(to top right, #0000 47%, #d8462f 48% 52%, #0000 53%);
+  --mark: linear-gradient(to top right, #0000 47%, var(--lead) 48% 52%, #0000 53%);
+  --lead: #d8462f;
+  background-image: var(--mark);
 }
 
 /* The pencil slants the other way, so that color isn't all that tells the marks apart. */
 .amounts button.penciled {
+  --mark: linear-gradient(to top left, #0000 47%, var(--lead) 48% 52%, #0000 53%);
   --lead: color-mix(in srgb, currentColor 60%, transparent);
-  background-image: linear-gradient(to top left, #0000 47%, var(--lead) 48% 52%, #0000 53%);
+  background-image: var(--mark);
+}
+
+/* A contrast theme takes away the background of a number that isn't logged, so there the mark is laid
+   over it, in the theme's own ink. */
+@media (forced-colors: active) {
+  .amounts button[aria-pressed="false"] { position: relative; --lead: ButtonText }
+  .amounts button[aria-pressed="false"]::after {
+    content: "";
+    position: absolute;
+    inset: 0;
+    border-radius: inherit;
+    background-image: var(--mark);
+    forced-color-adjust: none;
+  }
 }
 
 @media (width > 53.75em) and (height <= 48.75em) {
