@@ -1,4 +1,4 @@
-import test_tabs { BrowserTab, css, open_tab }
+import test_tabs { BrowserTab, css, open_blank_tab, open_tab, wait }
 import ./player { block, drag_through, labels, settle, status }
 
 with test_tabs
@@ -69,4 +69,42 @@ test "the puzzle is won when the last age settles" {
     == "Every block is dated! In 4 ages the island sank 5 blocks, and left an atoll. "
       + "Solved unaided, it has earned a star."
   expect tab.count(css(".block.set")) == 44
+}
+
+// Where the log's numbers are on the page, however far it's scrolled.
+fn number_spots(tab: BrowserTab) -> List<(F64, F64)> {
+  top = tab.bounding_box(css(".page")).y
+  tab.bounding_boxes(css(".amounts button")).map(it => (it.x, it.y - top))
+}
+
+fn expect_readable(tab: BrowserTab) {
+  words = tab.bounding_box(css(".coach p"))
+  panel = tab.bounding_box(css(".coach"))
+  expect panel.y < words.y and words.y + words.height < panel.y + panel.height
+  expect not tab.bounding_boxes(css(".tools, .tally")).any(it => it.overlaps(words))
+
+  // A box that scrolled would be shorter than the text in it.
+  for part in tab.bounding_boxes(css(".coach p, .coach p *")) {
+    expect part.y + part.height <= words.y + words.height
+  }
+}
+
+test "on a narrow phone, the log's numbers stay under the finger" {
+  set_time_limit(2m)
+  tab = open_blank_tab()
+  tab.add_touch_screen()
+  tab.resize(each(320, 360, 375), 640)
+  tab.visit("/")
+  spots = number_spots(tab)
+  tab.tap("Age 1 sank 2")
+  expect number_spots(tab) == spots
+  wait(1s)
+  tab.tap("Age 1 sank 2")
+  expect tab.texts(css(".total")) == ["0 of 5 blocks"]
+  for button in ["Age 1 sank 2", "Hint", "Fill", "Age 1 sank 3", "Hint"] {
+    wait(1s)
+    tab.tap(button)
+    expect number_spots(tab) == spots
+    expect_readable(tab)
+  }
 }
