@@ -1,5 +1,10 @@
+import json
 import test_tabs { BrowserTab, css, open_blank_tab, open_tab, wait }
+import ./game { Game }
+import ./level { Atoll }
+import ./notes { Notes }
 import ./player { block, drag_through, labels, settle, status }
+import ./setter
 
 with test_tabs
 
@@ -106,5 +111,55 @@ test "on a narrow phone, the log's numbers stay under the finger" {
     tab.tap(button)
     expect number_spots(tab) == spots
     expect_readable(tab)
+  }
+}
+
+const widths: List<Int> = [320, 340, 375, 390, 440, 441, 480, 481, 600, 860, 861, 1001, 1201]
+
+// Hard no. 113 has the longest hint of any atoll, against a sinking of 0 in age 5.
+test "whatever the coach says, it can be read, and the log stays put and close to the section" {
+  set_time_limit(3m)
+  tab = open_blank_tab()
+  if each(false, true) { tab.add_touch_screen() }
+  tab.set_frame_rate(4)
+  tab.visit("/?atoll=hard-113")
+  spots = widths.map(width => {
+    tab.resize(width, 640)
+    number_spots(tab)
+  })
+
+  tab.click("Age 1 sank 2")
+  expect_steady(tab, spots, "it counts as a miss.")
+  tab.click("Fill")
+  expect_steady(tab, spots, "doesn't match your log for age 1.")
+  tab.click("Hint")
+  expect_steady(tab, spots, "Change the marked blocks to match.")
+
+  var game = Game(setter.set(Atoll { level: :hard, number: 113 }))
+  puzzle = copy game.puzzle
+  for age in 1..=4 {
+    game.write_log(age, puzzle.history[age - 1])
+    for place in puzzle.places() {
+      if puzzle.block(place)?.age == age { expect game.date(place, age) is none }
+    }
+  }
+
+  tab.store(:local, "notes/hard-113", json.encode(Notes.of(game)))
+  expect_steady(tab, spots, "in age 5, and log it.")
+  tab.click("Age 5 sank 0")
+  tab.click("Hint")
+  expect_steady(tab, spots, "A5 or J8 or M10 or M11 or M9 or J7.")
+  tab.type("Age to look at", "1")
+  expect_steady(tab, spots, "of sand.")
+}
+
+fn expect_steady(tab: BrowserTab, spots: [List<(F64, F64)>], ending: Str) {
+  expect status(tab).ends_with(ending)
+  for at, width in widths {
+    tab.resize(width, 640)
+    expect (width, ending, number_spots(tab)) == (width, ending, spots[at])
+    expect_readable(tab)
+    section = tab.bounding_box(css(".stage"))
+    expect tab.bounding_box(css(".log")).y - (section.y + section.height) < 200.0
   }
 }
