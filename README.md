@@ -103,6 +103,8 @@ Each atoll has a tally of hints and misses, which never goes down.
 - At any browser font size from 16 to 24, and any width from 320 pixels, no panel covers a block, a
   tool, the tally or the coach's words. Larger text gets the one-column layout in a larger window,
   and tools that don't fit take a second row.
+- The coach always has room for its longest sentence. So at the usual font size, the log's numbers
+  stay put whatever it says, until the atoll is won.
 
 ## Saving and addresses
 
@@ -244,8 +246,9 @@ sea's level. Those are tested against a separate model.
 - Saving, old and damaged saves, Undo, Redo and two tabs on one atoll. Four random sessions are also
   compared with a plain list of games.
 - All that the page draws and does: the cores on each level, the mouse, touch and keys, how long a
-  hint stays, the sea lines, the replay, the arrows' focus and fitting windows from 320 pixels wide.
-  The picture from the air is an impression, which is blended from the section.
+  hint stays, the sea lines, the replay, the arrows' focus, fitting windows from 320 pixels wide
+  and the log's staying put. The picture from the air is an impression, which is blended from the
+  section.
 - Large text, and how the marks look in each theme. Stet's test tabs can't set the browser's font
   size, force colors or read the screen, so the .mjs scripts in test/ drive Chromium themselves.
 

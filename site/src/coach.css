@@ -3,19 +3,12 @@
   grid-template: "words tools" 1fr "words tally" auto / minmax(0, 1fr) auto;
   align-items: center;
   column-gap: 16px;
-  /* The height doesn't follow the words, or the section would move under the pointer. */
-  height: 5.25rem;
+  min-height: 5.25rem;
   padding: 0 12px 0 18px;
 }
 
-p {
-  grid-area: words;
-  max-height: 100%;
-  margin: 0;
-  overflow-y: auto;
-  font-size: 0.875rem;
-  line-height: 1.4;
-}
+p, .longest { grid-area: words; margin: 0; font-size: 0.875rem; line-height: 1.4 }
+.longest { visibility: hidden }
 
 .refused { color: light-dark(#a8321c, #ffab99) }
 
@@ -36,7 +29,7 @@ p {
   .coach {
     grid-template: "tools tally" auto "words words" minmax(0, 1fr) / auto 1fr;
     gap: 2px 0;
-    height: 7.5rem;
+    min-height: 7.5rem;
     padding: 4px 12px;
   }
   p { align-self: start }
@@ -46,15 +39,19 @@ p {
 @media (width <= 53.75em) {
   .coach {
     grid-template: "tools" "words" "tally" / minmax(0, 1fr);
-    height: auto;
+    min-height: 0;
     padding-bottom: 8px;
   }
-  p { min-height: 4.2em }
+  /* If some font wraps a hint worse than the longest sentence, its last word goes beside the tally. */
+  p { align-self: stretch; contain: size }
   .tools { justify-content: space-between; justify-self: stretch }
 }
 
 /* With their words under their icons, six tools fit a phone, or beside the tally on a tablet. */
 @media (width <= 27.5em), (53.75em < width <= 62.5em) {
+  /* The row keeps its height when a replay takes those tools away. */
+  .tools { min-height: 2.25rem }
+
   .worded {
     flex-direction: column;
     gap: 2px;

@@ -21,6 +21,11 @@ pub view Coach(session: play, atoll: Atoll) {
         if session.is_solved and session.has_star { " Solved unaided, it has earned a star." }
       }
     </p>
+    // Nothing that the coach says is longer than this unseen sentence. It holds the panel's height,
+    // or the log and the section would move under the pointer.
+    <div class="longest" aria-hidden="true">
+      <strong>{words.opening}</strong>" {words.about_logged_sea(1, 0)}"
+    </div>
     <div class="tools" role="group" aria-label="Tools">
       if session.past.age is not none and not session.is_solved {
         <button on.click={session.past.show(none)}>"Back to the cores"</button>

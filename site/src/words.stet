@@ -49,11 +49,13 @@ fn about_too_high_a_sea(age: Int) -> Text {
   "By your log, the sea of age {age} would be above today's. Choose a smaller sinking."
 }
 
+pub const opening = "Date every block, one age at a time."
+
 // What has been found out so far.
 pub fn progress(game: Game) -> Text {
   settled = game.settled()
   if game.is_solved() { return "Every block is dated!" }
-  if settled == 0 { return "Date every block, one age at a time." }
+  if settled == 0 { return opening }
   "Age {settled} is settled."
 }
 
@@ -69,6 +71,10 @@ pub fn next_step(game: Game) -> Text {
   }
 
   row = logged_level(game.log, puzzle.survey.sea, age) else return about_too_high_a_sea(age)
+  about_logged_sea(age, row)
+}
+
+pub fn about_logged_sea(age: Int, row: Int) -> Text {
   "By your log, the sea of age {age} reached the top of row {row}. "
     + "Paint that age in the cores, then Fill. If it doesn't set, it counts as a miss."
 }
