@@ -105,6 +105,8 @@ Each atoll has a tally of hints and misses, which never goes down.
   and tools that don't fit take a second row.
 - The coach always has room for its longest sentence. So at the usual font size, the log's numbers
   stay put whatever it says, until the atoll is won.
+- Erase is filled in just while it's on, wherever the mouse is. On a touch screen, a tap leaves no
+  shade on a tool.
 
 ## Saving and addresses
 
@@ -249,8 +251,9 @@ sea's level. Those are tested against a separate model.
   hint stays, the sea lines, the replay, the arrows' focus, fitting windows from 320 pixels wide
   and the log's staying put. The picture from the air is an impression, which is blended from the
   section.
-- Large text, and how the marks look in each theme. Stet's test tabs can't set the browser's font
-  size, force colors or read the screen, so the .mjs scripts in test/ drive Chromium themselves.
+- Large text, and how the marks and Erase look in each theme. Stet's test tabs can't set the
+  browser's font size, force colors or read the screen, so the .mjs scripts in test/ drive Chromium
+  themselves. Touch and contrast themes are Chromium's emulation of them.
 
 A number has to go on giving the same atoll, since saved games and links rely on that. Any change to
 island.stet, setter.stet or the levels' table is likely to break it, so setter.tests pins the floors,

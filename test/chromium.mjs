@@ -155,6 +155,12 @@ class Tab {
     if (this.isTouch) {
       await this.send("Input.dispatchTouchEvent", { type: "touchStart", touchPoints: [point] });
       await this.send("Input.dispatchTouchEvent", { type: "touchEnd", touchPoints: [] });
+
+      // A tapped button stays down for a moment after the finger has lifted.
+      await this.settle();
+      await this.run(async () => {
+        while (document.querySelector("button:active")) await new Promise(requestAnimationFrame);
+      });
     } else {
       await this.send("Input.dispatchMouseEvent", { type: "mouseMoved", ...point });
       for (const type of ["mousePressed", "mouseReleased"]) {

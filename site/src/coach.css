@@ -14,6 +14,20 @@ p, .longest { grid-area: words; margin: 0; font-size: 0.875rem; line-height: 1.4
 
 .tools { display: flex; flex-wrap: wrap; grid-area: tools; justify-self: end; gap: 2px }
 
+/* The look gives a pressed button the same shade as a hovered one, except in a contrast theme. */
+@media (forced-colors: none) {
+  .tools [aria-pressed="true"] { background: var(--foreground); color: var(--card) }
+}
+
+/* A finger leaves its hover on whatever it tapped last. */
+@media (pointer: coarse) {
+  .tools .ghost:not(:active, [aria-pressed="true"]) { background: none }
+}
+
+@media (pointer: coarse) and (forced-colors: active) {
+  .worded { border-color: ButtonText }
+}
+
 .tally {
   grid-area: tally;
   justify-self: end;

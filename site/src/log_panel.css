@@ -53,7 +53,10 @@ label { grid-area: switch; align-items: center; gap: 6px; font-size: 0.85rem; wh
   text-align: center;
 }
 
-.amounts button:enabled:hover { box-shadow: inset 0 0 0 2px var(--foreground) }
+@media not (pointer: coarse) {
+  .amounts button:enabled:hover { box-shadow: inset 0 0 0 2px var(--foreground) }
+}
+
 .amounts button[aria-pressed="true"] {
   background: var(--foreground);
   color: var(--card);
