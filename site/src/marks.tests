@@ -135,6 +135,21 @@ test "a number can be logged and in pencil, and a hint about it turns the mark r
   expect logged(tab, 1) == "3" and penciled(tab, 1) == "" and red(tab, 1) == "3"
 }
 
+test "crossing out a later age's logged number leaves it in the log, and is no step for Undo" {
+  tab = open_tab("/")
+  for number in ["1 sank 2", "2 sank 1", "4 sank 2"] { tab.click("Age {number}") }
+  right_click_all(tab, 2, [1])
+  tab.press("x")
+  tab.click("Age 4 sank 2")
+  expect penciled(tab, 2) == "1" and penciled(tab, 4) == "2"
+  expect logged(tab, 2) == "1" and logged(tab, 4) == "2"
+  expect tab.texts(css(".total")) == ["5 of 5 blocks"]
+  tab.click("Undo")
+  expect logged(tab, 2) == "1" and logged(tab, 4) == ""
+  expect tab.texts(css(".total")) == ["3 of 5 blocks"]
+  expect penciled(tab, 2) == "1" and penciled(tab, 4) == "2"
+}
+
 test "a miss turns its pencil mark red, and leaves the others" {
   set_time_limit(2m)
   tab = open_tab("/?atoll=medium-1")
