@@ -68,7 +68,7 @@ for (const isTouch of [false, true]) {
   test(`${device}, no font size or width hides a block, a tool, the tally or the longest words`, () =>
     withTab({ atoll: "hard-12", isTouch }, async (tab) => {
       await tab.press(named("Age 1 sank 1"));
-      await expectNothingHidden(tab, [16, 17, 18, 19, 20, 21, 22, 23, 24]);
+      await expectNothingHidden(tab, [12, 16, 17, 18, 19, 20, 21, 22, 23, 24]);
     }));
 
   test(`${device}, nothing is hidden in a replay or after a win`, () =>

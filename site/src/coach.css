@@ -31,7 +31,7 @@ p, .longest { grid-area: words; margin: 0; font-size: 0.875rem; line-height: 1.4
 .tally {
   grid-area: tally;
   justify-self: end;
-  margin: -8px 10px 10px;
+  margin: -0.5rem 10px 0.625rem;
   color: var(--muted-foreground);
   font-size: 0.85rem;
   font-variant-numeric: tabular-nums;
