@@ -119,6 +119,16 @@ A bare address stays as it is, and opens the atoll that was last opened or playe
 bookmark of it resumes. After a reload it can therefore be another atoll than it was, and so can Back
 to it.
 
+## Known limits
+
+- A click doesn't move the keys' cursor, so Space and Delete act where the arrows left it.
+- Just after a replay, while the island is still sliding back, a click paints the block that will
+  come to rest under the pointer.
+- A swipe on the section doesn't scroll the page.
+- Redo of "Clear it", and Start over in another tab, keep the log's marks.
+- Damage to the saved ticks drops each of them until its solved atoll is opened.
+- Letter keys need a Latin keyboard layout.
+
 ## The rules
 
 - In each age the whole island sinks by the same amount, which is 0 to 3 blocks.
