@@ -124,7 +124,7 @@ class Tab {
   }
 
   // Waits until the page is drawn, and its transitions are over.
-  settle() {
+  waitUntilStill() {
     return this.run(async () => {
       for (let frame = 0; frame < 2; frame++) await new Promise(requestAnimationFrame);
       await Promise.allSettled(document.getAnimations().map((it) => it.finished));
@@ -157,7 +157,7 @@ class Tab {
       await this.send("Input.dispatchTouchEvent", { type: "touchEnd", touchPoints: [] });
 
       // A tapped button stays down for a moment after the finger has lifted.
-      await this.settle();
+      await this.waitUntilStill();
       await this.run(async () => {
         while (document.querySelector("button:active")) await new Promise(requestAnimationFrame);
       });
@@ -167,13 +167,13 @@ class Tab {
         await this.send("Input.dispatchMouseEvent", { type, ...point, button, clickCount: 1 });
       }
     }
-    await this.settle();
+    await this.waitUntilStill();
   }
 
   // Puts the mouse on an element.
   async hover(selector) {
     await this.send("Input.dispatchMouseEvent", { type: "mouseMoved", ...await this.middle(selector) });
-    await this.settle();
+    await this.waitUntilStill();
   }
 
   // An element's pixels as they are on the screen, each with its place and how light it is.

@@ -1,5 +1,5 @@
 import test_tabs { css, open_blank_tab, open_tab, role }
-import ./player { block, drag_through, labels, point_at, settle, start_over, status }
+import ./player { block, drag_through, labels, paint_age, point_at, start_over, status }
 
 with test_tabs
 
@@ -66,7 +66,7 @@ test "each atoll keeps its own work, through a reload and a trip to another" {
 
 test "starting over clears the work, and can be undone" {
   tab = open_tab("/")
-  settle(tab, 1)
+  paint_age(tab, 1)
   tab.click("Hint")
   expect tab.count(css(".crossed-out")) == 1
   start_over(tab)
@@ -91,7 +91,7 @@ test "a solved atoll is ticked, and its level then opens at the next one" {
   tab = open_tab("/")
   expect not tab.is_visible(role(:img, "Solved"))
   tab.click("Hint")
-  for age in 1..=4 { settle(tab, age) }
+  for age in 1..=4 { paint_age(tab, age) }
   expect tab.is_visible(role(:img, "Solved"))
   expect tab.attribute("Sail on", "href") == "?atoll=easy-2"
   tab.click("Medium")
@@ -118,7 +118,7 @@ test "the game can be played when its save is damaged and storage is full" {
   tab.store(:local, "notes/easy-1", "not JSON")
   tab.visit("/")
   tab.set_storage_full(true)
-  settle(tab, 1)
+  paint_age(tab, 1)
   expect status(tab).starts_with("Age 1 is settled.")
 }
 
@@ -165,6 +165,6 @@ test "the page survives random use" {
   set_time_limit(3m)
   tab = open_tab("/")
   tab.set_frame_rate(4)
-  for age in 1..=each(0, 3) { settle(tab, age) }
+  for age in 1..=each(0, 3) { paint_age(tab, age) }
   tab.run_random_steps(80)
 }

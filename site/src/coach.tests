@@ -1,13 +1,15 @@
 import test_tabs { css, open_blank_tab, open_tab, role, wait }
-import ./examples { date_all, first_game }
-import ./player { labels, open_saved, point_at, press_all, settle, start_over, status, work_shown }
+import ./examples { date_all, first_game, settle }
+import ./player {
+  labels, open_saved, paint_age, point_at, press_all, start_over, status, work_shown,
+}
 
 with test_tabs
 
 test "one press of Start over and a reload lose none of three settled ages" {
   set_time_limit(2m)
   tab = open_tab("/")
-  for age in 1..=3 { settle(tab, age) }
+  for age in 1..=3 { paint_age(tab, age) }
   tab.click("Start over")
   tab.reload()
   expect status(tab).starts_with("Age 3 is settled.")
@@ -18,7 +20,7 @@ test "Start over asks once there's work, Escape keeps it, and Clear it can be un
   tab = open_tab("/")
   tab.click("Start over")
   expect tab.count(css("dialog")) == 0
-  settle(tab, 1)
+  paint_age(tab, 1)
   tab.click("Start over")
   expect tab.texts(css("dialog button")) == ["Keep playing", "Clear it"]
   expect tab.is_focused("Keep playing")
@@ -81,7 +83,7 @@ test "no slip on Start over loses any kind of work" {
   match each(Work.all) {
     :one_label => date_all(edit game, "K1", 4)
     :one_entry => game.write_log(4, 0)
-    :solved => for age in 1..=4 { examples.settle(edit game, age) }
+    :solved => for age in 1..=4 { settle(edit game, age) }
   }
 
   tab = open_saved(game)
@@ -183,7 +185,7 @@ test "one Escape keeps playing, though the button's tooltip was showing" {
 test "the coach asks for a smaller sinking when the log's sea would be above today's" {
   set_time_limit(2m)
   tab = open_tab("/")
-  for age in 1..=2 { settle(tab, age) }
+  for age in 1..=2 { paint_age(tab, age) }
   tab.click("Age 3 sank 3")
   expect status(tab)
     == "Age 2 is settled. By your log, the sea of age 3 would be above today's. Choose a smaller sinking."

@@ -1,6 +1,6 @@
 // Fill, as it's used on the page.
 import test_tabs { BrowserTab, css, open_blank_tab, open_tab, role, wait }
-import ./examples { first_game, settle }
+import ./examples { first_game, first_game_settled_to, settle }
 import ./layout { place_name }
 import ./level { Atoll }
 import ./player {
@@ -136,9 +136,7 @@ test "a hint outlasts a refusal, and goes at a Fill even if that changes no labe
 
 // Ages 1 and 2 are settled, and the other two are each ready for Fill.
 fn open_two_fills_from_a_win() -> BrowserTab {
-  var game = first_game()
-  for age in 1..=2 { settle(edit game, age) }
-  tab = open_saved(game)
+  tab = open_saved(first_game_settled_to(2))
   tab.set_frame_rate(4)
   for age in [4, 3] { date_cores(tab, age) }
   tab

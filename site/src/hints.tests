@@ -1,9 +1,9 @@
 import random
 import test_tabs { BrowserTab, css, open_tab }
-import ./examples { blocks_by_age, date_all, first_game }
+import ./examples { blocks_by_age, date_all, first_game, first_history, settle }
 import ./layout { place_name }
 import ./level { Atoll, Level }
-import ./player { block, drag_through, hint, labels, open_saved, point_at, settle, status }
+import ./player { block, drag_through, hint, labels, open_saved, paint_age, point_at, status }
 import ./setter
 
 test "following the hints alone solves an atoll, and none rules out the truth" {
@@ -51,7 +51,7 @@ test "hints cross out the wrong sinkings one at a time, and say why" with test_t
 
 test "in age 2 the hints rule out 0, 2 and 3, and then give the answer" with test_tabs {
   tab = open_tab("/")
-  settle(tab, 1)
+  paint_age(tab, 1)
   for sinking in [0, 2, 3] {
     expect hint(tab).starts_with("The island can't have sunk {sinking} in age 2.")
   }
@@ -64,7 +64,7 @@ test "the page's hints lead to a win through every age, whichever brush was held
   set_time_limit(3m)
   tab = open_tab("/")
   tab.set_frame_rate(4)
-  for index, truth in [2, 1, 0, 2] {
+  for index, truth in first_history {
     age = index + 1
     for _ in 0..3 { expect hint(tab).starts_with("The island can't have sunk") }
     expect hint(tab) == "That leaves one answer: the island sank {truth} in age {age}."
@@ -95,7 +95,7 @@ test "a hint hands over the brush of the age that it speaks of" with test_tabs {
 test "a hint takes up the player's own wrong number first" with test_tabs {
   set_time_limit(2m)
   tab = open_tab("/")
-  for age in 1..=2 { settle(tab, age) }
+  for age in 1..=2 { paint_age(tab, age) }
   tab.click("Age 3 sank 3")
   expect hint(tab)
     == "The island can't have sunk 3 in age 3. That would make more than the 5 blocks that it has sunk in all."
@@ -126,7 +126,7 @@ test "a hint looks ahead when it has to, and knows when the log can't add up" wi
     .ends_with("Try each sinking for age 2: any that could still add up to 9 would contradict E4.")
   expect is_marked(tab, "E4")
   tab.visit("/?atoll=easy-1")
-  for age in 1..=3 { settle(tab, age) }
+  for age in 1..=3 { paint_age(tab, age) }
   tab.click("Age 4 sank 1")
   expect hint(tab).ends_with("The log could then never add up to 5 blocks.")
 }
@@ -197,7 +197,7 @@ test "a column's hint marks just what's still wrong, through any moves and in mi
   age = each(1, 2)
   var rng = random.new(age + each(0, 10))
   var game = first_game()
-  if age == 2 { examples.settle(edit game, 1) }
+  if age == 2 { settle(edit game, 1) }
   game.write_log(age, game.puzzle.history[age - 1])
   date_all(edit game, "A0 A1 B4 B5", age)
   tab = open_saved(game)
@@ -254,7 +254,7 @@ test "a column's hint goes when Undo clears a marked block of its age by reopeni
   var game = first_game()
   game.write_log(2, 1)
   date_all(edit game, "A0", 1)
-  examples.settle(edit game, 1)
+  settle(edit game, 1)
   tab = open_saved(game)
   tab.click("Paint age 2")
   tab.click(block("A0"))

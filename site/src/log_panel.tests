@@ -1,9 +1,10 @@
 import json
 import test_tabs { BrowserTab, css, open_blank_tab, open_tab, wait }
+import ./examples { copy_answer }
 import ./game { Game }
 import ./level { Atoll }
 import ./notes { Notes }
-import ./player { block, drag_through, labels, settle, status }
+import ./player { block, drag_through, labels, paint_age, status }
 import ./setter
 
 with test_tabs
@@ -42,7 +43,7 @@ test "a log that can't add up is flagged, and a number comes out when it's press
 
 test "an age that's right sets, shows what it's made of, and hands the brush to the next" {
   tab = open_tab("/")
-  settle(tab, 1)
+  paint_age(tab, 1)
   expect tab.count(css(".block.set")) == 11 and tab.count(css(".block.set .sand")) == 6
   expect tab.name_of(block("B2")) == "B2: age 1, coral, settled"
   expect tab.is_disabled("Age 1 sank 1") and tab.is_disabled("Paint age 1")
@@ -57,7 +58,7 @@ test "an age that's right sets, shows what it's made of, and hands the brush to 
 
 test "the right blocks don't set under a wrong log" {
   tab = open_tab("/")
-  settle(tab, 1)
+  paint_age(tab, 1)
   tab.click("Undo")
   tab.click("Age 1 sank 1")
   tab.click(block("K-2"))
@@ -69,7 +70,7 @@ test "the right blocks don't set under a wrong log" {
 test "the puzzle is won when the last age settles" {
   set_time_limit(2m)
   tab = open_tab("/")
-  for age in 1..=4 { settle(tab, age) }
+  for age in 1..=4 { paint_age(tab, age) }
   expect status(tab)
     == "Every block is dated! In 4 ages the island sank 5 blocks, and left an atoll. "
       + "Solved unaided, it has earned a star."
@@ -136,14 +137,7 @@ test "whatever the coach says, it can be read, and the log stays put and close t
   expect_steady(tab, spots, "Change the marked blocks to match.")
 
   var game = Game(setter.set(Atoll { level: :hard, number: 113 }))
-  puzzle = copy game.puzzle
-  for age in 1..=4 {
-    game.write_log(age, puzzle.history[age - 1])
-    for place in puzzle.places() {
-      if puzzle.block(place)?.age == age { expect game.date(place, age) is none }
-    }
-  }
-
+  for age in 1..=4 { copy_answer(edit game, age) }
   tab.store(:local, "notes/hard-113", json.encode(Notes.of(game)))
   expect_steady(tab, spots, "in age 5, and log it.")
   tab.click("Age 5 sank 0")

@@ -1,7 +1,8 @@
 import test_tabs { BrowserTab, css, open_tab, wait }
-import ./examples { date_all, first_game }
+import ./examples { date_all, first_game_settled_to }
 import ./player {
-  block, drag_through, labels, middle, open_saved, point_at, settle, start_over, status, work_shown,
+  block, drag_through, labels, middle, open_saved, paint_age, point_at, start_over, status,
+  work_shown,
 }
 import ./growth
 
@@ -17,10 +18,10 @@ test "the picture from the air follows the settled ages, from a volcano to an at
   expect tab.texts(css(".picture h2")) == ["Frigatebird Atoll"]
   expect caption(tab) == "Before age 1. From the air: a volcanic island"
   expect tab.count(css(".terrace.land")) == 2
-  settle(tab, 1)
+  paint_age(tab, 1)
   expect caption(tab) == "After age 1. From the air: a reef at the surface"
   expect tab.count(css(".terrace.land")) == 0 and tab.count(css(".picture .palm")) == 0
-  for age in 2..=4 { settle(tab, age) }
+  for age in 2..=4 { paint_age(tab, age) }
   expect tab.count(css(".picture .palm")) == 12
 }
 
@@ -30,7 +31,7 @@ test "a win plays the whole story, and comes back to today" {
   set_time_limit(2m)
   tab = open_tab("/")
   tab.set_frame_rate(4)
-  for age in 1..=4 { settle(tab, age) }
+  for age in 1..=4 { paint_age(tab, age) }
   var seen = List<Text>()
   wait(2.5s)
   for _ in 0..6 {
@@ -52,7 +53,7 @@ test "a win plays the whole story, and comes back to today" {
 test "looking back shows only settled rock, on an island that stands higher" {
   set_time_limit(2m)
   tab = open_tab("/")
-  for age in 1..=2 { settle(tab, age) }
+  for age in 1..=2 { paint_age(tab, age) }
   tab.click(block("A0"))
   tab.type("Age to look at", "1")
   expect tab.count(css(".block")) == 11 and lift(tab).contains("-102px")
@@ -63,7 +64,7 @@ test "looking back shows only settled rock, on an island that stands higher" {
 
 test "a replay can be paused, and a press on the section ends it without painting" {
   tab = open_tab("/")
-  settle(tab, 1)
+  paint_age(tab, 1)
   tab.click("Watch")
   wait(100ms)
   tab.click("Pause")
@@ -78,7 +79,7 @@ test "a replay can be paused, and a press on the section ends it without paintin
 
 test "a double click that ends a replay paints nothing, and a click a second later does" {
   tab = open_tab("/")
-  settle(tab, 1)
+  paint_age(tab, 1)
   tab.click("Watch")
   wait(1s)
   point_at(tab, "A0")
@@ -92,7 +93,7 @@ test "a double click that ends a replay paints nothing, and a click a second lat
 test "a key that ends a replay paints nothing, and the next one does" {
   set_time_limit(2m)
   tab = open_tab("/")
-  settle(tab, 1)
+  paint_age(tab, 1)
   tab.press_in(css("#section"), "up")
   tab.click("Watch")
   wait(1s)
@@ -121,9 +122,7 @@ fn press_on_a0(tab: BrowserTab, press: Press) {
 test "no press changes anything for half a second after one that ends any look at the past" {
   set_time_limit(3m)
   look = each(Look.all)
-  var game = first_game()
-  examples.settle(edit game, 1)
-  tab = open_saved(game)
+  tab = open_saved(first_game_settled_to(1))
   work = work_shown(tab)
   for press in Press.all {
     if look == :slider { tab.type("Age to look at", "0") } else { tab.click("Watch") }
@@ -148,7 +147,7 @@ test "no press changes anything for half a second after one that ends any look a
 test "starting over just after a win calls off its replay" {
   set_time_limit(2m)
   tab = open_tab("/")
-  for age in 1..=4 { settle(tab, age) }
+  for age in 1..=4 { paint_age(tab, age) }
   start_over(tab)
   wait(3s)
   expect tab.count(css(".block")) == 44 and status(tab).starts_with("Date every block")
@@ -156,8 +155,7 @@ test "starting over just after a win calls off its replay" {
 
 // Paints the last block of the first atoll, and keeps the button down.
 fn win_and_hold() -> BrowserTab {
-  var game = first_game()
-  for age in 1..=3 { examples.settle(edit game, age) }
+  var game = first_game_settled_to(3)
   game.write_log(4, growth.Sinking(2))
   date_all(edit game, "A1 B4 B5 C5 D4 D5 E2 F1 G2 H4 H5 I5 J2", 4)
   tab = open_saved(game)

@@ -1,7 +1,7 @@
 // Steps that the page tests share.
 import json
 import test_tabs { BrowserTab, css, open_blank_tab, wait }
-import ./examples { blocks_by_age, spot }
+import ./examples { blocks_by_age, core_blocks_by_age, first_history, spot }
 import ./game { Game }
 import ./notes { Notes }
 
@@ -66,9 +66,9 @@ pub fn hint(tab: BrowserTab) -> Text {
 
 pub fn tally(tab: BrowserTab) -> Text { tab.texts(css(".tally")).join(" ") }
 
-// Logs an age of the first atoll rightly, and clicks each of its blocks that's blank.
-pub fn settle(tab: BrowserTab, age: Int) {
-  tab.click("Age {age} sank {[2, 1, 0, 2][age - 1]}")
+// Settles an age of the first atoll without Fill, by clicking each of its blocks that's blank.
+pub fn paint_age(tab: BrowserTab, age: Int) {
+  tab.click("Age {age} sank {first_history[age - 1]}")
   for name in blocks_by_age[age - 1].words() {
     if labels(tab, name) == "-" { tab.click(block(name)) }
   }
@@ -80,10 +80,11 @@ pub fn paint(tab: BrowserTab, names: Str) {
 
 // Logs an age of the first atoll rightly, and paints it in the cores alone.
 pub fn date_cores(tab: BrowserTab, age: Int) {
-  tab.click("Age {age} sank {[2, 1, 0, 2][age - 1]}")
-  paint(tab, ["C1 C2", "G0 I3", "", "G2 I5"][age - 1])
+  tab.click("Age {age} sank {first_history[age - 1]}")
+  paint(tab, core_blocks_by_age[age - 1])
 }
 
+// Settles an age of the first atoll with Fill.
 pub fn fill_age(tab: BrowserTab, age: Int) {
   date_cores(tab, age)
   tab.click("Fill")

@@ -1,6 +1,6 @@
 import json
 import test_tabs { BrowserTab, css, open_blank_tab, open_tab }
-import ./examples { first_game, settle }
+import ./examples { first_game_settled_to }
 import ./notes { Notes }
 import ./player { fill_age, hint, open_saved, paint, press_all, start_over, status, tally }
 
@@ -99,9 +99,7 @@ test "a tally goes on counting while storage is full, and is saved once there's 
 }
 
 test "a game from before there were tallies starts at zero" {
-  var game = first_game()
-  settle(edit game, 1)
-  tab = open_saved(game)
+  tab = open_saved(first_game_settled_to(1))
   expect status(tab).starts_with("Age 1 is settled.") and tally(tab) == "Hints 0 · Misses 0"
 }
 
@@ -166,8 +164,7 @@ test "a hint or a miss before the first win leaves a tick, though it's cleared a
 
 test "an atoll that was solved before there were tallies keeps its tick, and gets no more" {
   set_time_limit(2m)
-  var game = first_game()
-  for age in 1..=4 { settle(edit game, age) }
+  game = first_game_settled_to(4)
   (has_tick, has_game) = each((true, true), (true, false), (false, true))
   tab = open_blank_tab()
   if has_tick {

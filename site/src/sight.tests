@@ -85,7 +85,7 @@ fn expect_fill_as_model(edit game: Game) {
 }
 
 // Makes the drilled columns match an entry, as far as their cores allow.
-fn date_cores(edit game: Game, entry: Int) {
+fn match_cores_to(edit game: Game, entry: Int) {
   age = game.settled() + 1
   wanted = layer_by_model(game, entry)
   for place in game.puzzle.places().filter(it => is_drilled(game, it)) {
@@ -117,7 +117,7 @@ test "Fill agrees with the model for every entry in every age, over any scribble
     for entry in [0, 1, 2, 3, 4].filter(it => it != truth) + [Int(truth)] {
       game.write_log(age, Sinking.of(entry))
       if game.settled() < age { expect_fill_as_model(edit game) }
-      if game.settled() < age { date_cores(edit game, entry) }
+      if game.settled() < age { match_cores_to(edit game, entry) }
       if game.settled() < age { expect_fill_as_model(edit game) }
     }
 

@@ -1,6 +1,6 @@
 // Reads the page's sentences as a player would, and checks what they say against the plain model.
 import random
-import ./examples { spot }
+import ./examples { copy_answer, spot }
 import ./growth { Sinking }
 import ./hints { next_hint }
 import ./level { Atoll, Level, Number }
@@ -73,11 +73,7 @@ test "whatever is logged for the open age, the next step names its sea's row or 
     }
 
     for later in age + 1..=level.ages { game.write_log(later, none) }
-    game.write_log(age, puzzle.history[age - 1])
-    for place in puzzle.places() {
-      if puzzle.block(place)?.age == age { expect game.date(place, age) is none }
-    }
-
+    copy_answer(edit game, age)
     known += puzzle.history[age - 1]
   }
 }
