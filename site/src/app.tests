@@ -1,5 +1,7 @@
 import test_tabs { css, open_blank_tab, open_tab, role }
-import ./player { block, drag_through, labels, paint_age, point_at, start_over, status }
+import ./player {
+  block, drag_through, labels, log_total, logged, paint_age, point_at, start_over, status,
+}
 
 with test_tabs
 
@@ -16,7 +18,7 @@ test "each level has its own size, and the address says which atoll is open" {
   tab = open_tab("/")
   expect tab.is_disabled("Previous atoll")
   tab.click("Hard")
-  expect tab.count(css(".log li")) == 8 and tab.texts(css(".total")) == ["0 of 12 blocks"]
+  expect tab.count(css(".log li")) == 8 and log_total(tab) == "0 of 12 blocks"
   tab.click("Next atoll")
   expect tab.address() == "/?atoll=hard-2" and tab.texts(css(".which")) == ["No. 2"]
   expect tab.title() == "Hard no. 2 · Cores From an Atoll"
@@ -58,10 +60,10 @@ test "each atoll keeps its own work, through a reload and a trip to another" {
   tab.click("Age 2 sank 1")
   drag_through(tab, "B3 D3")
   tab.click("Next atoll")
-  expect labels(tab, "B3") == "-" and tab.texts(css(".total")) == ["0 of 5 blocks"]
+  expect labels(tab, "B3") == "-" and log_total(tab) == "0 of 5 blocks"
   tab.click("Previous atoll")
   tab.reload()
-  expect labels(tab, "B3 D3") == "2 2" and tab.texts(css(".total")) == ["1 of 5 blocks"]
+  expect labels(tab, "B3 D3") == "2 2" and log_total(tab) == "1 of 5 blocks"
 }
 
 test "starting over clears the work, and can be undone" {
@@ -71,7 +73,7 @@ test "starting over clears the work, and can be undone" {
   expect tab.count(css(".crossed-out")) == 1
   start_over(tab)
   expect tab.count(css(".crossed-out")) == 0
-  expect labels(tab, "B1 I2") == "- 1" and tab.texts(css(".total")) == ["0 of 5 blocks"]
+  expect labels(tab, "B1 I2") == "- 1" and log_total(tab) == "0 of 5 blocks"
   tab.click("Undo")
   tab.reload()
   expect tab.count(css(".block.set")) == 11
@@ -83,7 +85,7 @@ test "what Redo brings back is saved" {
   tab.click("Undo")
   tab.click("Redo")
   tab.reload()
-  expect tab.texts(css(".total")) == ["3 of 5 blocks"]
+  expect log_total(tab) == "3 of 5 blocks"
 }
 
 test "a solved atoll is ticked, and its level then opens at the next one" {
@@ -128,8 +130,7 @@ test "a save that was written by the first version still opens" {
   tab.store(:local, "notes/easy-1", `{"ages":[[1,2,null,4],[null,null,3]],"log":[null,3,0,null]}`)
   tab.visit("/")
   expect labels(tab, "A-2 A-1 A0 A1 B3 C3") == "1 2 - 4 3 2"
-  expect tab.texts(css(".amounts [aria-pressed=true]")) == ["3", "0"]
-  expect tab.attribute("Age 2 sank 3", "aria-pressed") == "true"
+  expect [1, 2, 3, 4].map(age => logged(tab, age)) == ["", "3", "0", ""]
   tab.click("Next atoll")
   expect tab.is_visible(role(:img, "Solved"))
 }

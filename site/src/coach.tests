@@ -1,7 +1,8 @@
-import test_tabs { css, open_blank_tab, open_tab, role, wait }
+import test_tabs { css, open_tab, role, wait }
 import ./examples { date_all, first_game, settle }
 import ./player {
-  labels, open_saved, paint_age, point_at, press_all, start_over, status, work_shown,
+  Pointer, hold, labels, log_total, open_for, open_saved, paint_age, point_at, press_all,
+  start_over, status, tally, work_shown,
 }
 
 with test_tabs
@@ -30,7 +31,7 @@ test "Start over asks once there's work, Escape keeps it, and Clear it can be un
   tab.reload()
   expect status(tab).starts_with("Age 1 is settled.")
   start_over(tab)
-  expect labels(tab, "B1") == "-" and tab.texts(css(".total")) == ["0 of 5 blocks"]
+  expect labels(tab, "B1") == "-" and log_total(tab) == "0 of 5 blocks"
   tab.click("Undo")
   expect status(tab).starts_with("Age 1 is settled.")
 }
@@ -47,11 +48,11 @@ test "Redo of Clear it asks too, and Keep playing leaves it and the later steps 
     expect tab.texts(css("dialog button")) == ["Keep playing", "Clear it"]
     tab.click("Keep playing")
     press_all(tab, "ctrl+shift+z ctrl+shift+z")
-    expect tab.count(css("dialog")) == 1 and tab.texts(css(".total")) == ["2 of 5 blocks"]
+    expect tab.count(css("dialog")) == 1 and log_total(tab) == "2 of 5 blocks"
     tab.click("Clear it")
-    expect tab.texts(css(".total")) == ["0 of 5 blocks"]
+    expect log_total(tab) == "0 of 5 blocks"
     tab.click("Redo")
-    expect tab.count(css("dialog")) == 0 and tab.texts(css(".total")) == ["3 of 5 blocks"]
+    expect tab.count(css("dialog")) == 0 and log_total(tab) == "3 of 5 blocks"
   }
 }
 
@@ -59,7 +60,7 @@ test "Redo doesn't ask about another step that leaves the atoll blank" {
   tab = open_tab("/")
   for _ in 0..2 { tab.click("Age 1 sank 2") }
   for button in ["Start over", "Undo", "Redo"] { tab.click(button) }
-  expect tab.count(css("dialog")) == 0 and tab.texts(css(".total")) == ["0 of 5 blocks"]
+  expect tab.count(css("dialog")) == 0 and log_total(tab) == "0 of 5 blocks"
 }
 
 test "Redo's question outlasts another tab's hint, and is withdrawn by its move" {
@@ -71,7 +72,7 @@ test "Redo's question outlasts another tab's hint, and is withdrawn by its move"
   other.click("Hint")
   expect tab.count(css("dialog")) == 1
   other.click("Age 2 sank 1")
-  expect tab.count(css("dialog")) == 0 and tab.texts(css(".total")) == ["3 of 5 blocks"]
+  expect tab.count(css("dialog")) == 0 and log_total(tab) == "3 of 5 blocks"
 }
 
 type Work = one_label | one_entry | solved
@@ -96,11 +97,7 @@ test "no slip on Start over loses any kind of work" {
       :double_click => tab.double_click(button)
       :enter_twice => press_all(tab, "enter enter")
       :space_twice => press_all(tab, "space space")
-      :held_enter => {
-        tab.key_down("enter")
-        for _ in 0..3 { tab.key_repeat("enter") }
-        tab.key_up("enter")
-      }
+      :held_enter => hold(tab, "enter")
     }
 
     tab.reload()
@@ -118,10 +115,10 @@ test "a double tap on a phone clears nothing, though Clear it comes up under the
   answer = tab.bounding_box("Clear it")
   tab.finger_down("Clear it", button.x + 5.0 - answer.x, button.y + 15.0 - answer.y)
   tab.finger_up()
-  expect tab.texts(css(".total")) == ["2 of 5 blocks"]
+  expect log_total(tab) == "2 of 5 blocks"
   wait(1s)
   tab.tap("Clear it")
-  expect tab.texts(css(".total")) == ["0 of 5 blocks"]
+  expect log_total(tab) == "0 of 5 blocks"
 }
 
 test "no key or press changes the game behind the question, nor does a drag that was under way" {
@@ -163,9 +160,9 @@ test "a change from another tab withdraws the question" {
   tab.click("Start over")
   expect tab.count(css("dialog")) == 1
   other.click("Age 2 sank 1")
-  expect tab.count(css("dialog")) == 0 and tab.texts(css(".total")) == ["3 of 5 blocks"]
+  expect tab.count(css("dialog")) == 0 and log_total(tab) == "3 of 5 blocks"
   start_over(tab)
-  expect other.texts(css(".total")) == ["0 of 5 blocks"]
+  expect log_total(other) == "0 of 5 blocks"
 }
 
 test "one Escape keeps playing, though the button's tooltip was showing" {
@@ -179,7 +176,7 @@ test "one Escape keeps playing, though the button's tooltip was showing" {
   wait(1s)
   tab.press("escape")
   expect tab.count(css("dialog")) == 0 and tab.is_focused(button)
-  expect tab.texts(css(".total")) == ["2 of 5 blocks"]
+  expect log_total(tab) == "2 of 5 blocks"
 }
 
 test "the coach asks for a smaller sinking when the log's sea would be above today's" {
@@ -212,23 +209,22 @@ test "a double click on an answer doesn't paint the block that's behind it" {
 
 test "the longest next step and a long tally fit beside the tools, from 320 pixels wide" {
   set_time_limit(2m)
-  tab = open_blank_tab()
-  if each(false, true) { tab.add_touch_screen() }
+  tab = open_for(each(Pointer.all), "/?atoll=hard-1")
   tab.store(:local, "tally/hard-1", `{"hints":128}`)
-  tab.visit("/?atoll=hard-1")
   tab.click("Age 1 sank 1")
+  expect tally(tab) == "Hints 128 · Misses 0"
   for width in [320, 440, 441, 860, 861, 1000, 1001, 1200, 1201, 1280] {
     tab.resize(width, 700)
     words = tab.bounding_box(css(".coach p"))
     tools = tab.bounding_box(css(".tools"))
-    tally = tab.bounding_box(css(".tally"))
+    counts = tab.bounding_box(css(".tally"))
     panel = tab.bounding_box(css(".coach"))
 
     // Words that had to scroll would reach the panel's padding.
     expect (width, words.y + words.height < panel.y + panel.height - 5.5) == (width, true)
-    expect not tally.overlaps(words) and not tally.overlaps(tools)
+    expect not counts.overlaps(words) and not counts.overlaps(tools)
     expect width <= 860 or not panel.overlaps(tab.bounding_box(css(".margin")))
-    expect tally.x + tally.width <= panel.x + panel.width
-    expect tally.y + tally.height <= panel.y + panel.height
+    expect counts.x + counts.width <= panel.x + panel.width
+    expect counts.y + counts.height <= panel.y + panel.height
   }
 }

@@ -1,5 +1,6 @@
 import test_tabs { css, open_tab }
 import ./level { Atoll, Level }
+import ./player { log_total }
 import ./setter
 
 // The puzzle is set here too, so this also shows that the browser sets the same one.
@@ -8,7 +9,7 @@ test "a new page shows every sample on its own block, and nothing else" with tes
   atoll = Atoll { level: each(Level.easy, Level.medium, Level.hard), number: 999 }
   puzzle = setter.set(atoll)
   tab = open_tab("/?atoll={atoll.code()}")
-  expect tab.texts(css(".total")) == ["0 of {puzzle.survey.sea} blocks"]
+  expect log_total(tab) == "0 of {puzzle.survey.sea} blocks"
   expect tab.count(css(".block")) == puzzle.columns.sum(blocks => blocks.size)
   for core in puzzle.survey.cores {
     for at, sample in core.samples {

@@ -1,17 +1,15 @@
 // Fill, as it's used on the page.
-import test_tabs { BrowserTab, css, open_blank_tab, open_tab, role, wait }
+import test_tabs { BrowserTab, css, open_tab, role, wait }
 import ./examples { first_game, first_game_settled_to, settle }
 import ./layout { place_name }
 import ./level { Atoll }
 import ./player {
-  date_cores, expect_labels, fill_age, labels, open_saved, paint, point_at, status, tally,
-  work_shown,
+  Pointer, date_cores, expect_labels, fill_age, hold, labels, open_for, open_saved, paint, point_at,
+  settled_ages, status, tally, work_shown,
 }
 import ./setter
 
 with test_tabs
-
-fn settled(tab: BrowserTab) -> Size { tab.count(css(".log .settled")) }
 
 test "dating the cores and filling settles one age at a time, up to a win" {
   set_time_limit(2m)
@@ -21,7 +19,7 @@ test "dating the cores and filling settles one age at a time, up to a win" {
     date_cores(tab, age)
     if age == 3 { tab.press("f") } else { tab.click("Fill") }
     settle(edit by_hand, age)
-    expect settled(tab) == age
+    expect settled_ages(tab) == age
     expect_labels(tab, by_hand)
   }
 
@@ -69,7 +67,7 @@ test "Fill paints over labels and takes its age off others, in one step, whateve
   brush = each("Erase", "Paint age 4")
   tab.click(brush)
   tab.click("Fill")
-  expect settled(tab) == 1 and labels(tab, "A-2 E0 K1") == "1 - 4"
+  expect settled_ages(tab) == 1 and labels(tab, "A-2 E0 K1") == "1 - 4"
   expect tab.attribute(brush, "aria-pressed") == "true"
   tab.click("Undo")
   expect labels(tab, "A-2 E0 B1 C1") == "3 1 - 1"
@@ -93,7 +91,7 @@ test "a miss keeps its labels and crosses out its sinking, and a second one is n
   expect labels(tab, "B3 I3") == "- 2"
   tab.click("Redo")
   tab.click("Age 2 sank 1")
-  expect settled(tab) == 2
+  expect settled_ages(tab) == 2
 }
 
 test "a better Fill clears up after a miss" {
@@ -109,7 +107,7 @@ test "a better Fill clears up after a miss" {
   expect status(tab) == "Column E doesn't match your log for age 1."
   paint(tab, "E2 J2 L2")
   tab.click("Fill")
-  expect labels(tab, "B2 M1") == "1 -" and settled(tab) == 1
+  expect labels(tab, "B2 M1") == "1 -" and settled_ages(tab) == 1
   while not tab.is_disabled("Undo") { tab.click("Undo") }
   tab.reload()
   expect labels(tab, "B1") == "-" and tally(tab) == "Hints 0 · Misses 1"
@@ -150,10 +148,10 @@ test "F only ends a replay, and a double click fills once" {
   tab.press("f")
   expect status(tab).starts_with("Age 2 is settled.") and labels(tab, "A0") == "-"
   tab.double_click("Fill")
-  expect settled(tab) == 3 and labels(tab, "A1") == "-"
+  expect settled_ages(tab) == 3 and labels(tab, "A1") == "-"
   wait(1s)
   tab.click("Fill")
-  expect settled(tab) == 4
+  expect settled_ages(tab) == 4
 }
 
 test "a held key fills once, and a fresh press fills again at once" {
@@ -161,16 +159,10 @@ test "a held key fills once, and a fresh press fills again at once" {
   tab = open_two_fills_from_a_win()
   key = each("f", "enter", "space")
   tab.focus(role(:button, "Fill"))
-  tab.key_down(key)
-  for _ in 0..3 {
-    wait(400ms)
-    tab.key_repeat(key)
-  }
-
-  tab.key_up(key)
-  expect settled(tab) == 3
+  hold(tab, key, between_repeats: 400ms)
+  expect settled_ages(tab) == 3
   tab.press(key)
-  expect settled(tab) == 4
+  expect settled_ages(tab) == 4
 }
 
 test "a slow double tap fills once" {
@@ -179,7 +171,7 @@ test "a slow double tap fills once" {
   tab.tap("Fill")
   wait(450ms)
   tab.tap("Fill")
-  expect settled(tab) == 3
+  expect settled_ages(tab) == 3
 }
 
 test "a double click that wins, or that brings Fill back, presses nothing else" {
@@ -190,11 +182,11 @@ test "a double click that wins, or that brings Fill back, presses nothing else" 
   wait(1s)
   tab.point_at("Back to the cores", 10.0, 15.0)
   tab.double_click("Back to the cores")
-  expect settled(tab) == 2
+  expect settled_ages(tab) == 2
   wait(1s)
   tab.press("f")
   tab.double_click("Fill")
-  expect settled(tab) == 4 and tab.count(css("dialog")) == 0 and tab.address() == "/"
+  expect settled_ages(tab) == 4 and tab.count(css("dialog")) == 0 and tab.address() == "/"
 }
 
 test "F in the middle of a drag ends the drag, which is a step of its own" {
@@ -206,16 +198,14 @@ test "F in the middle of a drag ends the drag, which is a step of its own" {
   tab.press("f")
   point_at(tab, "B4")
   tab.pointer_up()
-  expect settled(tab) == 1 and labels(tab, "B3 B4") == "- -"
+  expect settled_ages(tab) == 1 and labels(tab, "B3 B4") == "- -"
   tab.click("Undo")
   expect labels(tab, "B1 C1 C2") == "- 1 1"
 }
 
 test "the tools keep their size, in one row inside their panel, from 320 pixels wide" {
   set_time_limit(2m)
-  tab = open_blank_tab()
-  if each(false, true) { tab.add_touch_screen() }
-  tab.visit("/")
+  tab = open_for(each(Pointer.all), "/")
   for width in [320, 360, 440, 441, 860, 861, 1000, 1001, 1200, 1201] {
     tab.resize(width, 700)
     panel = tab.bounding_box(css(".coach"))
@@ -242,11 +232,11 @@ test "a double click that closes the help doesn't press the Fill behind it" {
   back = tab.bounding_box("Back to the reef")
   tab.point_at("Back to the reef", fill.x + 40.0 - back.x, fill.y + 18.0 - back.y)
   tab.double_click("Back to the reef")
-  expect tab.count(css("dialog")) == 0 and settled(tab) == 2
+  expect tab.count(css("dialog")) == 0 and settled_ages(tab) == 2
   wait(1s)
   tab.pointer_down()
   tab.pointer_up()
-  expect settled(tab) == 3
+  expect settled_ages(tab) == 3
 }
 
 test "a Hard atoll is won from its cores alone" {
@@ -264,7 +254,7 @@ test "a Hard atoll is won from its cores alone" {
     }
 
     tab.press("f")
-    expect settled(tab) == index + 1
+    expect settled_ages(tab) == index + 1
   }
 
   expect tally(tab) == "Hints 0 · Misses 0" and tab.is_visible(role(:img, "Solved unaided"))

@@ -3,7 +3,10 @@ import test_tabs { BrowserTab, css, open_tab }
 import ./examples { blocks_by_age, date_all, first_game, first_history, settle }
 import ./layout { place_name }
 import ./level { Atoll, Level }
-import ./player { block, drag_through, hint, labels, open_saved, paint_age, point_at, status }
+import ./player {
+  block, drag_through, hint, labels, log_total, open_saved, paint, paint_age, point_at,
+  settled_ages, status,
+}
 import ./setter
 
 test "following the hints alone solves an atoll, and none rules out the truth" {
@@ -70,7 +73,7 @@ test "the page's hints lead to a win through every age, whichever brush was held
     expect hint(tab) == "That leaves one answer: the island sank {truth} in age {age}."
     tab.click("Age {age} sank {truth}")
     for _ in 0..11 {
-      if tab.count(css(".log .settled")) == age { break }
+      if settled_ages(tab) == age { break }
       tab.press(if age == 4 { "e" } else { "4" })
       expect hint(tab).starts_with("In age {age}, column")
       for _ in 0..tab.count(css(".marker")) { tab.click(block(first_marked(tab))) }
@@ -108,10 +111,10 @@ test "with the right sinking, a hint explains a column that's wrong" with test_t
   expect hint(tab)
     .starts_with("In age 1, column A was under 5 blocks of water, too deep for coral,")
   expect is_marked(tab, "A-2 A-1")
-  for name in ["A-1", "A-2"] { tab.click(block(name)) }
+  paint(tab, "A-1 A-2")
   expect is_marked(tab, "")
   expect hint(tab).starts_with("In age 1, column B was under 2 blocks of water, so coral built up")
-  for name in ["B1", "B2", "C1", "C2", "D3"] { tab.click(block(name)) }
+  paint(tab, "B1 B2 C1 C2 D3")
   expect hint(tab).starts_with("In age 1, column D wasn't under water, so it gained nothing.")
   expect is_marked(tab, "D3")
 }
@@ -153,14 +156,14 @@ test "a column's hint stays while it's followed, and goes at any other move" wit
 }
 
 // What the page shows of the first atoll's work.
-data Work { labels: Map<Text, Text>, total: List<Text> }
+data Work { labels: Map<Text, Text>, total: Text }
 
 const block_names = first_game().puzzle.places().map(place => place_name(place))
 
 fn work(tab: BrowserTab) -> Work {
   var found = Map<Text, Text>()
   for at, label in tab.texts(css(".block")) { found[block_names[at]] = label }
-  Work { labels: found, total: tab.texts(css(".total")) }
+  Work { labels: found, total: log_total(tab) }
 }
 
 fn Work.wrong_in(self, column: Str, age: Int) -> List<Text> {

@@ -1,10 +1,10 @@
-import json
-import test_tabs { BrowserTab, css, open_blank_tab, open_tab, wait }
+import test_tabs { BrowserTab, css, open_tab, wait }
 import ./examples { copy_answer }
 import ./game { Game }
 import ./level { Atoll }
-import ./notes { Notes }
-import ./player { block, drag_through, labels, paint_age, status }
+import ./player {
+  Pointer, block, drag_through, labels, log_total, open_for, paint_age, status, store_game,
+}
 import ./setter
 
 with test_tabs
@@ -15,7 +15,7 @@ fn tags_on(tab: BrowserTab, row: Int) -> List<Text> {
 
 test "the log adds up, and draws each sea that it implies" {
   tab = open_tab("/")
-  expect tab.texts(css(".total")) == ["0 of 5 blocks"] and tab.count(css(".shallows")) == 0
+  expect log_total(tab) == "0 of 5 blocks" and tab.count(css(".shallows")) == 0
   expect tags_on(tab, 0) == ["start"] and tags_on(tab, 5) == ["4"]
   tab.click("Age 4 sank 1")
   tab.click("Age 1 sank 3")
@@ -25,7 +25,7 @@ test "the log adds up, and draws each sea that it implies" {
   expect tab.count(css(".block.shallow")) == 11
   tab.click("Age 2 sank 0")
   expect tags_on(tab, 3) == ["1", "2"]
-  expect tab.texts(css(".total")) == ["4 of 5 blocks"] and tab.count(css(".total.danger")) == 0
+  expect log_total(tab) == "4 of 5 blocks" and tab.count(css(".total.danger")) == 0
 }
 
 test "a log that can't add up is flagged, and a number comes out when it's pressed again" {
@@ -34,7 +34,7 @@ test "a log that can't add up is flagged, and a number comes out when it's press
   tab.click("Age 2 sank 3")
   expect tab.texts(css(".total.danger")) == ["6 of 5 blocks"]
   tab.click("Age 2 sank 3")
-  expect tab.texts(css(".total")) == ["3 of 5 blocks"]
+  expect log_total(tab) == "3 of 5 blocks"
   for age in 2..=4 { tab.click("Age {age} sank 0") }
   expect tab.texts(css(".total.danger")) == ["3 of 5 blocks"]
   tab.click("Undo")
@@ -97,16 +97,14 @@ fn expect_readable(tab: BrowserTab) {
 
 test "on a narrow phone, the log's numbers stay under the finger" {
   set_time_limit(2m)
-  tab = open_blank_tab()
-  tab.add_touch_screen()
+  tab = open_for(:finger, "/")
   tab.resize(each(320, 360, 375), 640)
-  tab.visit("/")
   spots = number_spots(tab)
   tab.tap("Age 1 sank 2")
   expect number_spots(tab) == spots
   wait(1s)
   tab.tap("Age 1 sank 2")
-  expect tab.texts(css(".total")) == ["0 of 5 blocks"]
+  expect log_total(tab) == "0 of 5 blocks"
   for button in ["Age 1 sank 2", "Hint", "Fill", "Age 1 sank 3", "Hint"] {
     wait(1s)
     tab.tap(button)
@@ -120,10 +118,8 @@ const widths: List<Int> = [320, 340, 375, 390, 440, 441, 480, 481, 600, 860, 861
 // Hard no. 113 has the longest hint of any atoll, against a sinking of 0 in age 5.
 test "whatever the coach says, it can be read, and the log stays put and close to the section" {
   set_time_limit(3m)
-  tab = open_blank_tab()
-  if each(false, true) { tab.add_touch_screen() }
+  tab = open_for(each(Pointer.all), "/?atoll=hard-113")
   tab.set_frame_rate(4)
-  tab.visit("/?atoll=hard-113")
   spots = widths.map(width => {
     tab.resize(width, 640)
     number_spots(tab)
@@ -138,7 +134,7 @@ test "whatever the coach says, it can be read, and the log stays put and close t
 
   var game = Game(setter.set(Atoll { level: :hard, number: 113 }))
   for age in 1..=4 { copy_answer(edit game, age) }
-  tab.store(:local, "notes/hard-113", json.encode(Notes.of(game)))
+  store_game(tab, "hard-113", game)
   expect_steady(tab, spots, "in age 5, and log it.")
   tab.click("Age 5 sank 0")
   tab.click("Hint")

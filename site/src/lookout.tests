@@ -1,7 +1,7 @@
 import test_tabs { BrowserTab, css, open_tab, wait }
 import ./examples { date_all, first_game_settled_to }
 import ./player {
-  block, drag_through, labels, middle, open_saved, paint_age, point_at, start_over, status,
+  block, drag_through, labels, open_saved, paint_age, point_at, start_over, status, touch,
   work_shown,
 }
 import ./growth
@@ -108,12 +108,11 @@ type Look = playing | paused | slider
 type Press = click | drag | tap
 
 fn press_on_a0(tab: BrowserTab, press: Press) {
-  (x, y) = middle("A0")
   match press {
     :click => drag_through(tab, "A0")
     :drag => drag_through(tab, "A0 A1")
     :tap => {
-      tab.finger_down(css("#section"), x, y)
+      touch(tab, "A0", 1)
       tab.finger_up()
     }
   }

@@ -1,7 +1,10 @@
 // Crossing out, as it's done on the page.
 import random
-import test_tabs { BrowserTab, css, open_blank_tab, open_tab, role, wait }
-import ./player { fill_age, hint, labels, paint, point_at, start_over, status, tally, work_shown }
+import test_tabs { BrowserTab, css, open_tab, role, wait }
+import ./player {
+  fill_age, hint, hold, labels, log_total, logged, open_for, paint, point_at, start_over, status,
+  tally, work_shown,
+}
 
 with test_tabs
 
@@ -13,17 +16,13 @@ fn penciled(tab: BrowserTab, age: Int) -> Text { tab.texts(css(".age-{age} .penc
 
 fn red(tab: BrowserTab, age: Int) -> Text { tab.texts(css(".age-{age} .crossed-out")).join(" ") }
 
-fn logged(tab: BrowserTab, age: Int) -> Text {
-  tab.texts(css(".age-{age} .amounts [aria-pressed=true]")).join(" ")
-}
-
 test "while the switch is on, a press crosses out or rubs out, and is no step for Undo" {
   tab = open_tab("/")
   expect not tab.is_checked(role(:switch, "Cross out"))
   tab.click("Cross out")
   for number in ["1 sank 0", "1 sank 1", "3 sank 3"] { tab.click("Age {number}") }
   expect penciled(tab, 1) == "0 1" and penciled(tab, 3) == "3"
-  expect tab.texts(css(".total")) == ["0 of 5 blocks"] and tab.is_disabled("Undo")
+  expect log_total(tab) == "0 of 5 blocks" and tab.is_disabled("Undo")
   tab.click("Age 1 sank 1")
   expect penciled(tab, 1) == "0"
   tab.press("x")
@@ -37,9 +36,7 @@ test "the switch leaves a hint showing, and a held X flips it once, even when it
   tab = open_tab("/")
   given = hint(tab)
   tab.click("Cross out")
-  tab.key_down("x")
-  tab.key_repeat("x")
-  tab.key_up("x")
+  hold(tab, "x")
   expect not tab.is_checked("Cross out")
   tab.press("space")
   expect tab.is_checked("Cross out") and status(tab) == given
@@ -57,10 +54,8 @@ test "the switch stays on through Start over, and is off on the next atoll" {
 
 test "a finger crosses out on the narrowest phone, and the switch fits at every width" {
   set_time_limit(2m)
-  tab = open_blank_tab()
-  tab.add_touch_screen()
+  tab = open_for(:finger, "/?atoll=hard-12")
   tab.resize(320, 568)
-  tab.visit("/?atoll=hard-12")
   tab.tap("Cross out")
   tab.tap("Age 1 sank 2")
   expect penciled(tab, 1) == "2" and logged(tab, 1) == ""
@@ -143,10 +138,10 @@ test "crossing out a later age's logged number leaves it in the log, and is no s
   tab.click("Age 4 sank 2")
   expect penciled(tab, 2) == "1" and penciled(tab, 4) == "2"
   expect logged(tab, 2) == "1" and logged(tab, 4) == "2"
-  expect tab.texts(css(".total")) == ["5 of 5 blocks"]
+  expect log_total(tab) == "5 of 5 blocks"
   tab.click("Undo")
   expect logged(tab, 2) == "1" and logged(tab, 4) == ""
-  expect tab.texts(css(".total")) == ["3 of 5 blocks"]
+  expect log_total(tab) == "3 of 5 blocks"
   expect penciled(tab, 2) == "1" and penciled(tab, 4) == "2"
 }
 

@@ -1,7 +1,7 @@
 import random
-import test_tabs { BrowserTab, css, open_tab }
+import test_tabs { BrowserTab, open_tab }
 import ./examples { blocks_by_age, date_all, first_game, spot }
-import ./player { block, expect_labels, open_saved }
+import ./player { block, expect_labels, logged, open_saved, settled_ages }
 
 type Step = paint | erase | log | hint | undo | redo | start_over | reload | log_in_other_tab
 
@@ -90,9 +90,8 @@ test "moves, Undo, Redo, reloads and a second tab agree with a plain list of gam
 
 fn expect_to_show(tab: BrowserTab, game: Game) {
   expect_labels(tab, game)
-  expect tab.count(css(".log .settled")) == game.settled()
+  expect settled_ages(tab) == game.settled()
   for index, entry in game.log {
-    pressed = tab.texts(css(".log .age-{index + 1} .amounts [aria-pressed=true]"))
-    expect pressed == if entry is some(sinking) { ["{sinking}"] } else { [] }
+    expect logged(tab, index + 1) == if entry is some(sinking) { "{sinking}" } else { "" }
   }
 }

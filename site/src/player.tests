@@ -5,10 +5,25 @@ import ./examples { blocks_by_age, core_blocks_by_age, first_history, spot }
 import ./game { Game }
 import ./notes { Notes }
 
+pub type Pointer = mouse | finger
+
+// A finger gets a touch screen, on which the page is styled differently.
+pub fn open_for(pointer: Pointer, address: Str) -> BrowserTab {
+  tab = open_blank_tab()
+  if pointer == :finger { tab.add_touch_screen() }
+  tab.visit(address)
+  tab
+}
+
+// A page that's already open hears this as another tab's move.
+pub fn store_game(tab: BrowserTab, atoll_code: Str, game: Game) {
+  tab.store(:local, "notes/{atoll_code}", json.encode(Notes.of(game)))
+}
+
 // Opens the first atoll with a game that was saved earlier.
 pub fn open_saved(game: Game) -> BrowserTab {
   tab = open_blank_tab()
-  tab.store(:local, "notes/easy-1", json.encode(Notes.of(game)))
+  store_game(tab, "easy-1", game)
   tab.visit("/")
   tab
 }
@@ -21,6 +36,15 @@ pub fn labels(tab: BrowserTab, names: Str) -> Text {
   shown = names.words().list().map(name => tab.texts(block(name)).join(""))
   shown.map(text => if text.is_empty() { "-" } else { text }).join(" ")
 }
+
+// An age's entry in the log, which is empty if it has none.
+pub fn logged(tab: BrowserTab, age: Int) -> Text {
+  tab.texts(css(".log .age-{age} .amounts [aria-pressed=true]")).join(" ")
+}
+
+pub fn log_total(tab: BrowserTab) -> Text { tab.texts(css(".total")).join(" ") }
+
+pub fn settled_ages(tab: BrowserTab) -> Size { tab.count(css(".log .settled")) }
 
 // Every label, and every entry in the log.
 pub fn work_shown(tab: BrowserTab) -> List<Text> {
@@ -38,7 +62,7 @@ pub fn point_at(tab: BrowserTab, name: Str) {
   tab.point_at(css("#section"), x, y)
 }
 
-pub fn middle(name: Str) -> (F64, F64) {
+fn middle(name: Str) -> (F64, F64) {
   (F64(spot(name).column * 40 + 20), F64(17 - spot(name).row * 34))
 }
 
@@ -51,8 +75,29 @@ pub fn drag_through(tab: BrowserTab, names: Str) {
   tab.pointer_up()
 }
 
+pub fn touch(tab: BrowserTab, name: Str, finger: Int) {
+  (x, y) = middle(name)
+  tab.finger_down(css("#section"), x, y, finger: finger)
+}
+
+pub fn slide(tab: BrowserTab, name: Str, finger: Int) {
+  (x, y) = middle(name)
+  tab.finger_move(css("#section"), x, y, finger: finger)
+}
+
 pub fn press_all(tab: BrowserTab, keys: Str) {
   for key in keys.words() { tab.press(key) }
+}
+
+// Holds a key until it has repeated three times.
+pub fn hold(tab: BrowserTab, key: Str, between_repeats: Duration = 0s) {
+  tab.key_down(key)
+  for _ in 0..3 {
+    wait(between_repeats)
+    tab.key_repeat(key)
+  }
+
+  tab.key_up(key)
 }
 
 pub fn status(tab: BrowserTab) -> Text { tab.texts(css(".coach [role=status]")).join(" ") }

@@ -1,13 +1,7 @@
 // Held keys and double clicks, as the page hears them.
 import test_tabs { BrowserTab, css, open_tab, wait }
 import ./commands
-import ./player { date_cores, labels, paint, status, tally }
-
-fn hold(tab: BrowserTab, key: Str) {
-  tab.key_down(key)
-  for _ in 0..3 { tab.key_repeat(key) }
-  tab.key_up(key)
-}
+import ./player { Pointer, date_cores, hold, labels, paint, status, tally }
 
 test "a held H takes one hint, and a fresh press takes another at once" with test_tabs {
   tab = open_tab("/")
@@ -73,8 +67,6 @@ test "held Undo and Redo keys take a step at every repeat" with test_tabs {
   hold(tab, "z")
   expect labels(tab, "A-2 B1 B2 C1 C2") == "1 1 1 1 1"
 }
-
-type Pointer = mouse | finger
 
 fn press_hint(tab: BrowserTab, pointer: Pointer, x: F64, held_for: Duration = 0s) {
   if pointer == :finger {

@@ -1,8 +1,8 @@
-import json
 import test_tabs { BrowserTab, css, open_blank_tab, open_tab }
 import ./examples { first_game_settled_to }
-import ./notes { Notes }
-import ./player { fill_age, hint, open_saved, paint, press_all, start_over, status, tally }
+import ./player {
+  fill_age, hint, logged, open_saved, paint, press_all, start_over, status, store_game, tally,
+}
 
 with test_tabs
 
@@ -27,7 +27,7 @@ test "a hint counts unless it's already up, and two tabs add to one tally" {
   start_over(tab)
   for button in ["Undo", "Redo", "Keep playing"] { tab.click(button) }
   tab.reload()
-  expect tab.attribute("Age 1 sank 3", "aria-pressed") == "true"
+  expect logged(tab, 1) == "3"
   expect tally(tab) == "Hints 4 · Misses 0"
   tab.click("Next atoll")
   expect tally(tab) == "Hints 0 · Misses 0"
@@ -171,10 +171,7 @@ test "an atoll that was solved before there were tallies keeps its tick, and get
     tab.store(:local, "voyage", `{"solved":["easy-1"],"last":"easy-1"}`)
   }
 
-  if has_game {
-    tab.store(:local, "notes/easy-1", json.encode(Notes.of(game)))
-  }
-
+  if has_game { store_game(tab, "easy-1", game) }
   tab.visit("/")
   expect badge(tab) == "Solved" and tally(tab) == ""
   if has_game { start_over(tab) } else { tab.click("Hint") }

@@ -1,8 +1,8 @@
-import test_tabs { BrowserTab, css, open_blank_tab, open_tab, role }
+import test_tabs { BrowserTab, css, open_tab, role }
 import ./examples { first_game, spot }
 import ./player {
-  block, drag_through, expect_labels, labels, middle, point_at, press_all, start_over, status,
-  work_shown,
+  block, drag_through, expect_labels, labels, open_for, point_at, press_all, slide, start_over,
+  status, touch, work_shown,
 }
 
 with test_tabs
@@ -144,25 +144,8 @@ test "however a drag ends, it paints no more, is saved, and is one step to undo"
   expect labels(tab, "B1 B2") == "- -" and tab.is_disabled("Undo")
 }
 
-fn touch(tab: BrowserTab, name: Str, finger: Int) {
-  (x, y) = middle(name)
-  tab.finger_down(css("#section"), x, y, finger: finger)
-}
-
-fn slide(tab: BrowserTab, name: Str, finger: Int) {
-  (x, y) = middle(name)
-  tab.finger_move(css("#section"), x, y, finger: finger)
-}
-
-fn open_touch_screen() -> BrowserTab {
-  tab = open_blank_tab()
-  tab.add_touch_screen()
-  tab.visit("/")
-  tab
-}
-
 test "a finger paints while a second one taps, and an interrupted touch paints nothing" {
-  tab = open_touch_screen()
+  tab = open_for(:finger, "/")
   touch(tab, "B1", 1)
   touch(tab, "K0", 2)
   tab.finger_up(finger: 2)
@@ -177,7 +160,7 @@ test "a finger paints while a second one taps, and an interrupted touch paints n
 }
 
 test "a pinch paints nothing" {
-  tab = open_touch_screen()
+  tab = open_for(:finger, "/")
   touch(tab, "E0", 1)
   touch(tab, "G0", 2)
   slide(tab, "K0", 2)
@@ -204,7 +187,7 @@ type Deed =
 
 test "a hint stays until a change that doesn't follow it, whatever the player does" {
   set_time_limit(3m)
-  tab = open_touch_screen()
+  tab = open_for(:finger, "/")
   other = open_tab("/")
   for deed in Deed.all {
     tab.click("Age 1 sank 2")
