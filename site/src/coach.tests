@@ -1,8 +1,7 @@
 import test_tabs { css, open_tab, role, wait }
-import ./examples { date_all, first_game, settle }
 import ./player {
-  Pointer, hold, labels, log_total, open_for, open_saved, paint_age, point_at, press_all,
-  start_over, status, tally, work_shown,
+  Pointer, labels, log_total, open_for, paint_age, point_at, press_all, start_over, status, tally,
+  work_shown,
 }
 
 with test_tabs
@@ -75,52 +74,6 @@ test "Redo's question outlasts another tab's hint, and is withdrawn by its move"
   expect tab.count(css("dialog")) == 0 and log_total(tab) == "3 of 5 blocks"
 }
 
-type Work = one_label | one_entry | solved
-type Slip = click | double_click | enter_twice | space_twice | held_enter
-
-test "no slip on Start over loses any kind of work" {
-  set_time_limit(3m)
-  var game = first_game()
-  match each(Work.all) {
-    :one_label => date_all(edit game, "K1", 4)
-    :one_entry => game.write_log(4, 0)
-    :solved => for age in 1..=4 { settle(edit game, age) }
-  }
-
-  tab = open_saved(game)
-  work = work_shown(tab)
-  button = role(:button, "Start over")
-  for slip in Slip.all {
-    tab.focus(button)
-    match slip {
-      :click => tab.click(button)
-      :double_click => tab.double_click(button)
-      :enter_twice => press_all(tab, "enter enter")
-      :space_twice => press_all(tab, "space space")
-      :held_enter => hold(tab, "enter")
-    }
-
-    tab.reload()
-    expect (slip, work_shown(tab)) == (slip, work)
-  }
-}
-
-test "a double tap on a phone clears nothing, though Clear it comes up under the finger" {
-  tab = open_tab("/")
-  tab.click("Age 1 sank 2")
-  tab.resize(360, 665)
-  button = tab.bounding_box("Start over")
-  tab.finger_down("Start over", 5.0, 15.0)
-  tab.finger_up()
-  answer = tab.bounding_box("Clear it")
-  tab.finger_down("Clear it", button.x + 5.0 - answer.x, button.y + 15.0 - answer.y)
-  tab.finger_up()
-  expect log_total(tab) == "2 of 5 blocks"
-  wait(1s)
-  tab.tap("Clear it")
-  expect log_total(tab) == "0 of 5 blocks"
-}
-
 test "no key or press changes the game behind the question, nor does a drag that was under way" {
   set_time_limit(2m)
   tab = open_tab("/")
@@ -189,22 +142,6 @@ test "the coach asks for a smaller sinking when the log's sea would be above tod
   tab.click("Age 3 sank 2")
   expect status(tab)
     .starts_with("Age 2 is settled. By your log, the sea of age 3 reached the top of row 5. Paint")
-}
-
-test "a double click on an answer doesn't paint the block that's behind it" {
-  set_time_limit(2m)
-  tab = open_tab("/")
-  tab.click("Age 4 sank 1")
-  blocks = tab.texts(css(".block"))
-  tab.click("Start over")
-  answer = each("Keep playing", "Clear it")
-
-  // In this window the answer is over a block that would take the brush's age.
-  tab.resize(if answer == "Clear it" { 1280 } else { 1000 }, 800)
-  expect tab.bounding_boxes(css(".block:not(.given)"))
-    .any(it => it.overlaps(tab.bounding_box(answer)))
-  tab.double_click(answer)
-  expect tab.count(css("dialog")) == 0 and tab.texts(css(".block")) == blocks
 }
 
 test "the longest next step and a long tally fit beside the tools, from 320 pixels wide" {

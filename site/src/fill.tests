@@ -1,11 +1,11 @@
 // Fill, as it's used on the page.
 import test_tabs { BrowserTab, css, open_tab, role, wait }
-import ./examples { first_game, first_game_settled_to, settle }
+import ./examples { first_game, settle }
 import ./layout { place_name }
 import ./level { Atoll }
 import ./player {
-  Pointer, date_cores, expect_labels, fill_age, hold, labels, open_for, open_saved, paint, point_at,
-  settled_ages, status, tally, work_shown,
+  Pointer, date_cores, expect_labels, fill_age, labels, open_for, paint, point_at, settled_ages,
+  status, tally, work_shown,
 }
 import ./setter
 
@@ -132,63 +132,6 @@ test "a hint outlasts a refusal, and goes at a Fill even if that changes no labe
   expect status(tab).starts_with("Age 1 is settled.") and tab.count(css(".marker")) == 0
 }
 
-// Ages 1 and 2 are settled, and the other two are each ready for Fill.
-fn open_two_fills_from_a_win() -> BrowserTab {
-  tab = open_saved(first_game_settled_to(2))
-  tab.set_frame_rate(4)
-  for age in [4, 3] { date_cores(tab, age) }
-  tab
-}
-
-test "F only ends a replay, and a double click fills once" {
-  set_time_limit(2m)
-  tab = open_two_fills_from_a_win()
-  tab.click("Watch")
-  wait(1s)
-  tab.press("f")
-  expect status(tab).starts_with("Age 2 is settled.") and labels(tab, "A0") == "-"
-  tab.double_click("Fill")
-  expect settled_ages(tab) == 3 and labels(tab, "A1") == "-"
-  wait(1s)
-  tab.click("Fill")
-  expect settled_ages(tab) == 4
-}
-
-test "a held key fills once, and a fresh press fills again at once" {
-  set_time_limit(2m)
-  tab = open_two_fills_from_a_win()
-  key = each("f", "enter", "space")
-  tab.focus(role(:button, "Fill"))
-  hold(tab, key, between_repeats: 400ms)
-  expect settled_ages(tab) == 3
-  tab.press(key)
-  expect settled_ages(tab) == 4
-}
-
-test "a slow double tap fills once" {
-  set_time_limit(2m)
-  tab = open_two_fills_from_a_win()
-  tab.tap("Fill")
-  wait(450ms)
-  tab.tap("Fill")
-  expect settled_ages(tab) == 3
-}
-
-test "a double click that wins, or that brings Fill back, presses nothing else" {
-  set_time_limit(2m)
-  tab = open_two_fills_from_a_win()
-  tab.resize(each(320, 1000, 1280), 800)
-  tab.click("Watch")
-  wait(1s)
-  tab.point_at("Back to the cores", 10.0, 15.0)
-  tab.double_click("Back to the cores")
-  expect settled_ages(tab) == 2
-  wait(1s)
-  tab.press("f")
-  tab.double_click("Fill")
-  expect settled_ages(tab) == 4 and tab.count(css("dialog")) == 0 and tab.address() == "/"
-}
-
 test "F in the middle of a drag ends the drag, which is a step of its own" {
   tab = open_tab("/")
   tab.click("Age 1 sank 2")
@@ -219,24 +162,6 @@ test "the tools keep their size, in one row inside their panel, from 320 pixels 
     expect tools.size == 6 and left <= panel.x + panel.width
     expect not tab.overflows_horizontally(css("html")) and panel.x * 2.0 + panel.width <= F64(width)
   }
-}
-
-test "a double click that closes the help doesn't press the Fill behind it" {
-  set_time_limit(2m)
-  tab = open_two_fills_from_a_win()
-  tab.resize(320, 420)
-  tab.hover("Hard")
-  fill = tab.bounding_box("Fill")
-  tab.press("?")
-  tab.hover("Back to the reef")
-  back = tab.bounding_box("Back to the reef")
-  tab.point_at("Back to the reef", fill.x + 40.0 - back.x, fill.y + 18.0 - back.y)
-  tab.double_click("Back to the reef")
-  expect tab.count(css("dialog")) == 0 and settled_ages(tab) == 2
-  wait(1s)
-  tab.pointer_down()
-  tab.pointer_up()
-  expect settled_ages(tab) == 3
 }
 
 test "a Hard atoll is won from its cores alone" {

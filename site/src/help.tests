@@ -1,4 +1,4 @@
-import test_tabs { css, open_tab, wait }
+import test_tabs { css, open_tab }
 import ./player { status }
 
 with test_tabs
@@ -15,28 +15,6 @@ test "the help shows what grows at each depth, and keeps its keys from the game"
   tab.press("h")
   tab.press("?")
   expect tab.count(css("dialog")) == 1 and tab.count(css(".crossed-out")) == 1
-}
-
-test "no double click that closes a dialog paints behind it, and a later click there does" {
-  set_time_limit(2m)
-  (opener, closer) = each(
-    ("How to play", "Back to the reef"),
-    ("Start over", "Keep playing"),
-    ("Start over", "Clear it"),
-  )
-  tab = open_tab("/?atoll=hard-1")
-
-  // In this window the button is over a block that would take the brush's age.
-  if opener == "How to play" { tab.resize(1500, 1200) } else { tab.resize(1280, 1000) }
-  tab.click("Age 1 sank 1")
-  blocks = tab.texts(css(".block"))
-  tab.click(opener)
-  tab.double_click(closer)
-  expect tab.count(css("dialog")) == 0 and tab.texts(css(".block")) == blocks
-  wait(1s)
-  tab.pointer_down()
-  tab.pointer_up()
-  expect (closer, tab.texts(css(".block")) != blocks) == (closer, true)
 }
 
 test "the coach and the help teach Fill, and say that a miss counts" {

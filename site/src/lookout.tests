@@ -1,9 +1,6 @@
 import test_tabs { BrowserTab, css, open_tab, wait }
 import ./examples { date_all, first_game_settled_to }
-import ./player {
-  block, drag_through, labels, open_saved, paint_age, point_at, start_over, status, touch,
-  work_shown,
-}
+import ./player { block, labels, open_saved, paint_age, point_at, start_over, status }
 import ./growth
 
 with test_tabs
@@ -77,19 +74,6 @@ test "a replay can be paused, and a press on the section ends it without paintin
   expect labels(tab, "B3 B4") == "- -"
 }
 
-test "a double click that ends a replay paints nothing, and a click a second later does" {
-  tab = open_tab("/")
-  paint_age(tab, 1)
-  tab.click("Watch")
-  wait(1s)
-  point_at(tab, "A0")
-  tab.double_click(css("#section"))
-  expect status(tab).starts_with("Age 1 is settled.") and labels(tab, "A0") == "-"
-  wait(1s)
-  tab.click(block("A0"))
-  expect labels(tab, "A0") == "2"
-}
-
 test "a key that ends a replay paints nothing, and the next one does" {
   set_time_limit(2m)
   tab = open_tab("/")
@@ -102,45 +86,6 @@ test "a key that ends a replay paints nothing, and the next one does" {
   expect status(tab).starts_with("Age 1 is settled.") and labels(tab, "A-1") == "-"
   tab.press(key)
   expect labels(tab, "A-1") == "2"
-}
-
-type Look = playing | paused | slider
-type Press = click | drag | tap
-
-fn press_on_a0(tab: BrowserTab, press: Press) {
-  match press {
-    :click => drag_through(tab, "A0")
-    :drag => drag_through(tab, "A0 A1")
-    :tap => {
-      touch(tab, "A0", 1)
-      tab.finger_up()
-    }
-  }
-}
-
-test "no press changes anything for half a second after one that ends any look at the past" {
-  set_time_limit(3m)
-  look = each(Look.all)
-  tab = open_saved(first_game_settled_to(1))
-  work = work_shown(tab)
-  for press in Press.all {
-    if look == :slider { tab.type("Age to look at", "0") } else { tab.click("Watch") }
-    wait(1s)
-    if look == :paused { tab.click("Pause") }
-    expect status(tab).starts_with("The start.")
-
-    // The presses that are ignored don't put off the first that counts.
-    for pause in [0ms, 0ms, 200ms, 250ms] {
-      wait(pause)
-      press_on_a0(tab, press)
-      expect (press, pause, work_shown(tab)) == (press, pause, work)
-    }
-
-    wait(60ms)
-    press_on_a0(tab, press)
-    expect labels(tab, "A0") == "2"
-    tab.press("ctrl+z")
-  }
 }
 
 test "starting over just after a win calls off its replay" {

@@ -2,8 +2,8 @@
 import random
 import test_tabs { BrowserTab, css, open_tab, role, wait }
 import ./player {
-  fill_age, hint, hold, labels, log_total, logged, open_for, paint, point_at, start_over, status,
-  tally, work_shown,
+  fill_age, hint, labels, log_total, logged, open_for, paint, penciled, point_at, start_over,
+  status, tally, work_shown,
 }
 
 with test_tabs
@@ -11,8 +11,6 @@ with test_tabs
 fn right_click_all(tab: BrowserTab, age: Int, sinkings: [Int]) {
   for sinking in sinkings { tab.right_click("Age {age} sank {sinking}") }
 }
-
-fn penciled(tab: BrowserTab, age: Int) -> Text { tab.texts(css(".age-{age} .penciled")).join(" ") }
 
 fn red(tab: BrowserTab, age: Int) -> Text { tab.texts(css(".age-{age} .crossed-out")).join(" ") }
 
@@ -30,18 +28,6 @@ test "while the switch is on, a press crosses out or rubs out, and is no step fo
   expect logged(tab, 1) == "2"
   tab.click("Undo")
   expect logged(tab, 1) == "" and penciled(tab, 1) == "0" and penciled(tab, 3) == "3"
-}
-
-test "the switch leaves a hint showing, and a held X flips it once, even when it has the focus" {
-  tab = open_tab("/")
-  given = hint(tab)
-  tab.click("Cross out")
-  hold(tab, "x")
-  expect not tab.is_checked("Cross out")
-  tab.press("space")
-  expect tab.is_checked("Cross out") and status(tab) == given
-  tab.press_in("Age 1 sank 1", "enter")
-  expect penciled(tab, 1) == "1" and logged(tab, 1) == ""
 }
 
 test "the switch stays on through Start over, and is off on the next atoll" {

@@ -42,6 +42,10 @@ pub fn logged(tab: BrowserTab, age: Int) -> Text {
   tab.texts(css(".log .age-{age} .amounts [aria-pressed=true]")).join(" ")
 }
 
+pub fn penciled(tab: BrowserTab, age: Int) -> Text {
+  tab.texts(css(".age-{age} .penciled")).join(" ")
+}
+
 pub fn log_total(tab: BrowserTab) -> Text { tab.texts(css(".total")).join(" ") }
 
 pub fn settled_ages(tab: BrowserTab) -> Size { tab.count(css(".log .settled")) }
