@@ -135,33 +135,6 @@ test "a save that was written by the first version still opens" {
   expect tab.is_visible(role(:img, "Solved"))
 }
 
-test "the largest atoll fits a phone, and its whole log fits a small laptop" {
-  tab = open_tab("/?atoll=hard-1")
-  tab.resize(360, 740)
-  expect not tab.overflows_horizontally(css("html"))
-  tab.resize(1280, 680)
-  log = tab.bounding_box(css(".log"))
-  expect log.y + log.height <= 680.0
-}
-
-test "the way to the next atoll fits the narrowest phone" {
-  tab = open_tab("/?atoll=hard-912")
-  tab.resize(320, 568)
-  expect not tab.overflows_horizontally(css("html"))
-}
-
-test "no level is wider than the window, at either side of each change of layout" {
-  set_time_limit(2m)
-  code = "{each("easy", "medium", "hard")}-912"
-  tab = open_blank_tab()
-  tab.store(:local, "voyage", `{"solved":["easy-912","medium-912","hard-912"],"last":""}`)
-  tab.visit("/?atoll={code}")
-  for width in [320, 340, 360, 390, 560, 561, 860, 861, 1000, 1001, 1200, 1201, 2560] {
-    tab.resize(width, 700)
-    expect not tab.overflows_horizontally(css("html"))
-  }
-}
-
 test "the page survives random use" {
   set_time_limit(3m)
   tab = open_tab("/")

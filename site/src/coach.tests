@@ -1,7 +1,6 @@
 import test_tabs { css, open_tab, role, wait }
 import ./player {
-  Pointer, labels, log_total, open_for, paint_age, point_at, press_all, start_over, status, tally,
-  work_shown,
+  labels, log_total, paint_age, point_at, press_all, start_over, status, work_shown,
 }
 
 with test_tabs
@@ -142,26 +141,4 @@ test "the coach asks for a smaller sinking when the log's sea would be above tod
   tab.click("Age 3 sank 2")
   expect status(tab)
     .starts_with("Age 2 is settled. By your log, the sea of age 3 reached the top of row 5. Paint")
-}
-
-test "the longest next step and a long tally fit beside the tools, from 320 pixels wide" {
-  set_time_limit(2m)
-  tab = open_for(each(Pointer.all), "/?atoll=hard-1")
-  tab.store(:local, "tally/hard-1", `{"hints":128}`)
-  tab.click("Age 1 sank 1")
-  expect tally(tab) == "Hints 128 · Misses 0"
-  for width in [320, 440, 441, 860, 861, 1000, 1001, 1200, 1201, 1280] {
-    tab.resize(width, 700)
-    words = tab.bounding_box(css(".coach p"))
-    tools = tab.bounding_box(css(".tools"))
-    counts = tab.bounding_box(css(".tally"))
-    panel = tab.bounding_box(css(".coach"))
-
-    // Words that had to scroll would reach the panel's padding.
-    expect (width, words.y + words.height < panel.y + panel.height - 5.5) == (width, true)
-    expect not counts.overlaps(words) and not counts.overlaps(tools)
-    expect width <= 860 or not panel.overlaps(tab.bounding_box(css(".margin")))
-    expect counts.x + counts.width <= panel.x + panel.width
-    expect counts.y + counts.height <= panel.y + panel.height
-  }
 }

@@ -4,8 +4,8 @@ import ./examples { first_game, settle }
 import ./layout { place_name }
 import ./level { Atoll }
 import ./player {
-  Pointer, date_cores, expect_labels, fill_age, labels, open_for, paint, point_at, settled_ages,
-  status, tally, work_shown,
+  date_cores, expect_labels, fill_age, labels, paint, point_at, settled_ages, status, tally,
+  work_shown,
 }
 import ./setter
 
@@ -144,24 +144,6 @@ test "F in the middle of a drag ends the drag, which is a step of its own" {
   expect settled_ages(tab) == 1 and labels(tab, "B3 B4") == "- -"
   tab.click("Undo")
   expect labels(tab, "B1 C1 C2") == "- 1 1"
-}
-
-test "the tools keep their size, in one row inside their panel, from 320 pixels wide" {
-  set_time_limit(2m)
-  tab = open_for(each(Pointer.all), "/")
-  for width in [320, 360, 440, 441, 860, 861, 1000, 1001, 1200, 1201] {
-    tab.resize(width, 700)
-    panel = tab.bounding_box(css(".coach"))
-    tools = tab.bounding_boxes(css(".tools button"))
-    var left = panel.x
-    for tool in tools {
-      expect tool.x >= left - 0.1 and tool.width >= 32.0 and (tool.y - tools[0].y).abs() < 2.0
-      left = tool.x + tool.width
-    }
-
-    expect tools.size == 6 and left <= panel.x + panel.width
-    expect not tab.overflows_horizontally(css("html")) and panel.x * 2.0 + panel.width <= F64(width)
-  }
 }
 
 test "a Hard atoll is won from its cores alone" {

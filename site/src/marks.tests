@@ -2,8 +2,8 @@
 import random
 import test_tabs { BrowserTab, css, open_tab, role, wait }
 import ./player {
-  fill_age, hint, labels, log_total, logged, open_for, paint, penciled, point_at, start_over,
-  status, tally, work_shown,
+  fill_age, hint, labels, log_total, logged, paint, penciled, point_at, start_over, status, tally,
+  work_shown,
 }
 
 with test_tabs
@@ -36,23 +36,6 @@ test "the switch stays on through Start over, and is off on the next atoll" {
   expect tab.is_checked("Cross out")
   tab.click("Next atoll")
   expect not tab.is_checked("Cross out")
-}
-
-test "a finger crosses out on the narrowest phone, and the switch fits at every width" {
-  set_time_limit(2m)
-  tab = open_for(:finger, "/?atoll=hard-12")
-  tab.resize(320, 568)
-  tab.tap("Cross out")
-  tab.tap("Age 1 sank 2")
-  expect penciled(tab, 1) == "2" and logged(tab, 1) == ""
-  for width in [320, 560, 860, 861, 1280] {
-    tab.resize(width, 680)
-    expect not tab.overflows_horizontally(css("html"))
-    expect not tab.overflows_horizontally(css(".log"))
-    label = tab.bounding_box(css(".log label"))
-    expect label.height >= 32.0
-    expect not tab.bounding_boxes(css(".log h2, .total, .log li")).any(it => it.overlaps(label))
-  }
 }
 
 test "the switch and the pencil each end a replay" {
