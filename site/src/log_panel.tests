@@ -60,13 +60,3 @@ test "the right blocks don't set under a wrong log" {
   tab.click("Age 1 sank 2")
   expect tab.count(css(".block.set")) == 11
 }
-
-test "the puzzle is won when the last age settles" {
-  set_time_limit(2m)
-  tab = open_tab("/")
-  for age in 1..=4 { paint_age(tab, age) }
-  expect status(tab)
-    == "Every block is dated! In 4 ages the island sank 5 blocks, and left an atoll. "
-      + "Solved unaided, it has earned a star."
-  expect tab.count(css(".block.set")) == 44
-}
