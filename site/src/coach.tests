@@ -1,5 +1,5 @@
-import test_tabs { css, open_tab }
-import ./player { paint_age, status }
+import test_tabs { css, open_tab, role }
+import ./player { paint, paint_age, settled_ages, status }
 
 with test_tabs
 
@@ -23,4 +23,17 @@ test "the puzzle is won when the last age settles" {
     == "Every block is dated! In 4 ages the island sank 5 blocks, and left an atoll. "
       + "Solved unaided, it has earned a star."
   expect tab.count(css(".block.set")) == 44
+}
+
+test "a win on a level's last atoll has no Sail on, and leaves Start over as the only tool" {
+  set_time_limit(2m)
+  tab = open_tab("/?atoll=easy-999")
+  for index, (sinking, names) in [(2, "A-1"), (1, "H1"), (0, "A1"), (2, "H4 H5")] {
+    tab.click("Age {index + 1} sank {sinking}")
+    paint(tab, names)
+    tab.press("f")
+  }
+
+  expect settled_ages(tab) == 4 and tab.is_visible(role(:img, "Solved unaided"))
+  expect tab.count(css(".tools > *")) == 1 and tab.name_of(css(".tools > *")) == "Start over"
 }

@@ -4,8 +4,8 @@ import ./examples { blocks_by_age, date_all, first_game, first_history, settle }
 import ./layout { place_name }
 import ./level { Atoll, Level }
 import ./player {
-  block, drag_through, hint, labels, log_total, open_saved, paint, paint_age, point_at,
-  settled_ages, status,
+  block, drag_through, hint, is_marked, labels, log_total, open_for, open_saved, paint, paint_age,
+  point_at, settled_ages, slide, start_over, status, touch, work_shown,
 }
 import ./setter
 
@@ -31,12 +31,6 @@ test "following the hints alone solves an atoll, and none rules out the truth" {
   }
 
   expect game.is_solved()
-}
-
-fn is_marked(tab: BrowserTab, names: Str) -> Bool {
-  marked = names.words().list()
-  tab.count(css(".marker")) == marked.size
-    and marked.all(name => tab.count(css(".marker[data-place='{name}']")) == 1)
 }
 
 test "hints cross out the wrong sinkings one at a time, and say why" with test_tabs {
@@ -276,4 +270,72 @@ test "a hint about a sinking goes at the end of any move, even one on its marked
   expect status(tab) == given and is_marked(tab, "C1")
   tab.pointer_up()
   expect status(tab) != given and is_marked(tab, "")
+}
+
+type Deed =
+  | brush
+  | eraser
+  | water
+  | core
+  | pinch
+  | cancel
+  | cursor
+  | empty_redo
+  | paint
+  | log
+  | undo
+  | start_over
+  | keep_playing
+  | other_tab
+
+test "a hint stays until a change that doesn't follow it, whatever the player does" with test_tabs {
+  set_time_limit(3m)
+  tab = open_for(:finger, "/")
+  other = open_tab("/")
+  for deed in Deed.all {
+    tab.click("Age 1 sank 2")
+    tab.click(block("A-1"))
+    tab.click("Hint")
+    hint = status(tab)
+    work = work_shown(tab)
+    match deed {
+      :brush => tab.click("Paint age 2")
+      :eraser => tab.click("Erase")
+      :water => drag_through(tab, "F4")
+      :core => {
+        // The refusal takes the hint's place until the next press.
+        tab.click(block("C3"))
+        drag_through(tab, "F4")
+      }
+      :pinch => {
+        touch(tab, "C3", 1)
+        touch(tab, "G0", 2)
+        slide(tab, "K0", 2)
+        for finger in 1..=2 { tab.finger_up(finger: finger) }
+      }
+      :cancel => {
+        touch(tab, "B1", 1)
+        tab.cancel_touch()
+      }
+      :cursor => {
+        tab.focus(css("#section"))
+        tab.press("right")
+      }
+      :empty_redo => tab.press("ctrl+shift+z")
+      :paint => tab.click(block("B1"))
+      :log => tab.click("Age 2 sank 1")
+      :undo => tab.click("Undo")
+      :start_over => start_over(tab)
+      :keep_playing => {
+        tab.click("Start over")
+        tab.click("Keep playing")
+      }
+      :other_tab => other.click("Age 2 sank 1")
+    }
+
+    // Undo clears A-1, which is one of the two marked blocks.
+    marks = if deed == :undo { 1 } else if work_shown(tab) != work { 0 } else { 2 }
+    expect (deed, status(tab) == hint, tab.count(css(".marker"))) == (deed, marks > 0, marks)
+    if deed != :start_over { start_over(tab) }
+  }
 }

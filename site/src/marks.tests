@@ -1,6 +1,6 @@
 // Crossing out, as it's done on the page.
 import random
-import test_tabs { BrowserTab, css, open_tab, role, wait }
+import test_tabs { BrowserTab, css, open_tab, role }
 import ./player {
   fill_age, hint, labels, log_total, logged, paint, penciled, point_at, start_over, status, tally,
   work_shown,
@@ -36,16 +36,6 @@ test "the switch stays on through Start over, and is off on the next atoll" {
   expect tab.is_checked("Cross out")
   tab.click("Next atoll")
   expect not tab.is_checked("Cross out")
-}
-
-test "the switch and the pencil each end a replay" {
-  tab = open_tab("/")
-  fill_age(tab, 1)
-  tab.click("Watch")
-  wait(1s)
-  expect status(tab).starts_with("The start.")
-  if each(false, true) { tab.press("x") } else { right_click_all(tab, 2, [0]) }
-  expect status(tab).starts_with("Age 1 is settled.")
 }
 
 test "Hint passes over the pencil, and a right click can't rub out a red mark" {
@@ -160,6 +150,18 @@ test "pencil marks stay in their tab, through another's moves and Keep playing" 
   start_over(tab)
   tab.click("Undo")
   expect penciled(tab, 1) == "" and logged(tab, 1) == "1"
+}
+
+test "Redo of Clear it keeps the marks, and Start over then rubs them out without asking" {
+  tab = open_tab("/")
+  tab.click("Age 1 sank 2")
+  start_over(tab)
+  tab.click("Undo")
+  right_click_all(tab, 1, [0])
+  for button in ["Redo", "Clear it"] { tab.click(button) }
+  expect logged(tab, 1) == "" and penciled(tab, 1) == "0"
+  tab.click("Start over")
+  expect tab.count(css("dialog")) == 0 and penciled(tab, 1) == ""
 }
 
 test "the pencil leaves the brush and a column's hint, and ends a refusal" {

@@ -113,6 +113,17 @@ pub fn hint(tab: BrowserTab) -> Text {
   status(tab)
 }
 
+pub fn is_marked(tab: BrowserTab, names: Str) -> Bool {
+  marked = names.words().list()
+  tab.count(css(".marker")) == marked.size
+    and marked.all(name => tab.count(css(".marker[data-place='{name}']")) == 1)
+}
+
+// What the picture from the air says that it shows.
+pub fn caption(tab: BrowserTab) -> Text {
+  "{tab.texts(css(".picture p")).join("")}. {tab.name_of(css(".picture svg"))}"
+}
+
 pub fn tally(tab: BrowserTab) -> Text { tab.texts(css(".tally")).join(" ") }
 
 // Settles an age of the first atoll without Fill, by clicking each of its blocks that's blank.

@@ -195,6 +195,21 @@ test "a double click that wins, or that brings Fill back, presses nothing else" 
   expect settled_ages(tab) == 4 and tab.count(css("dialog")) == 0 and tab.address() == "/"
 }
 
+test "a double click that strays from Fill onto Hint takes no hint" {
+  tab = open_tab("/")
+  tab.resize(1280, 800)
+  tab.point_at("Fill", tab.bounding_box("Fill").width - 4.0, 15.0)
+  tab.pointer_down()
+  tab.pointer_up()
+  press_hint(tab, :mouse, 4.0)
+  expect status(tab) == "Log how far the island sank in age 1 first."
+  expect tally(tab) == "Hints 0 · Misses 0"
+  wait(1s)
+  press_hint(tab, :mouse, 4.0)
+  expect status(tab).starts_with("The island can't have sunk 0 in age 1.")
+  expect tally(tab) == "Hints 1 · Misses 0"
+}
+
 // Double clicks that end a replay.
 
 test "a double click that ends a replay paints nothing, and a click a second later does" {

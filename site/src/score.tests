@@ -1,7 +1,8 @@
 import test_tabs { BrowserTab, css, open_blank_tab, open_tab }
 import ./examples { first_game_settled_to }
 import ./player {
-  fill_age, hint, logged, open_saved, paint, press_all, start_over, status, store_game, tally,
+  fill_age, hint, logged, open_saved, paint, press_all, settled_ages, start_over, status,
+  store_game, tally,
 }
 
 with test_tabs
@@ -188,4 +189,19 @@ test "a damaged tally earns no star" {
   tab.visit("/")
   win(tab)
   expect badge(tab) == "Solved" and tally(tab) == ""
+}
+
+test "damage to the saved ticks drops one until its atoll is opened, and leaves its star" {
+  set_time_limit(2m)
+  tab = open_tab("/")
+  win(tab)
+  tab.click("Next atoll")
+  ticks = tab.stored(:local, "voyage") else panic("no ticks were saved")
+  tab.store(:local, "voyage", ticks[..ticks.size - 5])
+  tab.visit("/?atoll=medium-1")
+  tab.click("Easy")
+  expect tab.address() == "/?atoll=easy-1"
+  expect settled_ages(tab) == 4 and badge(tab) == "Solved unaided"
+  tab.click("Medium")
+  expect tab.attribute("Easy", "href") == "?atoll=easy-2"
 }

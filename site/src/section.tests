@@ -1,11 +1,20 @@
 import test_tabs { BrowserTab, css, open_tab, role }
 import ./examples { first_game, spot }
 import ./player {
-  block, drag_through, expect_labels, labels, open_for, point_at, press_all, slide, start_over,
-  status, touch, work_shown,
+  block, drag_through, expect_labels, fill_age, labels, open_for, paint, point_at, press_all, slide,
+  status, touch,
 }
 
 with test_tabs
+
+test "the section starts as blank rock, with what the cores show" {
+  tab = open_tab("/")
+  expect tab.count(css(".block")) == 44 and tab.count(css(".rig")) == 3
+  expect tab.texts(css(".block text")) == ["2", "4", "4", "1", "3", "1", "4"]
+  expect tab.attribute(css("#block-6--1"), "aria-label") == "G-1: age 1, sand, in a core"
+  expect tab.attribute(css("#block-2-2"), "aria-label") == "C2: undated, coral, in a core"
+  expect tab.attribute(css("#block-1-2"), "aria-label") == "B2: undated"
+}
 
 test "a click dates a block, and a second click clears it" {
   tab = open_tab("/")
@@ -169,74 +178,6 @@ test "a pinch paints nothing" {
   expect labels(tab, "E0 G0 J0 K0") == "- - - -"
 }
 
-type Deed =
-  | brush
-  | eraser
-  | water
-  | core
-  | pinch
-  | cancel
-  | cursor
-  | empty_redo
-  | paint
-  | log
-  | undo
-  | start_over
-  | keep_playing
-  | other_tab
-
-test "a hint stays until a change that doesn't follow it, whatever the player does" {
-  set_time_limit(3m)
-  tab = open_for(:finger, "/")
-  other = open_tab("/")
-  for deed in Deed.all {
-    tab.click("Age 1 sank 2")
-    tab.click(block("A-1"))
-    tab.click("Hint")
-    hint = status(tab)
-    work = work_shown(tab)
-    match deed {
-      :brush => tab.click("Paint age 2")
-      :eraser => tab.click("Erase")
-      :water => drag_through(tab, "F4")
-      :core => {
-        // The refusal takes the hint's place until the next press.
-        tab.click(block("C3"))
-        drag_through(tab, "F4")
-      }
-      :pinch => {
-        touch(tab, "C3", 1)
-        touch(tab, "G0", 2)
-        slide(tab, "K0", 2)
-        for finger in 1..=2 { tab.finger_up(finger: finger) }
-      }
-      :cancel => {
-        touch(tab, "B1", 1)
-        tab.cancel_touch()
-      }
-      :cursor => {
-        tab.focus(css("#section"))
-        tab.press("right")
-      }
-      :empty_redo => tab.press("ctrl+shift+z")
-      :paint => tab.click(block("B1"))
-      :log => tab.click("Age 2 sank 1")
-      :undo => tab.click("Undo")
-      :start_over => start_over(tab)
-      :keep_playing => {
-        tab.click("Start over")
-        tab.click("Keep playing")
-      }
-      :other_tab => other.click("Age 2 sank 1")
-    }
-
-    // Undo clears A-1, which is one of the two marked blocks.
-    marks = if deed == :undo { 1 } else if work_shown(tab) != work { 0 } else { 2 }
-    expect (deed, status(tab) == hint, tab.count(css(".marker"))) == (deed, marks > 0, marks)
-    if deed != :start_over { start_over(tab) }
-  }
-}
-
 test "the keyboard picks a brush, moves over the blocks, paints, erases and undoes" {
   tab = open_tab("/")
   tab.focus(css("#section"))
@@ -249,6 +190,29 @@ test "the keyboard picks a brush, moves over the blocks, paints, erases and undo
   expect labels(tab, "B1 B2 C2") == "1 - -"
   press_all(tab, "ctrl+z ctrl+z ctrl+shift+z")
   expect labels(tab, "B1 B2 C2") == "1 1 -"
+}
+
+test "a click doesn't move the cursor, and a second Space neither clears a block nor is a step" {
+  tab = open_tab("/")
+  paint(tab, "A-2 E1")
+  tab.press("delete")
+  expect labels(tab, "A-2 E1") == "- 1"
+  for _ in 0..2 {
+    tab.press("space")
+    expect labels(tab, "A-2 E1") == "1 1"
+  }
+
+  tab.click("Undo")
+  expect labels(tab, "A-2 E1") == "- 1"
+}
+
+test "a settled age's key swaps the eraser for the open age, and a key past the last does nothing" {
+  tab = open_tab("/")
+  fill_age(tab, 1)
+  press_all(tab, "e 1 5")
+  expect tab.attribute("Erase", "aria-pressed") == "false"
+  paint(tab, "B3")
+  expect labels(tab, "B3") == "2"
 }
 
 test "the cursor comes back with the focus when the help is closed" {
