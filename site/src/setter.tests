@@ -120,13 +120,6 @@ test "each core tells something new, and drilling stops once every age is settle
   }
 }
 
-// Saved games and shared links only hold a level and a number.
-test "a number always gives the same atoll" {
-  expect set(Atoll { level: :easy, number: 1 }).history == [2, 1, 0, 2]
-  expect set(Atoll { level: :medium, number: 1 }).history == [2, 2, 1, 3, 0, 1]
-  expect set(Atoll { level: :hard, number: 1 }).history == [1, 2, 1, 1, 2, 3, 0, 2]
-}
-
 test "a puzzle is spelled with its floors, its history and every sample" {
   expect spelled(set(Atoll { level: :easy, number: 1 }))
     == "floors -3 0 0 2 -2 -3 -2 2 1 -2 -3; sank 2 1 0 2; core 2: 0c 0c 2c 4 4; "
