@@ -188,7 +188,7 @@ The question before clearing (app.stet):
 - Redo never repeats a step that was recorded as a clearing until you've said yes. That "Clear it" is
   recorded as one is only tested.
 
-Fill (game.stet, fill_rule.stet, sight.stet):
+Fill (game.stet, fill_spec.stet, sight.stet):
 
 - It's refused just for the three reasons under "Fill". It gives the first that applies and the
   leftmost column, and then changes nothing.
@@ -276,9 +276,9 @@ It's all in site/src.
 
 | Part | Files |
 |-|-|
-| Rules | growth, survey, puzzle, stack, game, face, sight, fill_rule, tally, marks |
+| Rules | growth, survey, puzzle, stack, game, face, sight, fill_spec, tally, marks |
 | Setting puzzles | level, island, setter |
-| Other plain functions | hints, words, stroke, press, cursor, commands, notes, steps, sea_marks, layout, contours |
+| Other plain functions | hints, words, stroke, press, cursor, commands, notes, steps, sinking_log, layout, contours |
 | State | play, replay, score, voyage |
 | Views | app, masthead, section, blocks, scenery, sea_lines, coach, log_panel, lookout, aerial, help |
 

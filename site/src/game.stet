@@ -2,7 +2,7 @@
 //
 // An age is settled once it and every age before it has the right sinking and just the right
 // blocks. Its rock then sets, and can't be changed.
-import ./fill_rule { has_possible_sea, is_mismatched, label_after_fill }
+import ./fill_spec { has_possible_sea, is_mismatched, label_after_fill }
 import ./growth { Sinking, sea_level }
 import ./puzzle { Place, Puzzle }
 import ./sight { Column, FillRefusal, Sight }
@@ -223,10 +223,10 @@ pub fn Game.fill(edit self) -> FillRefusal? {
   seen = @sight()
   prove every column, it in seen.columns {
     if seen.filled(it) returns filled {
-      @log[age - 1] is none or fill_rule.is_filled(self, column, filled)
+      @log[age - 1] is none or fill_spec.is_filled(self, column, filled)
     }
   } by {
-    fill_rule.layer_follows_from_labels(self, column)
+    fill_spec.layer_follows_from_labels(self, column)
   }
 
   prove every column, it in seen.columns {
@@ -234,12 +234,12 @@ pub fn Game.fill(edit self) -> FillRefusal? {
       @log[age - 1] is none or is_mismatched(self, column) == (it.is_drilled and filled != it.stack)
     }
   } by {
-    fill_rule.mismatch_is_a_change(self, column)
+    fill_spec.mismatch_is_a_change(self, column)
   }
 
   if seen.refusal() is some(refusal) { return refusal }
   @stacks = seen.columns.map(column => seen.filled(column))
-  proof fill_rule.right_entry_settles(before, self)
+  proof fill_spec.right_entry_settles(before, self)
   prove every earlier in 1..age { @has_right(earlier) }
   none
 }
@@ -249,15 +249,15 @@ fn Game.sight(self) -> Sight {
   require @settled() < @log.size
   claim result.log == @log and result.age == @settled() + 1
   claim result.todays_sea == sea_level(@puzzle.history)
-  claim if @log[@settled()] is not none { result.sea() == sea_level(fill_rule.guess(self)) }
+  claim if @log[@settled()] is not none { result.sea() == sea_level(fill_spec.guess(self)) }
   claim result.columns.size == @stacks.size
   claim every column, it in result.columns {
     it.floor == @puzzle.floors[column]
       and it.stack == @stacks[column]
-      and it.is_drilled == fill_rule.is_drilled(self, column)
+      and it.is_drilled == fill_spec.is_drilled(self, column)
   }
 
-  proof fill_rule.settled_log_is_right(self)
+  proof fill_spec.settled_log_is_right(self)
   columns = List.filled_by(@stacks.size, column => Column {
     floor: @puzzle.floors[column],
     stack: @stacks[column],

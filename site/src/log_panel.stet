@@ -3,7 +3,7 @@ import icons { Icon }
 import ./growth { most_sinking }
 import ./marks { Mark }
 import ./play { play }
-import ./sea_marks { logged_total }
+import ./sinking_log { logged_total }
 
 pub view LogPanel(session: play) {
   live today = session.game.puzzle.survey.sea

@@ -12,8 +12,8 @@ import ./press { Press }
 import ./puzzle { Place }
 import ./replay { replay }
 import ./score { score }
-import ./sea_marks { logged_level }
 import ./setter
+import ./sinking_log { logged_sea }
 import ./steps { Steps }
 import ./stroke { Brush, Stroke }
 import ./tally { Miss }
@@ -63,8 +63,8 @@ pub helper play(atoll: Atoll) {
   live age = max(@chosen_age, @settled + 1).clamp(1, @game.puzzle.ages())
   pub live held_age = if @is_erasing or @is_solved { none } else { some(@age) }
 
-  pub live held_level = if @held_age is some(held) {
-    logged_level(@game.log, @game.puzzle.survey.sea, held)
+  pub live held_sea = if @held_age is some(held) {
+    logged_sea(@game.log, @game.puzzle.survey.sea, held)
   } else {
     none
   }

@@ -2,40 +2,40 @@
 import ./game { Game }
 import ./growth { shallow }
 import ./layout { block_height, left_of, top_of }
-import ./sea_marks { SeaMark, marks }
+import ./sinking_log { OldSea, old_seas }
 
-// `held_level` is the sea of the age that's being painted, whose shallow water is marked too.
-pub view SeaLines(game: Game, held_level: Int?) {
+// `held_sea` is the sea of the age that's being painted, whose shallow water is drawn too.
+pub view SeaLines(game: Game, held_sea: Int?) {
   live width = left_of(game.puzzle.floors.size)
 
   <g class="sea-lines" aria-hidden="true">
-    if held_level is some(level) { <Shallows level={level} width={@width}/> }
-    for mark in marks(game.log, game.puzzle.survey.sea) {
-      <SeaLine mark={mark} width={@width} is_held={mark.row == held_level}/>
+    if held_sea is some(row) { <Shallows row={row} width={@width}/> }
+    for sea in old_seas(game.log, game.puzzle.survey.sea) {
+      <SeaLine sea={sea} width={@width} is_held={sea.row == held_sea}/>
     }
   </g>
 }
 
-view Shallows(level: Int, width: Int) {
+view Shallows(row: Int, width: Int) {
   height = shallow * block_height
 
-  <g class="shallows" data-row={level} style.translate="0 {top_of(level)}px">
+  <g class="shallows" data-row={row} style.translate="0 {top_of(row)}px">
     <path d="M-4 {height}H{width + 24}"/>
     <rect x={width + 24} width="14" height={height} rx="3"/>
     <text transform="translate({width + 31} {height / 2}) rotate(90)">"shallow"</text>
   </g>
 }
 
-view SeaLine(mark: SeaMark, width: Int, is_held: Bool) {
+view SeaLine(sea: OldSea, width: Int, is_held: Bool) {
   <g
     class="sea-line"
     class.held={is_held}
-    data-row={mark.row}
-    transform="translate(0 {top_of(mark.row)})"
+    data-row={sea.row}
+    transform="translate(0 {top_of(sea.row)})"
   >
     <path class="halo" d="M-4 0H{width + 8}"/>
     <path class="dashes" d="M-4 0H{width + 8}"/>
-    for index, age in mark.ages key age {
+    for index, age in sea.ages key age {
       if age == 0 {
         <text class="start" x="-16" y="0">"start"</text>
       } else {

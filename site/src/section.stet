@@ -110,7 +110,7 @@ view Blocks(session: play) {
     <BlockView
       place={place}
       face={look}
-      is_in_shallows={session.held_level is some(level) and level - shallow < place.row <= level}
+      is_in_shallows={session.held_sea is some(sea) and sea - shallow < place.row <= sea}
       is_growing={session.past.age is not none and look.age == session.past.age}
     />
   }
@@ -121,7 +121,7 @@ view Fieldwork(session: play) {
   live puzzle = session.game.puzzle
 
   <Rulers puzzle={@puzzle}/>
-  <SeaLines game={session.game} held_level={session.held_level}/>
+  <SeaLines game={session.game} held_sea={session.held_sea}/>
   for core in @puzzle.survey.cores key core.column {
     <Casing core={core}/>
     <Rig column={core.column} sea={@puzzle.survey.sea} top={core.floor + core.samples.size}/>

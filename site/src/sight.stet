@@ -1,6 +1,6 @@
 // Fill's rule. This file knows nothing of puzzles, so it can't go by the hidden answer.
 import ./growth { Sinking, layer }
-import ./sea_marks { logged_total }
+import ./sinking_log { logged_total }
 import ./stack { Stack }
 
 // All that Fill goes by, and the player can see it all. `age` is the oldest that isn't settled.

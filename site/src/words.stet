@@ -4,8 +4,8 @@ import ./growth { shallow }
 import ./hints { Hint, Objection }
 import ./layout { column_name, place_name }
 import ./puzzle { Place, Puzzle }
-import ./sea_marks { logged_level }
 import ./sight { FillRefusal }
+import ./sinking_log { logged_sea }
 import ./survey { Sample }
 
 // Something that's said in place of the next step, with the blocks to mark meanwhile.
@@ -70,7 +70,7 @@ pub fn next_step(game: Game) -> Text {
     return "Work out from the cores how far the island sank in age {age}, and log it."
   }
 
-  row = logged_level(game.log, puzzle.survey.sea, age) else return about_too_high_a_sea(age)
+  row = logged_sea(game.log, puzzle.survey.sea, age) else return about_too_high_a_sea(age)
   about_logged_sea(age, row)
 }
 

@@ -3,7 +3,7 @@
 import ./game { Game, settled_rock_is_right }
 import ./growth { Sinking, layer_rule, rock_rule, sea_level }
 import ./puzzle { Place }
-import ./sea_marks { logged_total }
+import ./sinking_log { logged_total }
 import ./stack { Stack }
 
 // The settled ages' sinkings, and then any entry for the next.
