@@ -188,7 +188,7 @@ The question before clearing (app.stet):
 - Redo never repeats a step that was recorded as a clearing until you've said yes. That "Clear it" is
   recorded as one is only tested.
 
-Fill (game.stet, fill_spec.stet, sight.stet):
+Fill (game.stet, fill_spec.stet, fill_rule.stet):
 
 - It's refused just for the three reasons under "Fill". It gives the first that applies and the
   leftmost column, and then changes nothing.
@@ -276,7 +276,7 @@ It's all in site/src.
 
 | Part | Files |
 |-|-|
-| Rules | growth, survey, puzzle, stack, game, face, sight, fill_spec, tally, marks |
+| Rules | growth, survey, puzzle, stack, game, face, fill_rule, fill_spec, tally, marks |
 | Setting puzzles | level, island, setter |
 | Other plain functions | hints, words, stroke, press, cursor, commands, notes, steps, sinking_log, layout, contours |
 | State | play, replay, score, voyage |

@@ -2,10 +2,10 @@
 //
 // An age is settled once it and every age before it has the right sinking and just the right
 // blocks. Its rock then sets, and can't be changed.
+import ./fill_rule { Column, FillRefusal, Sight }
 import ./fill_spec { has_possible_sea, is_mismatched, label_after_fill }
 import ./growth { Sinking, sea_level }
 import ./puzzle { Place, Puzzle }
-import ./sight { Column, FillRefusal, Sight }
 import ./stack { Stack, are_in_order }
 
 pub type Game {

@@ -1,10 +1,10 @@
 // The sentences that the page says about a game.
+import ./fill_rule { FillRefusal }
 import ./game { Game, Refusal }
 import ./growth { shallow }
 import ./hints { Hint, Objection }
 import ./layout { column_name, place_name }
 import ./puzzle { Place, Puzzle }
-import ./sight { FillRefusal }
 import ./sinking_log { logged_sea }
 import ./survey { Sample }
 

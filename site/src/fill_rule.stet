@@ -1,4 +1,5 @@
 // Fill's rule. This file knows nothing of puzzles, so it can't go by the hidden answer.
+// `Game.fill` applies it, and is proved to do what fill_spec.stet says.
 import ./growth { Sinking, layer }
 import ./sinking_log { logged_total }
 import ./stack { Stack }
