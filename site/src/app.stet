@@ -46,7 +46,7 @@ view AtollPage(atoll: Atoll) {
     match chosen {
       :pick_age(age) => @session.choose_age(age)
       :erase => @session.toggle_eraser()
-      :cross_out => @session.toggle_crossing_out()
+      :pencil => @session.flip_pencil_switch()
       :fill => @session.fill()
       :hint => @session.give_hint()
       :undo => @session.go_back()

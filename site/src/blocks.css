@@ -41,10 +41,10 @@
   35% { fill: white }
 }
 
-.marker { fill: none; stroke: #e3182f; stroke-width: 3.5; pointer-events: none }
+.ring { fill: none; stroke: #e3182f; stroke-width: 3.5; pointer-events: none }
 
 @media (prefers-reduced-motion: no-preference) {
-  .marker { animation: throb 0.5s 4 alternate }
+  .ring { animation: throb 0.5s 4 alternate }
 }
 
 @keyframes throb { to { stroke-width: 8; stroke-opacity: 0.6 } }

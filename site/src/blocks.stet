@@ -24,7 +24,7 @@ pub view BlockView(place: Place, face: Face, is_in_shallows: Bool, is_growing: B
     <rect class="stone" width={block_width} height={block_height}/>
     if face.material is some(material) {
       <g transform="translate({if face.age is none { 20 } else { 12 }} 17)">
-        <MaterialMark material={material}/>
+        <MaterialSymbol material={material}/>
       </g>
     }
     if face.age is some(age) {
@@ -36,7 +36,7 @@ pub view BlockView(place: Place, face: Face, is_in_shallows: Bool, is_growing: B
 }
 
 // A branch for coral or some grains for sand, drawn around the origin.
-pub view MaterialMark(material: Material) {
+pub view MaterialSymbol(material: Material) {
   match material {
     :coral => <path
       class="coral"
@@ -47,9 +47,9 @@ pub view MaterialMark(material: Material) {
 }
 
 // A ring that draws the eye to a block that the page is talking about.
-pub view Marker(place: Place) {
+pub view BlockRing(place: Place) {
   <rect
-    class="marker"
+    class="ring"
     data-place={place_name(place)}
     x={left_of(place.column)}
     y={top_of(place.row)}

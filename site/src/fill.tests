@@ -30,7 +30,7 @@ fn expect_refusal(tab: BrowserTab, reason: Str) {
   work = work_shown(tab)
   tab.click("Fill")
   expect status(tab) == reason and work_shown(tab) == work
-  expect tab.count(css(".marker, .crossed-out")) == 0 and tally(tab) == "Hints 0 · Misses 0"
+  expect tab.count(css(".ring, .ruled-out")) == 0 and tally(tab) == "Hints 0 · Misses 0"
 }
 
 test "a refusal gives its reason, and changes and marks nothing" {
@@ -82,7 +82,7 @@ test "a miss keeps its labels and crosses out its sinking, and a second one is n
   for _ in 0..2 {
     tab.click("Fill")
     expect status(tab) == "Age 2 didn't set, so the island can't have sunk 3."
-    expect labels(tab, "B3") == "2" and tab.texts(css(".age-2 .crossed-out")) == ["3"]
+    expect labels(tab, "B3") == "2" and tab.texts(css(".age-2 .ruled-out")) == ["3"]
     expect tally(tab) == "Hints 0 · Misses 1"
     wait(1s)
   }
@@ -129,7 +129,7 @@ test "a hint outlasts a refusal, and goes at a Fill even if that changes no labe
   expect status(tab) == hint
   tab.click("Fill")
   tab.press("2")
-  expect status(tab).starts_with("Age 1 is settled.") and tab.count(css(".marker")) == 0
+  expect status(tab).starts_with("Age 1 is settled.") and tab.count(css(".ring")) == 0
 }
 
 test "F in the middle of a drag ends the drag, which is a step of its own" {

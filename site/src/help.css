@@ -8,7 +8,7 @@
 .rules ul { margin: 0 0 2px; padding: 0; list-style: none }
 .rules li { display: flex; align-items: center; gap: 6px; margin: 0 }
 .rules .link { font-size: inherit }
-.mark { flex: none; width: 22px }
+.bullet { flex: none; width: 22px }
 
 .help { width: min(36rem, 100vw - 2rem); max-width: none }
 .help h2 { font-family: var(--font-heading); outline: none }

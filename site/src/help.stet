@@ -1,26 +1,29 @@
 // The rules: a short card that's always on the page, and a dialog with the whole story.
 import widgets/dialog
 import widgets/shortcuts
-import ./blocks { MaterialMark }
+import ./blocks { MaterialSymbol }
 import ./commands
-import ./growth { layer, most_sinking, shallow }
+import ./growth { Material, layer, most_sinking, shallow }
 
 pub view RulesCard(on.more) {
   <section class="panel rules" aria-label="Rules">
     <p>"In each age the whole island sinks, and then each column under water gains:"</p>
     <ul>
       <li>
-        <Mark is_coral/><span><b>"Coral"</b>" up to the surface, if it's 1 or {shallow} deep"</span>
+        <Bullet material={:coral}/>
+        <span><b>"Coral"</b>" up to the surface, if it's 1 or {shallow} deep"</span>
       </li>
-      <li><Mark/><span><b>"Sand"</b>", just one block, if it's deeper"</span></li>
+      <li>
+        <Bullet material={:sand}/><span><b>"Sand"</b>", just one block, if it's deeper"</span>
+      </li>
     </ul>
     <button class="link" on.click={on.more()}>"How to play"</button>
   </section>
 }
 
-view Mark(is_coral: Bool = false) {
-  <svg class="mark" viewBox="-11 -11 22 22" aria-hidden="true">
-    <MaterialMark material={if is_coral { :coral } else { :sand }}/>
+view Bullet(material: Material) {
+  <svg class="bullet" viewBox="-11 -11 22 22" aria-hidden="true">
+    <MaterialSymbol material={material}/>
   </svg>
 }
 
@@ -90,7 +93,7 @@ view Depths() {
         for at, block in gained key at {
           <g class={block.material.name} transform="translate(45 {-13 - at * 26})">
             <rect x="-45" y="-13" width="90" height="26"/>
-            <MaterialMark material={block.material}/>
+            <MaterialSymbol material={block.material}/>
           </g>
         }
         <text x="45" y={138 - depth * 26}>

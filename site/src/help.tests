@@ -11,10 +11,10 @@ test "the help shows what grows at each depth, and keeps its keys from the game"
   expect tab.count(css(".depths g.coral")) == 3 and tab.count(css(".depths g.sand")) == 2
   tab.press("h")
   tab.click("Back to the reef")
-  expect tab.count(css("dialog")) == 0 and tab.count(css(".crossed-out")) == 0
+  expect tab.count(css("dialog")) == 0 and tab.count(css(".ruled-out")) == 0
   tab.press("h")
   tab.press("?")
-  expect tab.count(css("dialog")) == 1 and tab.count(css(".crossed-out")) == 1
+  expect tab.count(css("dialog")) == 1 and tab.count(css(".ruled-out")) == 1
 }
 
 test "the coach and the help teach Fill, and say that a miss counts" {

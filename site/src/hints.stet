@@ -79,7 +79,7 @@ spec fn is_mistaken(game: Game, place: Place, age: Int) -> Bool {
 }
 
 // Whether a hint gets the player further. It takes up a wrong entry in the log, crosses out a new
-// sinking, gives the last one left, or marks blocks of which the lowest can be put right at once.
+// sinking, gives the last one left, or rings blocks of which the lowest can be put right at once.
 pub spec fn Hint.leads_on(self, game: Game, crossed_out: [Sinking]) -> Bool {
   age = game.settled() + 1
   logged = game.log.get(age - 1) else return false
@@ -145,27 +145,27 @@ pub fn Hint.places(self) -> List<Place> {
 pub fn Hint.after_move(self, before: Game, after: Game) -> Hint? {
   spec age = before.settled() + 1
 
-  // It stays just when the move only put marked blocks right, and some are still wrong.
+  // It stays just when the move only put ringed blocks right, and some are still wrong.
   claim (result is not none)
-    == (self is :column(_, _, marked)
-      and only_mends(marked, before, after)
-      and any place in marked { is_mistaken(after, place, age) })
+    == (self is :column(_, _, ringed)
+      and only_mends(ringed, before, after)
+      and any place in ringed { is_mistaken(after, place, age) })
   claim if result is some(rest) {
     self is :column(column, depth, _)
       and rest is :column(same_column, same_depth, _)
       and (same_column, same_depth) == (column, depth)
   }
 
-  // The player is never left with a mark on a right block, or none on a wrong one in its column.
+  // The player is never left with a ring on a right block, or none on a wrong one in its column.
   claim if identical(after.puzzle, before.puzzle) and @is_true(before) and result is some(rest) {
     rest.is_true(after)
   }
 
-  :column(column, depth, marked) = self else return none
+  :column(column, depth, ringed) = self else return none
   if after.log != before.log or after.settled() != before.settled() { return none }
-  left = marked.filter(place => is_wrong(after, place, before.settled() + 1))
+  left = ringed.filter(place => is_wrong(after, place, before.settled() + 1))
   changed = after.puzzle.places().filter(place => after.age_at(place) != before.age_at(place))
-  if left.is_empty() or changed.any(place => not marked.has(place) or left.has(place)) {
+  if left.is_empty() or changed.any(place => not ringed.has(place) or left.has(place)) {
     return none
   }
 
@@ -173,11 +173,11 @@ pub fn Hint.after_move(self, before: Game, after: Game) -> Hint? {
 }
 
 // Undo can take an age's label off a block by bringing back an older one, which mends nothing.
-spec fn only_mends(marked: [Place], before: Game, after: Game) -> Bool {
+spec fn only_mends(ringed: [Place], before: Game, after: Game) -> Bool {
   after.log == before.log and after.settled() == before.settled() and every place: Place {
     if after.puzzle.true_block(place) is not none
         and after.label_at(place) != before.label_at(place) {
-      marked.has(place) and not is_mistaken(after, place, before.settled() + 1)
+      ringed.has(place) and not is_mistaken(after, place, before.settled() + 1)
     }
   }
 }

@@ -4,7 +4,7 @@ import ./examples { blocks_by_age, date_all, first_game, first_history, settle }
 import ./layout { place_name }
 import ./level { Atoll, Level }
 import ./player {
-  block, drag_through, hint, is_marked, labels, log_total, open_for, open_saved, paint, paint_age,
+  block, drag_through, hint, is_ringed, labels, log_total, open_for, open_saved, paint, paint_age,
   point_at, settled_ages, slide, start_over, status, touch, work_shown,
 }
 import ./setter
@@ -33,16 +33,16 @@ test "following the hints alone solves an atoll, and none rules out the truth" {
   expect game.is_solved()
 }
 
-test "hints cross out the wrong sinkings one at a time, and say why" with test_tabs {
+test "hints rule out the wrong sinkings one at a time, and say why" with test_tabs {
   tab = open_tab("/")
   expect hint(tab)
     == "The island can't have sunk 0 in age 1. That would make G-1 coral of age 1, but a core shows sand of age 1."
-  expect is_marked(tab, "G-1")
+  expect is_ringed(tab, "G-1")
   expect hint(tab)
     == "The island can't have sunk 1 in age 1. That age's rock would stop short of I2, which a core dates to it."
   expect hint(tab)
     == "The island can't have sunk 3 in age 1. That would make C1 sand of age 1, but a core shows coral."
-  expect tab.texts(css(".crossed-out")) == ["0", "1", "3"]
+  expect tab.texts(css(".ruled-out")) == ["0", "1", "3"]
   expect hint(tab) == "That leaves one answer: the island sank 2 in age 1."
 }
 
@@ -70,15 +70,15 @@ test "the page's hints lead to a win through every age, whichever brush was held
       if settled_ages(tab) == age { break }
       tab.press(if age == 4 { "e" } else { "4" })
       expect hint(tab).starts_with("In age {age}, column")
-      for _ in 0..tab.count(css(".marker")) { tab.click(block(first_marked(tab))) }
+      for _ in 0..tab.count(css(".ring")) { tab.click(block(first_ringed(tab))) }
     }
   }
 
   expect status(tab).starts_with("Every block is dated!")
 }
 
-fn first_marked(tab: BrowserTab) -> Text {
-  tab.attribute(css(".marker:not(.marker ~ .marker)"), "data-place") else panic("no mark")
+fn first_ringed(tab: BrowserTab) -> Text {
+  tab.attribute(css(".ring:not(.ring ~ .ring)"), "data-place") else panic("no ring")
 }
 
 test "a hint hands over the brush of the age that it speaks of" with test_tabs {
@@ -104,13 +104,13 @@ test "with the right sinking, a hint explains a column that's wrong" with test_t
   tab.click(block("A-1"))
   expect hint(tab)
     .starts_with("In age 1, column A was under 5 blocks of water, too deep for coral,")
-  expect is_marked(tab, "A-2 A-1")
+  expect is_ringed(tab, "A-2 A-1")
   paint(tab, "A-1 A-2")
-  expect is_marked(tab, "")
+  expect is_ringed(tab, "")
   expect hint(tab).starts_with("In age 1, column B was under 2 blocks of water, so coral built up")
   paint(tab, "B1 B2 C1 C2 D3")
   expect hint(tab).starts_with("In age 1, column D wasn't under water, so it gained nothing.")
-  expect is_marked(tab, "D3")
+  expect is_ringed(tab, "D3")
 }
 
 test "a hint looks ahead when it has to, and knows when the log can't add up" with test_tabs {
@@ -121,7 +121,7 @@ test "a hint looks ahead when it has to, and knows when the log can't add up" wi
   tab.click("Age 1 sank 1")
   expect hint(tab)
     .ends_with("Try each sinking for age 2: any that could still add up to 9 would contradict E4.")
-  expect is_marked(tab, "E4")
+  expect is_ringed(tab, "E4")
   tab.visit("/?atoll=easy-1")
   for age in 1..=3 { paint_age(tab, age) }
   tab.click("Age 4 sank 1")
@@ -134,7 +134,7 @@ test "a hint stays while the player picks up the eraser to follow it" with test_
   tab.click(block("A-1"))
   given = hint(tab)
   tab.click("Erase")
-  expect status(tab) == given and is_marked(tab, "A-2 A-1")
+  expect status(tab) == given and is_ringed(tab, "A-2 A-1")
 }
 
 test "a column's hint stays while it's followed, and goes at any other move" with test_tabs {
@@ -142,11 +142,11 @@ test "a column's hint stays while it's followed, and goes at any other move" wit
   tab.click("Age 1 sank 2")
   tab.click(block("A-2"))
   given = hint(tab)
-  expect given.starts_with("In age 1, column B") and is_marked(tab, "B1 B2")
+  expect given.starts_with("In age 1, column B") and is_ringed(tab, "B1 B2")
   tab.click(block("B1"))
-  expect status(tab) == given and is_marked(tab, "B2")
+  expect status(tab) == given and is_ringed(tab, "B2")
   tab.click(block(each("B2", "E-1")))
-  expect status(tab).starts_with("Date every block") and is_marked(tab, "")
+  expect status(tab).starts_with("Date every block") and is_ringed(tab, "")
 }
 
 // What the page shows of the first atoll's work.
@@ -171,16 +171,16 @@ fn Work.wrong_in(self, column: Str, age: Int) -> List<Text> {
 fn expect_rest_of(tab: BrowserTab, given: Str, age: Int, before: Work) -> Bool {
   column = (given.cut_text("column ").1 else panic("no column: {given}"))[..1]
   now = work(tab)
-  (marked, wrong) = (before.wrong_in(column, age), now.wrong_in(column, age))
+  (ringed, wrong) = (before.wrong_in(column, age), now.wrong_in(column, age))
   changed = block_names.filter(name => now.labels[name] != before.labels[name])
   stays = now.total == before.total
-    and changed.all(name => marked.has(name) and not wrong.has(name))
+    and changed.all(name => ringed.has(name) and not wrong.has(name))
     and not wrong.is_empty()
 
   // A refusal covers the hint.
   if tab.count(css(".refused")) == 0 {
     expect (changed, status(tab) == given) == (changed, stays)
-    expect is_marked(tab, if stays { wrong.join(" ") } else { "" })
+    expect is_ringed(tab, if stays { wrong.join(" ") } else { "" })
   }
 
   stays
@@ -188,7 +188,7 @@ fn expect_rest_of(tab: BrowserTab, given: Str, age: Int, before: Work) -> Bool {
 
 type Move = click | drag | log | undo | redo
 
-test "a column's hint marks just what's still wrong, through any moves and in mid-drag"
+test "a column's hint rings just what's still wrong, through any moves and in mid-drag"
     with test_tabs {
   set_time_limit(3m)
   age = each(1, 2)
@@ -202,10 +202,10 @@ test "a column's hint marks just what's still wrong, through any moves and in mi
   var given = hint(tab), times_shortened = 0
   for _ in 0..25 {
     before = work(tab)
-    marks = tab.count(css(".marker"))
+    rings = tab.count(css(".ring"))
     column = (given.cut_text("column ").1 else panic("no column: {given}"))[..1]
 
-    // Most presses are on a marked block, and the rest are near one.
+    // Most presses are on a ringed block, and the rest are near one.
     near = if rng.below(4) == 0 { block_names[..9].list() } else { before.wrong_in(column, age) }
     tab.press(["{age}", "{age}", "{age + 1}", "e"][rng.below(4)])
     match moves[rng.below(moves.size)] {
@@ -228,7 +228,7 @@ test "a column's hint marks just what's still wrong, through any moves and in mi
     drag_through(tab, "F4")
     if not expect_rest_of(tab, given, age, before) {
       given = hint(tab)
-    } else if tab.count(css(".marker")) < marks {
+    } else if tab.count(css(".ring")) < rings {
       times_shortened += 1
     }
   }
@@ -236,17 +236,17 @@ test "a column's hint marks just what's still wrong, through any moves and in mi
   expect times_shortened > 0
 }
 
-test "a column's hint goes when another tab puts a marked block right" with test_tabs {
+test "a column's hint goes when another tab puts a ringed block right" with test_tabs {
   tab = open_tab("/")
   other = open_tab("/")
   tab.click("Age 1 sank 2")
   tab.click(block("A-2"))
   given = hint(tab)
   other.click(block("B1"))
-  expect labels(tab, "B1") == "1" and status(tab) != given and is_marked(tab, "")
+  expect labels(tab, "B1") == "1" and status(tab) != given and is_ringed(tab, "")
 }
 
-test "a column's hint goes when Undo clears a marked block of its age by reopening an earlier one"
+test "a column's hint goes when Undo clears a ringed block of its age by reopening an earlier one"
     with test_tabs {
   var game = first_game()
   game.write_log(2, 1)
@@ -255,21 +255,21 @@ test "a column's hint goes when Undo clears a marked block of its age by reopeni
   tab = open_saved(game)
   tab.click("Paint age 2")
   tab.click(block("A0"))
-  expect hint(tab).starts_with("In age 2, column A") and is_marked(tab, "A-1 A0")
+  expect hint(tab).starts_with("In age 2, column A") and is_ringed(tab, "A-1 A0")
   tab.click("Undo")
-  expect status(tab).starts_with("Date every block") and is_marked(tab, "")
+  expect status(tab).starts_with("Date every block") and is_ringed(tab, "")
 }
 
-test "a hint about a sinking goes at the end of any move, even one on its marked block"
+test "a hint about a sinking goes at the end of any move, even one on its ringed block"
     with test_tabs {
   tab = open_tab("/")
   tab.click("Age 1 sank 3")
   given = hint(tab)
   point_at(tab, "C1")
   tab.pointer_down()
-  expect status(tab) == given and is_marked(tab, "C1")
+  expect status(tab) == given and is_ringed(tab, "C1")
   tab.pointer_up()
-  expect status(tab) != given and is_marked(tab, "")
+  expect status(tab) != given and is_ringed(tab, "")
 }
 
 type Deed =
@@ -333,9 +333,9 @@ test "a hint stays until a change that doesn't follow it, whatever the player do
       :other_tab => other.click("Age 2 sank 1")
     }
 
-    // Undo clears A-1, which is one of the two marked blocks.
-    marks = if deed == :undo { 1 } else if work_shown(tab) != work { 0 } else { 2 }
-    expect (deed, status(tab) == hint, tab.count(css(".marker"))) == (deed, marks > 0, marks)
+    // Undo clears A-1, which is one of the two ringed blocks.
+    rings = if deed == :undo { 1 } else if work_shown(tab) != work { 0 } else { 2 }
+    expect (deed, status(tab) == hint, tab.count(css(".ring"))) == (deed, rings > 0, rings)
     if deed != :start_over { start_over(tab) }
   }
 }

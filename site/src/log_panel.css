@@ -66,7 +66,7 @@ label { grid-area: switch; align-items: center; gap: 6px; font-size: 0.85rem; wh
 
 .tick { display: flex; flex: none; width: 1.1rem; color: light-dark(#1c7c3c, #7cd992) }
 
-.amounts button.crossed-out {
+.amounts button.ruled-out {
   --mark: linear-gradient(to top right, #0000 47%, var(--lead) 48% 52%, #0000 53%);
   --lead: #d8462f;
   background-image: var(--mark);

@@ -24,8 +24,8 @@ pub view LogPanel(session: play) {
         <input
           type="checkbox"
           role="switch"
-          checked={session.is_crossing_out}
-          on.change={session.toggle_crossing_out()}
+          checked={session.is_pencil_on}
+          on.change={session.flip_pencil_switch()}
         />
         "Cross out"
       </label>
@@ -55,7 +55,7 @@ view LogRow(session: play, age: Int) {
         mark = session.marks.at(age, sinking)
         <button
           class="plain"
-          class.crossed-out={mark == :red}
+          class.ruled-out={mark == :red}
           class.penciled={mark == :pencil}
           aria-label="Age {age} sank {sinking}"
           aria-description={mark.map(it => about_mark(it))}

@@ -1,7 +1,8 @@
 // The numbers that are crossed out in the log.
 import ./growth { Sinking, most_sinking }
 
-// A red mark comes from a hint or a miss. A pencil mark is the player's own, and may be wrong.
+// A number is crossed out if it has either kind of mark. A hint or a miss rules it out, in red. The
+// pencil is the player's own, and may be wrong. The page calls the pencil's switch "Cross out".
 pub type Mark = pencil | red
 
 pub type Marks { by_number: Map<(Int, Sinking), Mark> = Map() }

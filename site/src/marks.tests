@@ -12,7 +12,7 @@ fn right_click_all(tab: BrowserTab, age: Int, sinkings: [Int]) {
   for sinking in sinkings { tab.right_click("Age {age} sank {sinking}") }
 }
 
-fn red(tab: BrowserTab, age: Int) -> Text { tab.texts(css(".age-{age} .crossed-out")).join(" ") }
+fn red(tab: BrowserTab, age: Int) -> Text { tab.texts(css(".age-{age} .ruled-out")).join(" ") }
 
 test "while the switch is on, a press crosses out or rubs out, and is no step for Undo" {
   tab = open_tab("/")
@@ -171,7 +171,7 @@ test "the pencil leaves the brush and a column's hint, and ends a refusal" {
   tab.click("Fill")
   expect status(tab) != given
   right_click_all(tab, 3, [1])
-  expect status(tab) == given and tab.count(css(".marker")) == 1
+  expect status(tab) == given and tab.count(css(".ring")) == 1
   paint(tab, "B1")
   expect labels(tab, "B1") == "1"
 }

@@ -30,7 +30,7 @@ test "an arrow keeps the focus however it's used, and gives it to the other at e
 
     // The shortcuts are heard from there, and are for the atoll that's now open.
     tab.press("h")
-    expect tab.count(css(".crossed-out")) == 1
+    expect tab.count(css(".ruled-out")) == 1
     tab.close()
   }
 }

@@ -28,14 +28,14 @@ pub helper play(atoll: Atoll) {
 
   pub var game = @saved.value.resume(setter.set(atoll))
   pub var is_erasing = false
-  pub var is_crossing_out = false
+  pub var is_pencil_on = false
 
   // A remark on a refusal or a miss covers any hint, and lasts until the next press of any kind.
   pub live notice: Notice? = @remark else @hint_now.map(it => words.hint_notice(it, @game))
   var hint: Hint? = none
   var remark: Notice? = none
 
-  // A column's marks follow a stroke as it goes, and come back if it's called off.
+  // A column's rings follow a stroke as it goes, and come back if it's called off.
   live hint_now: Hint? = if @stroke is some(stroke) and @hint is some(:column(_, _, _)) {
     @hint?.after_move(stroke.before, @game)
   } else {
@@ -75,7 +75,7 @@ pub helper play(atoll: Atoll) {
 
   // If the tick of an old win was lost, winning again mustn't pass for the first time.
   task restore_tick {
-    if @is_solved { voyage.mark_solved(atoll) }
+    if @is_solved { voyage.record_solved(atoll) }
   }
 
   pub fn choose_age(chosen: Int) {
@@ -89,13 +89,13 @@ pub helper play(atoll: Atoll) {
     @is_erasing = not @is_erasing
   }
 
-  pub fn toggle_crossing_out() {
+  pub fn flip_pencil_switch() {
     interrupt()
-    @is_crossing_out = not @is_crossing_out
+    @is_pencil_on = not @is_pencil_on
   }
 
   pub fn press_number(its_age: Int, sinking: Sinking) {
-    if @is_crossing_out { toggle_pencil(its_age, sinking) } else { log_sinking(its_age, sinking) }
+    if @is_pencil_on { toggle_pencil(its_age, sinking) } else { log_sinking(its_age, sinking) }
   }
 
   // Choosing the number that's already in the log takes it out.

@@ -113,10 +113,10 @@ pub fn hint(tab: BrowserTab) -> Text {
   status(tab)
 }
 
-pub fn is_marked(tab: BrowserTab, names: Str) -> Bool {
+pub fn is_ringed(tab: BrowserTab, names: Str) -> Bool {
   marked = names.words().list()
-  tab.count(css(".marker")) == marked.size
-    and marked.all(name => tab.count(css(".marker[data-place='{name}']")) == 1)
+  tab.count(css(".ring")) == marked.size
+    and marked.all(name => tab.count(css(".ring[data-place='{name}']")) == 1)
 }
 
 // What the picture from the air says that it shows.

@@ -23,7 +23,7 @@ test "a held H takes one hint, and a fresh press takes another at once" {
   tab = open_tab("/")
   hold(tab, "h")
   expect status(tab).starts_with("The island can't have sunk 0 in age 1.")
-  expect tab.texts(css(".crossed-out")) == ["0"] and tally(tab) == "Hints 1 · Misses 0"
+  expect tab.texts(css(".ruled-out")) == ["0"] and tally(tab) == "Hints 1 · Misses 0"
   tab.press("h")
   expect status(tab)
     == "The island can't have sunk 1 in age 1. That age's rock would stop short of I2, which a core dates to it."
@@ -143,7 +143,7 @@ test "a second press on Hint counts unless it's soon, on the same spot and after
 
   press_hint(tab, pointer, x)
   hints = if gap is :nothing | :pause | :stray { 1 } else { 2 }
-  expect tally(tab) == "Hints {hints} · Misses 0" and tab.count(css(".crossed-out")) == hints
+  expect tally(tab) == "Hints {hints} · Misses 0" and tab.count(css(".ruled-out")) == hints
 }
 
 test "a long press on Hint takes one hint, and each quick key takes another" {

@@ -1,7 +1,7 @@
 import test_tabs { BrowserTab, css, open_tab, wait }
 import ./examples { date_all, first_game_settled_to }
 import ./player {
-  block, caption, fill_age, hint, is_marked, labels, open_saved, paint_age, point_at, start_over,
+  block, caption, fill_age, hint, is_ringed, labels, open_saved, paint_age, point_at, start_over,
   status, tally,
 }
 import ./growth
@@ -141,7 +141,7 @@ test "H ends a replay, and brings back the hint that it covered without counting
   wait(1s)
   expect status(tab).starts_with("The start.")
   tab.press("h")
-  expect status(tab) == given and is_marked(tab, "A-1") and tally(tab) == "Hints 1 · Misses 0"
+  expect status(tab) == given and is_ringed(tab, "A-1") and tally(tab) == "Hints 1 · Misses 0"
 }
 
 test "Undo both ends a replay and takes its step" {

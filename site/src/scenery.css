@@ -10,7 +10,7 @@
 .shoal { fill: #06304f; opacity: 0.35 }
 
 .basalt { fill: #37323f }
-.basalt-marks { fill: none; stroke: #4d4658; stroke-width: 1.4; stroke-linejoin: round }
+.basalt-flecks { fill: none; stroke: #4d4658; stroke-width: 1.4; stroke-linejoin: round }
 
 .rig path { stroke-linejoin: round; stroke-linecap: round }
 .pipe { stroke: light-dark(#23303d, #dfe6ee); stroke-width: 2 }

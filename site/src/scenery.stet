@@ -54,7 +54,7 @@ pub view Volcano(floors: List<Int>) {
   <defs>
     <pattern id="basalt" width="40" height="34" patternUnits="userSpaceOnUse">
       <rect class="basalt" width="40" height="34"/>
-      <path class="basalt-marks" d="M7 8l3 5l3 -5M27 23l3 5l3 -5"/>
+      <path class="basalt-flecks" d="M7 8l3 5l3 -5M27 23l3 5l3 -5"/>
     </pattern>
   </defs>
   <path d={volcano_path(floors)} fill="url(#basalt)"/>

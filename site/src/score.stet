@@ -28,6 +28,6 @@ pub helper score(atoll: Atoll) {
   // A tally that can't be read may have had hints in it, so it's left out and earns no star.
   pub fn count_win() {
     if @tally is not none and not @saved.is_unreadable { @saved.change(it => it.fix()) }
-    voyage.mark_solved(atoll)
+    voyage.record_solved(atoll)
   }
 }

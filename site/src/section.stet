@@ -1,5 +1,5 @@
 // The side view of the island, in which the puzzle is played and its past is replayed.
-import ./blocks { BlockView, Casing, Cursor, Marker, block_id }
+import ./blocks { BlockRing, BlockView, Casing, Cursor, block_id }
 import ./cursor
 import ./face { Face }
 import ./growth { sea_level, shallow, top }
@@ -127,7 +127,7 @@ view Fieldwork(session: play) {
     <Rig column={core.column} sea={@puzzle.survey.sea} top={core.floor + core.samples.size}/>
   }
   for place in session.notice?.places else [] key (place.column, place.row) {
-    <Marker place={place}/>
+    <BlockRing place={place}/>
   }
 }
 

@@ -10,9 +10,9 @@ test "starting over clears the work, and can be undone" {
   tab = open_tab("/")
   paint_age(tab, 1)
   tab.click("Hint")
-  expect tab.count(css(".crossed-out")) == 1
+  expect tab.count(css(".ruled-out")) == 1
   start_over(tab)
-  expect tab.count(css(".crossed-out")) == 0
+  expect tab.count(css(".ruled-out")) == 0
   expect labels(tab, "B1 I2") == "- 1" and log_total(tab) == "0 of 5 blocks"
   tab.click("Undo")
   tab.reload()
@@ -116,7 +116,7 @@ test "no key or press changes the game behind the question, nor does a drag that
   tab.click("Keep playing")
   expect work_shown(tab) == work and labels(tab, "B1 B2 B3") == "2 - -"
   expect tab.attribute("Paint age 2", "aria-pressed") == "true"
-  expect tab.count(css(".marker")) == 0 and not tab.is_checked("Cross out")
+  expect tab.count(css(".ring")) == 0 and not tab.is_checked("Cross out")
 }
 
 test "a change from another tab withdraws the question" {

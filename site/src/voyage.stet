@@ -24,7 +24,7 @@ pub fn first_unsolved(level: Level) -> Atoll {
 
 pub fn visit(atoll: Atoll) { @voyage.change(it => it.last = atoll.code()) }
 
-pub fn mark_solved(atoll: Atoll) {
+pub fn record_solved(atoll: Atoll) {
   @voyage.change(it => if not it.solved.has(atoll.code()) { it.solved.push(atoll.code()) })
 }
 

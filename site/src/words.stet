@@ -8,7 +8,7 @@ import ./puzzle { Place, Puzzle }
 import ./sinking_log { logged_sea }
 import ./survey { Sample }
 
-// Something that's said in place of the next step, with the blocks to mark meanwhile.
+// Something that's said in place of the next step, with the blocks to ring meanwhile.
 pub data Notice { text: Text, places: List<Place> = [], is_refusal: Bool = false }
 
 pub fn refusal_notice(refusal: Refusal) -> Notice? {

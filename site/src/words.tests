@@ -78,7 +78,7 @@ test "whatever is logged for the open age, the next step names its sea's row or 
   }
 }
 
-// Does only what the sentences and the marks say. An age takes at most four hints for its sinking,
+// Does only what the sentences and the rings say. An age takes at most four hints for its sinking,
 // and one for each column.
 fn follow_hints(edit game: Game, edit marks: Marks) {
   for _ in 0..game.puzzle.ages() * (4 + game.puzzle.floors.size) {
@@ -101,7 +101,7 @@ fn follow_hints(edit game: Game, edit marks: Marks) {
   }
 }
 
-fn check_objection(text: Str, marked: [Place], puzzle: Puzzle, start: [Int]) {
+fn check_objection(text: Str, ringed: [Place], puzzle: Puzzle, start: [Int]) {
   total = puzzle.history.sum(sinking => Int(sinking))
   if text.contains("make more than") {
     expect start.sum() > total and number_after(text, "more than the ") == total
@@ -109,13 +109,13 @@ fn check_objection(text: Str, marked: [Place], puzzle: Puzzle, start: [Int]) {
     expect start.sum() < total and not can_add_up(start, puzzle.ages(), total)
     expect number_after(text, "add up to ") == total
   } else if text.contains("stop short") {
-    expect marked == [spot(word_after(text, "short of "))]
-    (core, at) = in_core(puzzle, marked[0])
+    expect ringed == [spot(word_after(text, "short of "))]
+    (core, at) = in_core(puzzle, ringed[0])
     expect grown(core.floor, start).size <= at and core.samples[at].age == start.size
   } else if text.contains("but a core shows") {
     name = word_after(text, "would make ")
-    expect marked == [spot(name)]
-    (core, at) = in_core(puzzle, marked[0])
+    expect ringed == [spot(name)]
+    (core, at) = in_core(puzzle, ringed[0])
     (block, sample) = (grown(core.floor, start)[at], core.samples[at])
     expect goes_against(start, core, at)
     expect text.contains("{name} {block.material.name} of age {block.age}, but")
@@ -123,28 +123,28 @@ fn check_objection(text: Str, marked: [Place], puzzle: Puzzle, start: [Int]) {
     expect text.ends_with("shows {sample.material?.name else "rock"}{dated}.")
   } else {
     expect number_after(text, "add up to ") == total
-    check_looking_ahead(text, marked, puzzle, start)
+    check_looking_ahead(text, ringed, puzzle, start)
   }
 }
 
-fn check_looking_ahead(text: Str, marked: [Place], puzzle: Puzzle, start: [Int]) {
+fn check_looking_ahead(text: Str, ringed: [Place], puzzle: Puzzle, start: [Int]) {
   next = start.size + 1
   ahead = if text.contains("for age {next}:") { 1 } else { 2 }
   expect ahead == 1 or text.contains("for ages {next} to {next + 1}:")
   expect ahead <= puzzle.lookahead and start.size + ahead <= puzzle.ages()
   names = after(text, "would contradict ").replace(".", "").split_text(" or ").list()
-  expect marked == names.map(name => spot(name))
+  expect ringed == names.map(name => spot(name))
   for more in sequences(ahead) {
     if not can_add_up(start + more, puzzle.ages(), puzzle.survey.sea) { continue }
-    expect marked.any(place => {
+    expect ringed.any(place => {
       (core, at) = in_core(puzzle, place)
       goes_against(start + more, core, at)
     })
   }
 }
 
-// Works out a column's layer from the sentence, and changes the marked blocks to match.
-fn repaint(edit game: Game, text: Str, marked: [Place], known: [Int]) {
+// Works out a column's layer from the sentence, and changes the ringed blocks to match.
+fn repaint(edit game: Game, text: Str, ringed: [Place], known: [Int]) {
   age = known.size + 1
   column = Int(word_after(text, "column ")[0] - 'A')
   floor = game.puzzle.floors[column]
@@ -159,8 +159,8 @@ fn repaint(edit game: Game, text: Str, marked: [Place], known: [Int]) {
     if text.contains("one block of sand") { 1 } else { depth }
   }
 
-  expect not marked.is_empty() and marked.all(place => place.column == column)
-  for place in marked.sorted_by(it => it.row) {
+  expect not ringed.is_empty() and ringed.all(place => place.column == column)
+  for place in ringed.sorted_by(it => it.row) {
     refusal = if top < place.row <= top + gained {
       game.date(place, age)
     } else {
