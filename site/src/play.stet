@@ -26,7 +26,8 @@ pub helper play(atoll: Atoll) {
   live saved = storage.slot("notes/{atoll.code()}", Notes {}, on.outside_change: follow_other_tab())
   live scoring = score(atoll)
 
-  pub var game = @saved.value.resume(setter.set(atoll))
+  var steps = Steps(@saved.value.resume(setter.set(atoll)))
+  pub live game = @stroke?.painted else @steps.game()
   pub var is_erasing = false
   pub var is_pencil_on = false
 
@@ -49,15 +50,14 @@ pub helper play(atoll: Atoll) {
   var replay_press: Press? = none
   var dialog_press: Press? = none
   var tool_press: Press? = none
-  var history = Steps()
 
   pub live settled = @game.settled()
   pub live is_solved = @game.is_solved()
   pub live tally = @scoring.tally
   pub live has_star = @scoring.has_star
   pub live past = replay(@settled)
-  pub live can_undo = @history.can_undo()
-  pub live can_redo = @history.can_redo()
+  pub live can_undo = @steps.can_undo()
+  pub live can_redo = @steps.can_redo()
 
   // The brush moves on by itself when its age is settled.
   live age = max(@chosen_age, @settled + 1).clamp(1, @game.puzzle.ages())
@@ -101,9 +101,9 @@ pub helper play(atoll: Atoll) {
   // Choosing the number that's already in the log takes it out.
   fn log_sinking(logged_age: Int, sinking: Sinking) {
     choose_age(logged_age)
-    before = @game
-    @game.write_log(logged_age, if before.log[logged_age - 1] == sinking { none } else { sinking })
-    record(before)
+    var next = @game
+    next.write_log(logged_age, if next.log[logged_age - 1] == sinking { none } else { sinking })
+    move_to(next)
   }
 
   pub fn toggle_pencil(marked_age: Int, sinking: Sinking) {
@@ -129,30 +129,28 @@ pub helper play(atoll: Atoll) {
     if @stroke is some(stroke) and stroke.pointer != pointer { return }
     end_stroke(pointer)
     @tool_press = none
-    held = @brush
-    @stroke = Stroke { pointer, brush: held, before: @game, last: square }
-    report(if square.place() is some(start) { held.apply(edit @game, start) } else { none })
+    var painted = @game
+    report(if square.place() is some(start) { @brush.apply(edit painted, start) } else { none })
+    @stroke = Stroke { pointer, brush: @brush, before: @game, painted, last: square }
   }
 
   pub fn extend_stroke(pointer: Int, square: Square) {
     var moved = @stroke else return
     if moved.pointer != pointer or moved.last == square { return }
-    reason = moved.extend(edit @game, square)
+    reason = moved.extend(square)
     @stroke = moved
     if reason is not none { report(reason) }
   }
 
   pub fn end_stroke(pointer: Int) {
-    ended = take_stroke(pointer) else return
-    if ended.finish(edit @game) is some(reason) { report(reason) }
-    record(ended.before)
+    var ended = take_stroke(pointer) else return
+    if ended.finish() is some(reason) { report(reason) }
+    move_to(ended.painted)
   }
 
   // The browser has taken the gesture for itself, as it does to scroll.
   pub fn cancel_stroke(pointer: Int) {
-    canceled = take_stroke(pointer) else return
-    @game = canceled.before
-    @remark = none
+    if take_stroke(pointer) is not none { @remark = none }
   }
 
   // Paints or erases one block, as the keyboard does.
@@ -161,9 +159,9 @@ pub helper play(atoll: Atoll) {
     interrupt()
     if was_looking_back or @is_solved { return }
     held = if erases { Brush.eraser } else { @brush }
-    before = @game
-    report(held.apply(edit @game, place))
-    record(before)
+    var next = @game
+    report(held.apply(edit next, place))
+    move_to(next)
   }
 
   // The rest of a double click would fill the next age too, or take another hint. A key has no
@@ -183,20 +181,20 @@ pub helper play(atoll: Atoll) {
     interrupt()
     if was_looking_back or @is_solved { return }
     open_age = @settled + 1
-    before = @game
-    if @game.fill() is some(refusal) {
+    var next = @game
+    if next.fill() is some(refusal) {
       @remark = words.fill_refusal_notice(refusal, open_age)
       return
     }
 
     @hint = none
-    if @settled < open_age and @game.log[open_age - 1] is some(sinking) {
+    if next.settled() < open_age and next.log[open_age - 1] is some(sinking) {
       @marks.rule_out(open_age, sinking)
       @scoring.count_miss(Miss { age: open_age, sinking })
       @remark = words.miss_notice(open_age, sinking)
     }
 
-    record(before)
+    move_to(next)
   }
 
   pub fn give_hint() {
@@ -212,19 +210,19 @@ pub helper play(atoll: Atoll) {
   pub fn go_back() {
     interrupt()
     before = @game
-    if @history.undo(edit @game) { finish_move(before) }
+    if @steps.undo() { finish_move(before) }
   }
 
   pub action go_forward() {
     skip if running
 
     interrupt()
-    if not @history.would_redo_clearing(@game) or await agrees_to_clear() { redo() }
+    if not @steps.would_redo_clearing() or await agrees_to_clear() { redo() }
   }
 
   fn redo() {
     before = @game
-    if @history.redo(edit @game) { finish_move(before) }
+    if @steps.redo() { finish_move(before) }
   }
 
   pub action start_over() {
@@ -238,7 +236,7 @@ pub helper play(atoll: Atoll) {
     choose_age(1)
     @marks = Marks()
     @hint = none
-    record(replace(edit @game, Game(@game.puzzle)), is_clearing: true)
+    move_to(Game(@game.puzzle), is_cleared: true)
   }
 
   fn take_stroke(pointer: Int) -> Stroke? {
@@ -248,15 +246,16 @@ pub helper play(atoll: Atoll) {
   // Any other move ends a stroke that's under way, which keeps what it has painted. Then it ends
   // any replay, even one that the stroke has just won.
   fn interrupt() {
-    if @stroke.take() is some(ended) { record(ended.before) }
+    if @stroke.take() is some(ended) { move_to(ended.painted) }
     @past.show(none)
     @remark = none
     @tool_press = none
   }
 
-  fn record(before: Game, is_clearing: Bool = false) {
-    if before == @game { return }
-    @history.record(before, is_clearing)
+  fn move_to(take next: Game, is_cleared: Bool = false) {
+    before = @steps.game()
+    if next == before { return }
+    @steps.move_to(next, is_cleared)
     finish_move(before)
 
     // The wait lets the last age finish setting.
@@ -270,15 +269,14 @@ pub helper play(atoll: Atoll) {
     if @is_solved { @scoring.count_win() }
   }
 
-  // Undo would erase the other tab's work, so the history goes, and so does any question.
+  // Undo would erase the other tab's work, so its steps go, and so does any question.
   fn follow_other_tab() {
     start_over.stop()
     go_forward.stop()
-    @game = @saved.value.resume(@game.puzzle)
+    @steps = Steps(@saved.value.resume(@game.puzzle))
     @stroke = none
     @hint = none
     interrupt()
-    @history = Steps()
   }
 
   fn report(reason: Refusal?) {

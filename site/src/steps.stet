@@ -1,40 +1,33 @@
-// The games that Undo and Redo bring back, and which of them Start over made.
+// A game, with the versions of it that Undo and Redo bring back.
 import extra/undo
 import ./game { Game }
 
-// Erasing the last label leaves a blank game too, so a clearing has to be marked.
-data Version { game: Game, is_clearing: Bool }
+// `is_cleared` is on the blank game that Start over made, and not on the one that it replaced.
+// Being blank isn't enough to tell, since erasing the last label leaves a blank game too.
+data Version { game: Game, is_cleared: Bool = false }
 
-pub type Steps { history: undo.History<Version>, is_at_clearing: Bool = false }
+pub type Steps { current: Version, others: undo.History<Version> }
 
-pub fn Steps.new() -> Steps { Steps { history: undo.History<Version>.new() } }
-
-pub fn Steps.can_undo(self) -> Bool { @history.can_undo() }
-pub fn Steps.can_redo(self) -> Bool { @history.can_redo() }
-
-pub fn Steps.record(edit self, take before: Game, is_clearing: Bool) {
-  @history.record(Version { game: before, is_clearing: replace(edit @is_at_clearing, is_clearing) })
+pub fn Steps.new(take game: Game) -> Steps {
+  Steps { current: Version { game }, others: undo.History<Version>.new() }
 }
 
-pub fn Steps.undo(edit self, edit game: Game) -> Bool {
-  var version = Version { game, is_clearing: @is_at_clearing }
-  has_moved = @history.undo(edit version)
-  (game, @is_at_clearing) = (version.game, version.is_clearing)
-  has_moved
+pub fn Steps.game(self) -> read Game { @current.game }
+pub fn Steps.can_undo(self) -> Bool { @others.can_undo() }
+pub fn Steps.can_redo(self) -> Bool { @others.can_redo() }
+
+pub fn Steps.move_to(edit self, take game: Game, is_cleared: Bool) {
+  @others.record(replace(edit @current, Version { game, is_cleared }))
 }
 
-pub fn Steps.redo(edit self, edit game: Game) -> Bool {
-  var version = Version { game, is_clearing: @is_at_clearing }
-  has_moved = @history.redo(edit version)
-  (game, @is_at_clearing) = (version.game, version.is_clearing)
-  has_moved
-}
+// These two return false if there's no step to take.
+pub fn Steps.undo(edit self) -> Bool { @others.undo(edit @current) }
+pub fn Steps.redo(edit self) -> Bool { @others.redo(edit @current) }
 
 // A History can't be looked into, so this takes the step and takes it back.
-pub fn Steps.would_redo_clearing(edit self, game: Game) -> Bool {
-  var version = Version { game, is_clearing: @is_at_clearing }
-  if not @history.redo(edit version) { return false }
-  is_clearing = version.is_clearing
-  @history.undo(edit version)
-  is_clearing
+pub fn Steps.would_redo_clearing(edit self) -> Bool {
+  if not @others.redo(edit @current) { return false }
+  is_cleared = @current.is_cleared
+  @others.undo(edit @current)
+  is_cleared
 }

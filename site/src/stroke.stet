@@ -19,24 +19,26 @@ pub spec fn Brush.label(self) -> Int? {
   if self is :age(age) { age } else { none }
 }
 
+// A stroke paints its own copy of the game, which isn't a move until the stroke ends.
 pub data Stroke {
   // Which finger or mouse is making it.
   pointer: Int,
   brush: Brush,
-  // The game as it was, for Undo and for a stroke that's called off.
   before: Game,
+  painted: Game,
   last: Square,
   has_moved: Bool = false,
 }
 
 // Paints as far as a square. A drag is expected to cross cores, settled rock and water, so this
 // only reports a block that would be out of order.
-pub fn Stroke.extend(edit self, edit game: Game, to: Square) -> Refusal? {
+pub fn Stroke.extend(edit self, to: Square) -> Refusal? {
   // A drag leaves the log alone, and no label but its brush's.
   claim @brush == old @brush and identical(@before, old @before)
-  claim game.log == (old game).log
+  claim @painted.log == (old @painted).log
   claim every place: Place {
-    game.label_at(place) == (old game).label_at(place) or game.label_at(place) == @brush.label()
+    @painted.label_at(place) == (old @painted).label_at(place)
+      or @painted.label_at(place) == @brush.label()
   }
 
   if to == @last { return none }
@@ -45,7 +47,7 @@ pub fn Stroke.extend(edit self, edit game: Game, to: Square) -> Refusal? {
   var reported: Refusal? = none
   for square in line(from, to) {
     place = square.place() else continue
-    refusal = @brush.apply(edit game, place)
+    refusal = @brush.apply(edit @painted, place)
     if refusal is some(:younger_below(_) | :older_above(_)) { reported = refusal }
   }
 
@@ -53,19 +55,20 @@ pub fn Stroke.extend(edit self, edit game: Game, to: Square) -> Refusal? {
 }
 
 // A tap on a block that already had the brush's age takes that age off.
-pub fn Stroke.finish(self, edit game: Game) -> Refusal? {
+pub fn Stroke.finish(edit self) -> Refusal? {
   claim if not @has_moved
       and @last.place() is some(tapped)
       and @brush is :age(age)
       and @before.label_at(tapped) == age {
-    game.differs_only_at(tapped, old game) and (result is not none or game.label_at(tapped) is none)
+    @painted.differs_only_at(tapped, old @painted)
+      and (result is not none or @painted.label_at(tapped) is none)
   } else {
-    identical(game, old game)
+    identical(@painted, old @painted)
   }
 
   place = try @last.place()
   if @has_moved or @brush != :age(try @before.age_at(place)) { return none }
-  game.erase(place)
+  @painted.erase(place)
 }
 
 // The squares on a straight line, with both ends. A fast drag jumps several blocks at a time.
