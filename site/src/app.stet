@@ -49,8 +49,8 @@ view AtollPage(atoll: Atoll) {
       :pencil => @session.flip_pencil_switch()
       :fill => @session.fill()
       :hint => @session.give_hint()
-      :undo => @session.go_back()
-      :redo => @session.go_forward()
+      :undo => @session.undo()
+      :redo => @session.redo()
       :help => @is_helping = true
     }
   }

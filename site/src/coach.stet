@@ -27,8 +27,8 @@ pub view Coach(session: play, atoll: Atoll) {
       <strong>{words.opening}</strong>" {words.about_logged_sea(1, 0)}"
     </div>
     <div class="tools" role="group" aria-label="Tools">
-      if session.past.age is not none and not session.is_solved {
-        <button on.click={session.past.show(none)}>"Back to the cores"</button>
+      if session.past.is_showing and not session.is_solved {
+        <button on.click={session.past.end()}>"Back to the cores"</button>
       } else if not session.is_solved {
         <Tools session={session}/>
       }
@@ -62,10 +62,10 @@ view Tools(session: play) {
   <button class="ghost worded" aria-pressed={session.is_erasing} on.click={session.toggle_eraser()}>
     <Icon name={icons.eraser}/>"Erase"
   </button>
-  <IconButton label="Undo" disabled={not session.can_undo} on.click={session.go_back()}>
+  <IconButton label="Undo" disabled={not session.can_undo} on.click={session.undo()}>
     <Icon name={icons.undo_2}/>
   </IconButton>
-  <IconButton label="Redo" disabled={not session.can_redo} on.click={session.go_forward()}>
+  <IconButton label="Redo" disabled={not session.can_redo} on.click={session.redo()}>
     <Icon name={icons.redo_2}/>
   </IconButton>
 }

@@ -8,7 +8,7 @@ import ./layout { Square }
 import ./level { Atoll }
 import ./marks { Marks }
 import ./notes { Notes }
-import ./press { Press }
+import ./press { DoubleClicks, Press }
 import ./puzzle { Place }
 import ./replay { replay }
 import ./score { score }
@@ -21,6 +21,9 @@ import ./voyage
 import ./words { Notice }
 
 pub type Tool = fill | hint
+
+// What a press on the section does. After a win, all it can do is call off the replay that's due.
+type SectionPress = is_ignored | ends_replay | calls_off_replay | paints
 
 pub helper play(atoll: Atoll) {
   live saved = storage.slot("notes/{atoll.code()}", Notes {}, on.outside_change: follow_other_tab())
@@ -47,9 +50,7 @@ pub helper play(atoll: Atoll) {
 
   var chosen_age = 1
   var stroke: Stroke? = none
-  var replay_press: Press? = none
-  var dialog_press: Press? = none
-  var tool_press: Press? = none
+  var double_clicks = DoubleClicks()
 
   pub live settled = @game.settled()
   pub live is_solved = @game.is_solved()
@@ -113,22 +114,33 @@ pub helper play(atoll: Atoll) {
     @marks.toggle_pencil(marked_age, sinking)
   }
 
-  pub fn note_dialog_press(press: Press) { @dialog_press = press }
+  pub fn note_dialog_press(press: Press) { @double_clicks.begin(:in_dialog, press) }
 
-  pub fn begin_stroke(pointer: Int, square: Square, press: Press) {
-    // A dialog closes at the first half of a double click, and lets the second through.
-    if @dialog_press is some(first) and press.repeats(first) { return }
+  pub fn press_section(pointer: Int, square: Square, press: Press) {
+    match effect_of(pointer, press) {
+      :is_ignored => {}
+      :ends_replay => {
+        @past.end()
+        @double_clicks.begin(:ending_replay, press)
+      }
+      :calls_off_replay => @past.end()
+      :paints => begin_stroke(pointer, square)
+    }
+  }
 
-    // The blocks aren't where the pointer is during a replay, so a press only ends that, and the
-    // rest of its double click does nothing.
-    if @past.age is not none { @replay_press = press }
-    if @past.age is not none or @is_solved { return @past.show(none) }
-    if @replay_press is some(first) and press.is_soon_after(first) { return }
+  fn effect_of(pointer: Int, press: Press) -> SectionPress {
+    if @double_clicks.is_rest_of(:in_dialog, press) { return :is_ignored }
+    if @past.is_showing { return :ends_replay }
+    if @is_solved { return :calls_off_replay }
+    if @double_clicks.is_rest_of(:ending_replay, press) { return :is_ignored }
+    is_second_finger = @stroke is some(stroke) and stroke.pointer != pointer
+    if is_second_finger { :is_ignored } else { :paints }
+  }
 
-    // A second finger is ignored, but the same pointer again means that its release was missed.
-    if @stroke is some(stroke) and stroke.pointer != pointer { return }
+  fn begin_stroke(pointer: Int, square: Square) {
+    // If this pointer is still making a stroke, its release was missed.
     end_stroke(pointer)
-    @tool_press = none
+    forget_last_press()
     var painted = @game
     report(if square.place() is some(start) { @brush.apply(edit painted, start) } else { none })
     @stroke = Stroke { pointer, brush: @brush, before: @game, painted, last: square }
@@ -153,33 +165,30 @@ pub helper play(atoll: Atoll) {
     if take_stroke(pointer) is not none { @remark = none }
   }
 
-  // Paints or erases one block, as the keyboard does.
-  pub fn dab(place: Place, erases: Bool) {
-    was_looking_back = @past.age is not none
-    interrupt()
-    if was_looking_back or @is_solved { return }
-    held = if erases { Brush.eraser } else { @brush }
+  // The keyboard paints and erases one block at a time.
+  pub fn paint_block(place: Place) { change_block(place, @brush) }
+  pub fn erase_block(place: Place) { change_block(place, :eraser) }
+
+  fn change_block(place: Place, used: Brush) {
+    if not interrupt_to_paint() { return }
     var next = @game
-    report(held.apply(edit next, place))
+    report(used.apply(edit next, place))
     move_to(next)
   }
 
-  // The rest of a double click would fill the next age too, or take another hint. A key has no
-  // press, and always acts.
+  // A key has no press, and always acts.
   pub fn click_tool(tool: Tool, press: Press?) {
-    if @tool_press is some(first) and press is some(second) and second.repeats(first) { return }
+    if press is some(it) and @double_clicks.is_rest_of(:on_tool, it) { return }
     match tool {
       :fill => fill()
       :hint => give_hint()
     }
 
-    @tool_press = press
+    if press is some(it) { @double_clicks.begin(:on_tool, it) }
   }
 
   pub fn fill() {
-    was_looking_back = @past.age is not none
-    interrupt()
-    if was_looking_back or @is_solved { return }
+    if not interrupt_to_paint() { return }
     open_age = @settled + 1
     var next = @game
     if next.fill() is some(refusal) {
@@ -207,20 +216,17 @@ pub helper play(atoll: Atoll) {
     @hint = found
   }
 
-  pub fn go_back() {
+  pub fn undo() {
     interrupt()
     before = @game
     if @steps.undo() { finish_move(before) }
   }
 
-  pub action go_forward() {
+  pub action redo() {
     skip if running
 
     interrupt()
-    if not @steps.would_redo_clearing() or await agrees_to_clear() { redo() }
-  }
-
-  fn redo() {
+    if @steps.would_redo_clearing() and not await agrees_to_clear() { return }
     before = @game
     if @steps.redo() { finish_move(before) }
   }
@@ -243,13 +249,24 @@ pub helper play(atoll: Atoll) {
     if @stroke?.pointer == pointer { @stroke.take() } else { none }
   }
 
-  // Any other move ends a stroke that's under way, which keeps what it has painted. Then it ends
-  // any replay, even one that the stroke has just won.
+  // Every tool, key and press on the log begins with this. It ends a stroke, which keeps what it
+  // has painted. Then it ends any replay, even one that the stroke has just won.
   fn interrupt() {
     if @stroke.take() is some(ended) { move_to(ended.painted) }
-    @past.show(none)
+    @past.end()
+    forget_last_press()
+  }
+
+  // Returns whether Fill or a key may go on to paint, which it may not if it has ended a replay.
+  fn interrupt_to_paint() -> Bool {
+    was_replaying = @past.is_showing
+    interrupt()
+    not was_replaying and not @is_solved
+  }
+
+  fn forget_last_press() {
     @remark = none
-    @tool_press = none
+    @double_clicks.note_move()
   }
 
   fn move_to(take next: Game, is_cleared: Bool = false) {
@@ -272,7 +289,7 @@ pub helper play(atoll: Atoll) {
   // Undo would erase the other tab's work, so its steps go, and so does any question.
   fn follow_other_tab() {
     start_over.stop()
-    go_forward.stop()
+    redo.stop()
     @steps = Steps(@saved.value.resume(@game.puzzle))
     @stroke = none
     @hint = none

@@ -1,10 +1,11 @@
-// Looks back at the settled ages, one at a time or as a film.
+// Shows the settled ages again, one at a time or as a film.
 
 const age_length = 1.8s
 
 pub helper replay(settled: Size) {
   // The age whose end is showing, where 0 is the bare volcano. It's none for today.
   pub live age = @chosen.map(it => min(it, settled))
+  pub live is_showing = @chosen is not none
   pub live is_playing = run.running
 
   var chosen: Size? = none
@@ -23,8 +24,14 @@ pub helper replay(settled: Size) {
 
   pub fn pause() { run.stop() }
 
-  pub fn show(shown: Size?) {
+  pub fn show(shown: Size) {
     run.stop()
     @chosen = shown
+  }
+
+  // This also calls off a film that's waiting to begin.
+  pub fn end() {
+    run.stop()
+    @chosen = none
   }
 }

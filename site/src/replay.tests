@@ -1,8 +1,8 @@
 import test_tabs { BrowserTab, css, open_tab, wait }
 import ./examples { date_all, first_game_settled_to }
 import ./player {
-  block, caption, fill_age, hint, is_ringed, labels, open_saved, paint_age, point_at, start_over,
-  status, tally,
+  block, caption, drag_through, fill_age, hint, is_ringed, labels, open_saved, paint_age, point_at,
+  start_over, status, tally,
 }
 import ./growth
 
@@ -158,4 +158,17 @@ test "Undo both ends a replay and takes its step" {
     expect status(tab)
       .starts_with("Age 1 is settled. By your log, the sea of age 2 reached the top of row 3.")
   }
+}
+
+test "a press on the section just after a win calls off its replay, and delays no painting" {
+  tab = win_and_hold()
+  tab.pointer_up()
+  drag_through(tab, "K1")
+  wait(3s)
+  expect status(tab).starts_with("Every block is dated!")
+  drag_through(tab, "K1")
+  tab.press("ctrl+z")
+  expect labels(tab, "K1") == "-"
+  drag_through(tab, "K1")
+  expect labels(tab, "K1") == "4"
 }

@@ -26,11 +26,11 @@ pub view Section(session: play) {
     if key.ctrl or key.meta or key.alt { return }
     if cursor.step(@puzzle, @place, key.key) is some(next) {
       @place = next
-      if key.shift { session.dab(next, false) }
+      if key.shift { session.paint_block(next) }
     } else if key.key is " " | "Enter" {
-      session.dab(@place, false)
+      session.paint_block(@place)
     } else if key.key is "Backspace" | "Delete" {
-      session.dab(@place, true)
+      session.erase_block(@place)
     } else {
       return
     }
@@ -42,7 +42,7 @@ pub view Section(session: play) {
   fn touch(pointer: PointerEvent) {
     @is_using_keys = false
     if pointer.button == 0 {
-      session.begin_stroke(pointer.id, square_under(pointer), Press.of(pointer))
+      session.press_section(pointer.id, square_under(pointer), Press.of(pointer))
     }
   }
 
@@ -67,14 +67,16 @@ pub view Section(session: play) {
       on.lostpointercapture={if event.target_is_self { session.end_stroke(event.id) }}
       on.pointercancel={session.cancel_stroke(event.id)}
     >
-      zoom = if session.past.age is none { 1.0 } else { layout.zoom_for_summit(@puzzle) }
+      zoom = if session.past.is_showing { layout.zoom_for_summit(@puzzle) } else { 1.0 }
       (x, y) = @frame.shift_for(zoom)
       <g class="camera" style.translate="{x}px {y}px" style.scale={zoom}>
         <g transform="translate(0 {top_of(@puzzle.survey.sea)})">
           <Ocean width={left_of(@puzzle.floors.size)}/>
         </g>
         <Island session={session}/>
-        if @has_focus and @is_using_keys and session.past.age is none { <Cursor place={@place}/> }
+        if @has_focus and @is_using_keys and not session.past.is_showing {
+          <Cursor place={@place}/>
+        }
       </g>
     </svg>
   </div>
@@ -90,7 +92,7 @@ view Island(session: play) {
   <g class="island" style.translate="0 {top_of(@puzzle.survey.sea - @sea)}px">
     <Volcano floors={@puzzle.floors}/>
     <Blocks session={session}/>
-    if session.past.age is none and not session.is_solved {
+    if not session.past.is_showing and not session.is_solved {
       <Fieldwork session={session}/>
     } else {
       for column, floor in @puzzle.floors key column {
@@ -111,7 +113,7 @@ view Blocks(session: play) {
       place={place}
       face={look}
       is_in_shallows={session.held_sea is some(sea) and sea - shallow < place.row <= sea}
-      is_growing={session.past.age is not none and look.age == session.past.age}
+      is_growing={session.past.is_showing and look.age == session.past.age}
     />
   }
 }
