@@ -1,8 +1,10 @@
 // The state of one atoll while it's being played.
 import storage
 import widgets/dialog
+import ./advice { advice }
 import ./game { Game, Refusal }
 import ./growth { Sinking }
+import ./hand { hand }
 import ./hints { Hint, next_hint }
 import ./layout { Square }
 import ./level { Atoll }
@@ -18,7 +20,7 @@ import ./steps { Steps }
 import ./stroke { Brush, Stroke }
 import ./tally { Miss }
 import ./voyage
-import ./words { Notice }
+import ./words
 
 pub type Tool = fill | hint
 
@@ -31,24 +33,7 @@ pub helper play(atoll: Atoll) {
 
   var steps = Steps(@saved.value.resume(setter.set(atoll)))
   pub live game = @stroke?.painted else @steps.game()
-  pub var is_erasing = false
-  pub var is_pencil_on = false
-
-  // A remark on a refusal or a miss covers any hint, and lasts until the next press of any kind.
-  pub live notice: Notice? = @remark else @hint_now.map(it => words.hint_notice(it, @game))
-  var hint: Hint? = none
-  var remark: Notice? = none
-
-  // A column's rings follow a stroke as it goes, and come back if it's called off.
-  live hint_now: Hint? = if @stroke is some(stroke) and @hint is some(:column(_, _, _)) {
-    @hint?.after_move(stroke.before, @game)
-  } else {
-    @hint
-  }
-
   pub var marks = Marks()
-
-  var chosen_age = 1
   var stroke: Stroke? = none
   var double_clicks = DoubleClicks()
 
@@ -60,17 +45,19 @@ pub helper play(atoll: Atoll) {
   pub live can_undo = @steps.can_undo()
   pub live can_redo = @steps.can_redo()
 
-  // The brush moves on by itself when its age is settled.
-  live age = max(@chosen_age, @settled + 1).clamp(1, @game.puzzle.ages())
-  pub live held_age = if @is_erasing or @is_solved { none } else { some(@age) }
+  live held = hand(atoll.level.ages, @settled)
+  live adviser = advice(@game, @stroke)
 
-  pub live held_sea = if @held_age is some(held) {
-    logged_sea(@game.log, @game.puzzle.survey.sea, held)
+  pub live notice = @adviser.notice
+  pub live is_erasing = @held.is_erasing
+  pub live is_pencil_on = @held.is_pencil_on
+  pub live held_age = @held.held_age
+
+  pub live held_sea = if @held_age is some(age) {
+    logged_sea(@game.log, @game.puzzle.survey.sea, age)
   } else {
     none
   }
-
-  live brush: Brush = if @is_erasing { :eraser } else { :age(@age) }
 
   task remember_visit { voyage.visit(atoll) }
 
@@ -79,39 +66,38 @@ pub helper play(atoll: Atoll) {
     if @is_solved { voyage.record_solved(atoll) }
   }
 
-  pub fn choose_age(chosen: Int) {
+  pub fn choose_age(age: Int) {
     interrupt()
-    @chosen_age = chosen
-    @is_erasing = false
+    @held.choose_age(age)
   }
 
   pub fn toggle_eraser() {
     interrupt()
-    @is_erasing = not @is_erasing
+    @held.toggle_eraser()
   }
 
   pub fn flip_pencil_switch() {
     interrupt()
-    @is_pencil_on = not @is_pencil_on
+    @held.flip_pencil_switch()
   }
 
-  pub fn press_number(its_age: Int, sinking: Sinking) {
-    if @is_pencil_on { toggle_pencil(its_age, sinking) } else { log_sinking(its_age, sinking) }
+  pub fn press_number(age: Int, sinking: Sinking) {
+    if @is_pencil_on { toggle_pencil(age, sinking) } else { log_sinking(age, sinking) }
   }
 
   // Choosing the number that's already in the log takes it out.
-  fn log_sinking(logged_age: Int, sinking: Sinking) {
-    choose_age(logged_age)
+  fn log_sinking(age: Int, sinking: Sinking) {
+    choose_age(age)
     var next = @game
-    next.write_log(logged_age, if next.log[logged_age - 1] == sinking { none } else { sinking })
+    next.write_log(age, if next.log[age - 1] == sinking { none } else { sinking })
     move_to(next)
   }
 
-  pub fn toggle_pencil(marked_age: Int, sinking: Sinking) {
+  pub fn toggle_pencil(age: Int, sinking: Sinking) {
     // A right click reaches a button even when it's disabled.
-    if marked_age <= @settled { return }
+    if age <= @settled { return }
     interrupt()
-    @marks.toggle_pencil(marked_age, sinking)
+    @marks.toggle_pencil(age, sinking)
   }
 
   pub fn note_dialog_press(press: Press) { @double_clicks.begin(:in_dialog, press) }
@@ -142,37 +128,38 @@ pub helper play(atoll: Atoll) {
     end_stroke(pointer)
     forget_last_press()
     var painted = @game
-    report(if square.place() is some(start) { @brush.apply(edit painted, start) } else { none })
-    @stroke = Stroke { pointer, brush: @brush, before: @game, painted, last: square }
+    @adviser.report(
+      if square.place() is some(start) { @held.brush.apply(edit painted, start) } else { none }
+    )
+    @stroke = Stroke { pointer, brush: @held.brush, before: @game, painted, last: square }
   }
 
   pub fn extend_stroke(pointer: Int, square: Square) {
     var moved = @stroke else return
     if moved.pointer != pointer or moved.last == square { return }
-    reason = moved.extend(square)
+    @adviser.report(moved.extend(square))
     @stroke = moved
-    if reason is not none { report(reason) }
   }
 
   pub fn end_stroke(pointer: Int) {
     var ended = take_stroke(pointer) else return
-    if ended.finish() is some(reason) { report(reason) }
+    @adviser.report(ended.finish())
     move_to(ended.painted)
   }
 
   // The browser has taken the gesture for itself, as it does to scroll.
   pub fn cancel_stroke(pointer: Int) {
-    if take_stroke(pointer) is not none { @remark = none }
+    if take_stroke(pointer) is not none { @adviser.drop_remark() }
   }
 
   // The keyboard paints and erases one block at a time.
-  pub fn paint_block(place: Place) { change_block(place, @brush) }
+  pub fn paint_block(place: Place) { change_block(place, @held.brush) }
   pub fn erase_block(place: Place) { change_block(place, :eraser) }
 
   fn change_block(place: Place, used: Brush) {
     if not interrupt_to_paint() { return }
     var next = @game
-    report(used.apply(edit next, place))
+    @adviser.report(used.apply(edit next, place))
     move_to(next)
   }
 
@@ -192,15 +179,15 @@ pub helper play(atoll: Atoll) {
     open_age = @settled + 1
     var next = @game
     if next.fill() is some(refusal) {
-      @remark = words.fill_refusal_notice(refusal, open_age)
+      @adviser.show_remark(words.fill_refusal_notice(refusal, open_age))
       return
     }
 
-    @hint = none
+    @adviser.drop_hint()
     if next.settled() < open_age and next.log[open_age - 1] is some(sinking) {
       @marks.rule_out(open_age, sinking)
       @scoring.count_miss(Miss { age: open_age, sinking })
-      @remark = words.miss_notice(open_age, sinking)
+      @adviser.show_remark(words.miss_notice(open_age, sinking))
     }
 
     move_to(next)
@@ -211,9 +198,9 @@ pub helper play(atoll: Atoll) {
     open_age = @settled + 1
     found = next_hint(@game, @marks.crossed_out(open_age)) else return
     if found is :rule_out(sinking, _) { @marks.rule_out(open_age, sinking) }
-    if @hint != found { @scoring.count_hint() }
-    choose_age(open_age)
-    @hint = found
+    if @adviser.hint != found { @scoring.count_hint() }
+    @held.choose_age(open_age)
+    @adviser.show_hint(found)
   }
 
   pub fn undo() {
@@ -241,7 +228,7 @@ pub helper play(atoll: Atoll) {
   fn clear() {
     choose_age(1)
     @marks = Marks()
-    @hint = none
+    @adviser.drop_hint()
     move_to(Game(@game.puzzle), is_cleared: true)
   }
 
@@ -265,7 +252,7 @@ pub helper play(atoll: Atoll) {
   }
 
   fn forget_last_press() {
-    @remark = none
+    @adviser.drop_remark()
     @double_clicks.note_move()
   }
 
@@ -280,7 +267,7 @@ pub helper play(atoll: Atoll) {
   }
 
   fn finish_move(before: Game) {
-    @hint = @hint?.after_move(before, @game)
+    @adviser.follow_move(before, @game)
     @saved.set(Notes.of(@game))
     voyage.visit(atoll)
     if @is_solved { @scoring.count_win() }
@@ -292,12 +279,8 @@ pub helper play(atoll: Atoll) {
     redo.stop()
     @steps = Steps(@saved.value.resume(@game.puzzle))
     @stroke = none
-    @hint = none
+    @adviser.drop_hint()
     interrupt()
-  }
-
-  fn report(reason: Refusal?) {
-    @remark = if reason is some(it) { words.refusal_notice(it) } else { none }
   }
 }
 
