@@ -20,7 +20,7 @@ import ./voyage
 // Start over only clears work when the player has agreed to that, and so does Redo of it.
 claim before play.play.clear() { Game.has_work returned false or dialog.confirm returned true }
 
-claim before play.play.redo() {
+claim before Steps.redo(_) {
   Steps.would_redo_clearing returned false or dialog.confirm returned true
 }
 

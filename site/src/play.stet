@@ -1,5 +1,7 @@
-// The state of one atoll while it's being played.
-import storage
+// What each press does to an atoll that's being played.
+//
+// A press on the section is sorted by `effect_of`. Every other one begins with `interrupt`, which
+// ends a drag, a replay and a remark. press.stet says which presses are the rest of a double click.
 import widgets/dialog
 import ./advice { advice }
 import ./game { Game, Refusal }
@@ -13,11 +15,13 @@ import ./notes { Notes }
 import ./press { DoubleClicks, Press }
 import ./puzzle { Place }
 import ./replay { replay }
+import ./saved_game { saved_game }
 import ./score { score }
 import ./setter
 import ./sinking_log { logged_sea }
 import ./steps { Steps }
 import ./stroke { Brush, Stroke }
+import ./strokes { strokes }
 import ./tally { Miss }
 import ./voyage
 import ./words
@@ -28,26 +32,26 @@ pub type Tool = fill | hint
 type SectionPress = is_ignored | ends_replay | calls_off_replay | paints
 
 pub helper play(atoll: Atoll) {
-  live saved = storage.slot("notes/{atoll.code()}", Notes {}, on.outside_change: follow_other_tab())
+  live saved = saved_game(atoll, on.outside_change: follow_other_tab())
   live scoring = score(atoll)
+  live painter = strokes()
 
-  var steps = Steps(@saved.value.resume(setter.set(atoll)))
-  pub live game = @stroke?.painted else @steps.game()
-  pub var marks = Marks()
-  var stroke: Stroke? = none
-  var double_clicks = DoubleClicks()
-
+  // This is the game on show, which has the paint of a stroke that isn't yet saved.
+  pub live game = @painter.stroke?.painted else @saved.game
   pub live settled = @game.settled()
   pub live is_solved = @game.is_solved()
-  pub live tally = @scoring.tally
-  pub live has_star = @scoring.has_star
-  pub live past = replay(@settled)
-  pub live can_undo = @steps.can_undo()
-  pub live can_redo = @steps.can_redo()
 
   live held = hand(atoll.level.ages, @settled)
-  live adviser = advice(@game, @stroke)
+  live adviser = advice(@game, @painter.stroke)
+  pub live past = replay(@settled)
+  pub var marks = Marks()
+  var double_clicks = DoubleClicks()
 
+  // The views read these here, so that they can't change those helpers without an `interrupt`.
+  pub live can_undo = @saved.can_undo
+  pub live can_redo = @saved.can_redo
+  pub live tally = @scoring.tally
+  pub live has_star = @scoring.has_star
   pub live notice = @adviser.notice
   pub live is_erasing = @held.is_erasing
   pub live is_pencil_on = @held.is_pencil_on
@@ -119,37 +123,29 @@ pub helper play(atoll: Atoll) {
     if @past.is_showing { return :ends_replay }
     if @is_solved { return :calls_off_replay }
     if @double_clicks.is_rest_of(:ending_replay, press) { return :is_ignored }
-    is_second_finger = @stroke is some(stroke) and stroke.pointer != pointer
-    if is_second_finger { :is_ignored } else { :paints }
+    if @painter.is_held_by_another(pointer) { :is_ignored } else { :paints }
   }
 
   fn begin_stroke(pointer: Int, square: Square) {
     // If this pointer is still making a stroke, its release was missed.
     end_stroke(pointer)
     forget_last_press()
-    var painted = @game
-    @adviser.report(
-      if square.place() is some(start) { @held.brush.apply(edit painted, start) } else { none }
-    )
-    @stroke = Stroke { pointer, brush: @held.brush, before: @game, painted, last: square }
+    @adviser.report(@painter.begin(pointer, @held.brush, @game, square))
   }
 
   pub fn extend_stroke(pointer: Int, square: Square) {
-    var moved = @stroke else return
-    if moved.pointer != pointer or moved.last == square { return }
-    @adviser.report(moved.extend(square))
-    @stroke = moved
+    @adviser.report(@painter.extend(pointer, square))
   }
 
   pub fn end_stroke(pointer: Int) {
-    var ended = take_stroke(pointer) else return
+    var ended = @painter.release(pointer) else return
     @adviser.report(ended.finish())
     move_to(ended.painted)
   }
 
   // The browser has taken the gesture for itself, as it does to scroll.
   pub fn cancel_stroke(pointer: Int) {
-    if take_stroke(pointer) is not none { @adviser.drop_remark() }
+    if @painter.release(pointer) is not none { @adviser.drop_remark() }
   }
 
   // The keyboard paints and erases one block at a time.
@@ -205,17 +201,21 @@ pub helper play(atoll: Atoll) {
 
   pub fn undo() {
     interrupt()
+    if not @can_undo { return }
     before = @game
-    if @steps.undo() { finish_move(before) }
+    @saved.undo()
+    finish_move(before)
   }
 
   pub action redo() {
     skip if running
 
     interrupt()
-    if @steps.would_redo_clearing() and not await agrees_to_clear() { return }
+    if @saved.would_redo_clearing() and not await agrees_to_clear() { return }
+    if not @can_redo { return }
     before = @game
-    if @steps.redo() { finish_move(before) }
+    @saved.redo()
+    finish_move(before)
   }
 
   pub action start_over() {
@@ -232,14 +232,9 @@ pub helper play(atoll: Atoll) {
     move_to(Game(@game.puzzle), is_cleared: true)
   }
 
-  fn take_stroke(pointer: Int) -> Stroke? {
-    if @stroke?.pointer == pointer { @stroke.take() } else { none }
-  }
-
-  // Every tool, key and press on the log begins with this. It ends a stroke, which keeps what it
-  // has painted. Then it ends any replay, even one that the stroke has just won.
+  // A stroke keeps what it has painted. The replay ends afterward, since that stroke may have won.
   fn interrupt() {
-    if @stroke.take() is some(ended) { move_to(ended.painted) }
+    if @painter.cut_short() is some(ended) { move_to(ended.painted) }
     @past.end()
     forget_last_press()
   }
@@ -257,9 +252,9 @@ pub helper play(atoll: Atoll) {
   }
 
   fn move_to(take next: Game, is_cleared: Bool = false) {
-    before = @steps.game()
+    before = @saved.game
     if next == before { return }
-    @steps.move_to(next, is_cleared)
+    @saved.move_to(next, is_cleared)
     finish_move(before)
 
     // The wait lets the last age finish setting.
@@ -268,17 +263,15 @@ pub helper play(atoll: Atoll) {
 
   fn finish_move(before: Game) {
     @adviser.follow_move(before, @game)
-    @saved.set(Notes.of(@game))
     voyage.visit(atoll)
     if @is_solved { @scoring.count_win() }
   }
 
-  // Undo would erase the other tab's work, so its steps go, and so does any question.
+  // A question, a stroke or a hint would be about a game that has gone.
   fn follow_other_tab() {
     start_over.stop()
     redo.stop()
-    @steps = Steps(@saved.value.resume(@game.puzzle))
-    @stroke = none
+    _ = @painter.cut_short()
     @adviser.drop_hint()
     interrupt()
   }
