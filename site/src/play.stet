@@ -1,26 +1,25 @@
 // What each press does to an atoll that's being played.
 //
-// A press on the section is sorted by `effect_of`. Every other one begins with `interrupt`, which
-// ends a drag, a replay and a remark. press.stet says which presses are the rest of a double click.
+// - `effect_of` says what a press on the section does.
+// - The tools, the log and the keys that paint begin with `interrupt`. That ends a drag, a replay,
+//   a remark and a double click on a tool. The replay's own controls and the help don't interrupt.
+// - `FirstPress`, in press.stet, says which presses are ignored as the rest of a double click.
 import widgets/dialog
 import ./advice { advice }
-import ./game { Game, Refusal }
+import ./game { Game }
 import ./growth { Sinking }
 import ./hand { hand }
-import ./hints { Hint, next_hint }
+import ./hints { next_hint }
 import ./layout { Square }
 import ./level { Atoll }
 import ./marks { Marks }
-import ./notes { Notes }
 import ./press { DoubleClicks, Press }
 import ./puzzle { Place }
 import ./replay { replay }
 import ./saved_game { saved_game }
 import ./score { score }
-import ./setter
 import ./sinking_log { logged_sea }
-import ./steps { Steps }
-import ./stroke { Brush, Stroke }
+import ./stroke { Brush }
 import ./strokes { strokes }
 import ./tally { Miss }
 import ./voyage
