@@ -4,28 +4,22 @@ import ./level { Atoll }
 import ./play { Tool, play }
 import ./press { Press }
 import ./voyage
-import ./words
+import ./words { Speech }
 
 pub view Coach(session: play, atoll: Atoll) {
   <div class="panel coach">
     <p role="status">
       if session.past.age is some(age) {
-        <strong>
-          if age == 0 { "The start." } else { "Age {age}." }
-        </strong>
-        " {words.about_age(session.game.puzzle, age)}"
+        <Saying speech={words.about_age(session.game.puzzle, age)}/>
       } else if session.notice is some(notice) {
         <span class.refused={notice.is_refusal}>{notice.text}</span>
       } else {
-        <strong>{words.progress(session.game)}</strong>" {words.next_step(session.game)}"
-        if session.is_solved and session.has_star { " Solved unaided, it has earned a star." }
+        <Saying speech={words.about_game(session.game, session.has_star)}/>
       }
     </p>
-    // Nothing that the coach says is longer than this unseen sentence. It holds the panel's height,
-    // or the log and the section would move under the pointer.
-    <div class="longest" aria-hidden="true">
-      <strong>{words.opening}</strong>" {words.about_logged_sea(1, 0)}"
-    </div>
+    // This is never seen. It holds the panel's height, or the log and the section would move under
+    // the pointer.
+    <div class="longest" aria-hidden="true"><Saying speech={words.longest}/></div>
     <div class="tools" role="group" aria-label="Tools">
       if session.past.is_showing and not session.is_solved {
         <button on.click={session.past.end()}>"Back to the cores"</button>
@@ -45,6 +39,10 @@ pub view Coach(session: play, atoll: Atoll) {
       <span class="tally">"Hints {tally.hints} · Misses {tally.misses.size}"</span>
     }
   </div>
+}
+
+view Saying(speech: Speech) {
+  <strong>{speech.lead}</strong>" {speech.rest}"
 }
 
 view Tools(session: play) {

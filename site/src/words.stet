@@ -1,4 +1,4 @@
-// The sentences that the page says about a game.
+// The sentences that the coach says about a game. None may be longer than `longest`.
 import ./fill_rule { FillRefusal }
 import ./game { Game, Refusal }
 import ./growth { shallow }
@@ -49,17 +49,29 @@ fn about_too_high_a_sea(age: Int) -> Text {
   "By your log, the sea of age {age} would be above today's. Choose a smaller sinking."
 }
 
-pub const opening = "Date every block, one age at a time."
+// What the coach says when it has no notice. The lead is in bold.
+pub data Speech { lead: Text, rest: Text }
+
+const opening = "Date every block, one age at a time."
+
+// The coach keeps room for just this much, so that the log doesn't move when its words change.
+// Nothing that this file says may be longer, which words.tests checks.
+pub const longest = Speech { lead: opening, rest: about_logged_sea(1, 0) }
+
+pub fn about_game(game: Game, has_star: Bool) -> Speech {
+  praise = if has_star and game.is_solved() { " Solved unaided, it has earned a star." } else { "" }
+  Speech { lead: progress(game), rest: next_step(game) + praise }
+}
 
 // What has been found out so far.
-pub fn progress(game: Game) -> Text {
+fn progress(game: Game) -> Text {
   settled = game.settled()
   if game.is_solved() { return "Every block is dated!" }
   if settled == 0 { return opening }
   "Age {settled} is settled."
 }
 
-pub fn next_step(game: Game) -> Text {
+fn next_step(game: Game) -> Text {
   puzzle = game.puzzle
   if game.is_solved() {
     return "In {puzzle.ages()} ages the island sank {puzzle.survey.sea} blocks, and left an atoll."
@@ -74,7 +86,7 @@ pub fn next_step(game: Game) -> Text {
   about_logged_sea(age, row)
 }
 
-pub fn about_logged_sea(age: Int, row: Int) -> Text {
+fn about_logged_sea(age: Int, row: Int) -> Text {
   "By your log, the sea of age {age} reached the top of row {row}. "
     + "Paint that age in the cores, then Fill. If it doesn't set, it counts as a miss."
 }
@@ -125,9 +137,10 @@ fn about_depth(depth: Int) -> Text {
 }
 
 // What happened in a settled age, where 0 stands for the time before them all.
-pub fn about_age(puzzle: Puzzle, age: Size) -> Text {
+pub fn about_age(puzzle: Puzzle, age: Size) -> Speech {
   if age == 0 {
-    return "A dead volcano stands in the sea, with a flooded crater."
+    rest = "A dead volcano stands in the sea, with a flooded crater."
+    return Speech { lead: "The start.", rest }
   }
 
   layer = puzzle.columns.flat_map(column => column.filter(block => block.age == age))
@@ -135,7 +148,8 @@ pub fn about_age(puzzle: Puzzle, age: Size) -> Text {
   sinking = puzzle.history[age - 1]
   moves = if sinking == 0 { "stands still" } else { "sinks {blocks(sinking)}" }
   grows = if coral == 0 { "no coral" } else { "{blocks(coral)} of coral" }
-  "The island {moves}, and gains {grows} and {blocks(layer.size - coral)} of sand."
+  rest = "The island {moves}, and gains {grows} and {blocks(layer.size - coral)} of sand."
+  Speech { lead: "Age {age}.", rest }
 }
 
 fn blocks(count: Int) -> Text { count.with_noun("block", "blocks") }

@@ -78,6 +78,44 @@ test "whatever is logged for the open age, the next step names its sea's row or 
   }
 }
 
+fn Speech.whole(self) -> Text { "{@lead} {@rest}" }
+
+// This counts letters, and window.tests measures the longest sentences on the page.
+fn has_room_for(text: Str) -> Bool { text.char_count() <= longest.whole().char_count() }
+
+// Hard no. 113 has the longest hint of any atoll.
+test "no hint, next step or step of a replay is longer than the coach has room for" {
+  var game = Game(setter.set(Atoll { level: each(Level.all), number: each(1, 113) }))
+  for age in 0..=game.puzzle.ages() { expect has_room_for(about_age(game.puzzle, age).whole()) }
+  for age in 1..=game.puzzle.ages() {
+    for entry in 0..=4 {
+      var guess = copy game
+      guess.write_log(age, Sinking.of(entry))
+      expect has_room_for(about_game(guess, true).whole())
+      if next_hint(guess, []) is some(hint) { expect has_room_for(about_hint(hint, guess)) }
+    }
+
+    copy_answer(edit game, age)
+  }
+
+  expect game.is_solved() and has_room_for(about_game(game, true).whole())
+}
+
+test "no refusal or miss is longer than the coach has room for" {
+  place = spot("M-4")
+  notice = each(
+    refusal_notice(:dated_by_core(8)),
+    refusal_notice(:settled(8)),
+    refusal_notice(:younger_below(place)),
+    refusal_notice(:older_above(place)),
+    some(fill_refusal_notice(:no_entry, 8)),
+    some(fill_refusal_notice(:above_todays_sea, 8)),
+    some(fill_refusal_notice(:mismatch(place.column), 8)),
+    some(miss_notice(8, 3)),
+  )
+  expect notice is some(it) and has_room_for(it.text)
+}
+
 // Does only what the sentences and the rings say. An age takes at most four hints for its sinking,
 // and one for each column.
 fn follow_hints(edit game: Game, edit marks: Marks) {
@@ -85,6 +123,7 @@ fn follow_hints(edit game: Game, edit marks: Marks) {
     age = game.settled() + 1
     hint = next_hint(game, marks.crossed_out(age)) else return
     text = about_hint(hint, game)
+    expect has_room_for(text)
     known = game.puzzle.history[..age - 1].map(sinking => Int(sinking))
     expect number_after(text.lower_ascii(), "in age ") == age
     if text.starts_with("The island can't") {
