@@ -1,4 +1,5 @@
 @import "stet/look";
+@import "./layouts.css";
 
 @palette { color: #0d7f93; gray: warm }
 
@@ -34,11 +35,3 @@ body { background: light-dark(#f8f3e8, var(--background)) }
 .drawing { display: grid; grid-template: minmax(0, 1fr) auto / minmax(0, 1fr); gap: 12px }
 .margin { display: flex; flex-direction: column; gap: 12px; overflow-y: auto }
 .panel { border: 1px solid var(--border); border-radius: 14px; background: var(--card) }
-
-/* A narrow screen has one column, with the log right under the section that it's used with. Every
-   change of layout is measured in em, so that larger text gets it in a larger window. */
-@media (width <= 53.75em) {
-  .page { height: auto; padding: 8px 8px 16px; gap: 8px }
-  .desk, .drawing, .margin { gap: 8px }
-  .desk, .drawing { display: flex; flex-direction: column }
-}

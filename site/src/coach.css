@@ -1,3 +1,4 @@
+/* This is the widest layout, and layouts.css has the others. */
 .coach {
   display: grid;
   grid-template: "words tools" 1fr "words tally" auto / minmax(0, 1fr) auto;
@@ -7,26 +8,13 @@
   padding: 0 12px 0 18px;
 }
 
+/* The longest sentence shares the words' cell, and so sets its height. */
 p, .longest { grid-area: words; margin: 0; font-size: 0.875rem; line-height: 1.4 }
 .longest { visibility: hidden }
 
 .refused { color: light-dark(#a8321c, #ffab99) }
 
 .tools { display: flex; flex-wrap: wrap; grid-area: tools; justify-self: end; gap: 2px }
-
-/* The look gives a pressed button the same shade as a hovered one, except in a contrast theme. */
-@media (forced-colors: none) {
-  .tools [aria-pressed="true"] { background: var(--foreground); color: var(--card) }
-}
-
-/* A finger leaves its hover on whatever it tapped last. */
-@media (pointer: coarse) {
-  .tools .ghost:not(:active, [aria-pressed="true"]) { background: none }
-}
-
-@media (pointer: coarse) and (forced-colors: active) {
-  .worded { border-color: ButtonText }
-}
 
 .tally {
   grid-area: tally;
@@ -39,39 +27,19 @@ p, .longest { grid-area: words; margin: 0; font-size: 0.875rem; line-height: 1.4
   white-space: nowrap;
 }
 
-@media (width <= 75em) {
-  .coach {
-    grid-template: "tools tally" auto "words words" minmax(0, 1fr) / auto 1fr;
-    gap: 2px 0;
-    min-height: 7.5rem;
-    padding: 4px 12px;
-  }
-  p { align-self: start }
-  .tally { margin: 0 }
+/* The rest keeps a tool from looking on while it's off. */
+
+/* The look gives a pressed button the same shade as a hovered one, except in a contrast theme. */
+@media (forced-colors: none) {
+  .tools [aria-pressed="true"] { background: var(--foreground); color: var(--card) }
 }
 
-@media (width <= 53.75em) {
-  .coach {
-    grid-template: "tools" "words" "tally" / minmax(0, 1fr);
-    min-height: 0;
-    padding-bottom: 8px;
-  }
-  /* If some font wraps a hint worse than the longest sentence, its last word goes beside the tally. */
-  p { align-self: stretch; contain: size }
-  .tools { justify-content: space-between; justify-self: stretch }
+/* A finger leaves its hover on whatever it tapped last. */
+@media (pointer: coarse) {
+  .tools .ghost:not(:active, [aria-pressed="true"]) { background: none }
 }
 
-/* With their words under their icons, six tools fit a phone, or beside the tally on a tablet. */
-@media (width <= 27.5em), (53.75em < width <= 62.5em) {
-  /* The row keeps its height when a replay takes those tools away. */
-  .tools { min-height: 2.25rem }
-
-  .worded {
-    flex-direction: column;
-    gap: 2px;
-    min-width: 44px;
-    padding: 3px 4px;
-    font-size: 0.75rem;
-    line-height: 1;
-  }
+/* A contrast theme shows that hover as a colored border, so this holds the border's usual color. */
+@media (pointer: coarse) and (forced-colors: active) {
+  .worded { border-color: ButtonText }
 }

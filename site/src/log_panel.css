@@ -53,6 +53,7 @@ label { grid-area: switch; align-items: center; gap: 6px; font-size: 0.85rem; wh
   text-align: center;
 }
 
+/* A finger would leave its hover on the number that it tapped last. */
 @media not (pointer: coarse) {
   .amounts button:enabled:hover { box-shadow: inset 0 0 0 2px var(--foreground) }
 }
@@ -91,33 +92,4 @@ label { grid-area: switch; align-items: center; gap: 6px; font-size: 0.85rem; wh
     background-image: var(--mark);
     forced-color-adjust: none;
   }
-}
-
-@media (width > 53.75em) and (height <= 48.75em) {
-  .log { padding-block: 8px }
-  li { padding-block: 2px }
-  .brush, .amounts button { height: 1.65rem; min-height: 0 }
-}
-
-/* On a narrow screen the ages stand side by side, so that every brush is close to the section. */
-@media (width <= 53.75em) {
-  .log { padding: 8px 4px }
-  ol { flex-direction: row }
-  li {
-    flex: 1;
-    flex-direction: column;
-    align-items: stretch;
-    gap: 6px;
-    min-width: 0;
-    padding: 4px 3px;
-  }
-  .brush { width: auto; height: 2.4rem }
-  .amounts { flex-direction: column }
-  .amounts button { flex: none }
-  .tick { align-self: center; height: 1.1rem }
-}
-
-@media (width <= 35em) {
-  .brush { line-height: 1.1 }
-  .word { display: block; font-size: 0.7rem }
 }

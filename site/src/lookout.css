@@ -22,8 +22,3 @@ p { right: 14px; font-size: 0.85rem }
 .timeline { display: flex; align-items: center; gap: 12px; padding: 6px 14px 6px 8px }
 .timeline button { min-width: 5.4rem }
 .timeline input { flex: 1; min-width: 0 }
-
-@media (width <= 53.75em) {
-  .lookout { order: 1; flex: none }
-  .picture { flex: none; height: 13rem }
-}

@@ -20,10 +20,3 @@ nav { gap: 12px }
 .solved { display: flex; color: light-dark(#1c7c3c, #7cd992) }
 .star { display: flex; color: light-dark(#a86a00, #f7ce55) }
 .star :global(svg) { fill: #f7ce55 }
-
-@media (width <= 35em) {
-  .masthead { padding-inline: 4px }
-  h1 { font-size: 1.35rem; white-space: normal }
-  nav { width: 100%; flex-wrap: wrap; justify-content: space-between; gap: 0 }
-  .levels a { padding-inline: 10px }
-}

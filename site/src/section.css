@@ -34,8 +34,3 @@ svg {
 @media (prefers-reduced-motion: no-preference) {
   .camera, .island { transition: translate 0.8s ease-in-out, scale 0.8s ease-in-out }
 }
-
-@media (width <= 53.75em) {
-  .stage { container-type: inline-size }
-  svg { width: min(100cqw, 70svh * var(--width) / var(--height)) }
-}

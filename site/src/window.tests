@@ -8,7 +8,7 @@ import ./setter
 
 with test_tabs
 
-// The widths at which the style sheets change the layout, in em.
+// The widths at which layouts.css changes the layout, in em.
 const changes_of_layout: List<F64> = [27.5, 35.0, 53.75, 62.5, 75.0]
 const pixels_in_an_em = 16.0
 
@@ -20,6 +20,22 @@ const widths = (common_widths + changes_of_layout.flat_map(em => either_side_of(
 fn either_side_of(em: F64) -> List<Int> {
   pixels = (em * pixels_in_an_em).to_int() else panic("{em} isn't a width")
   [pixels, pixels + 1]
+}
+
+const layouts: [u8] = embed "../layouts.css"
+
+test "these tests know every width at which the layout changes" {
+  var found = Set<Text>()
+  for line in layouts.utf8_lossy().lines().filter(it => it.starts_with("@media")) {
+    for condition in line.replace(")", "").split('(') {
+      if not condition.contains("width") { continue }
+      for word in condition.words() {
+        if word[0].is_digit() { found.add(word.replace(",", "")) }
+      }
+    }
+  }
+
+  expect found == Set.of(changes_of_layout.map(em => "{em}em"))
 }
 
 test "the largest atoll fits a phone, and its whole log fits a small laptop" {
