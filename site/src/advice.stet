@@ -4,17 +4,21 @@ import ./hints { Hint }
 import ./stroke { Stroke }
 import ./words { Notice }
 
-pub helper advice(game: Game, stroke: Stroke?) {
+pub helper advice() {
   pub var hint: Hint? = none
-  pub live notice: Notice? = @remark else @hint_now.map(it => words.hint_notice(it, game))
-
   var remark: Notice? = none
 
+  pub fn notice(game: Game, stroke: Stroke?) -> Notice? {
+    @remark else hint_now(game, stroke).map(it => words.hint_notice(it, game))
+  }
+
   // A column's rings follow a stroke as it goes, and come back if it's called off.
-  live hint_now: Hint? = if stroke is some(it) and @hint is some(:column(_, _, _)) {
-    @hint?.after_move(it.before, it.painted)
-  } else {
-    @hint
+  fn hint_now(game: Game, stroke: Stroke?) -> Hint? {
+    if stroke is some(it) and @hint is some(:column(_, _, _)) {
+      @hint?.after_move(it.before, game)
+    } else {
+      @hint
+    }
   }
 
   pub fn show_hint(found: Hint) { @hint = found }

@@ -34,14 +34,14 @@ pub helper play(atoll: Atoll) {
   live saved = saved_game(atoll, on.outside_change: follow_other_tab())
   live scoring = score(atoll)
   live painter = strokes()
+  live adviser = advice()
 
-  // This is the game on show, which has the paint of a stroke that isn't yet saved.
-  pub live game = @painter.stroke?.painted else @saved.game
+  // A move changes this copy, and then calls `record`. So it's ahead of the saved game in a stroke.
+  pub var game = @saved.game()
   pub live settled = @game.settled()
   pub live is_solved = @game.is_solved()
 
   live held = hand(atoll.level.ages, @settled)
-  live adviser = advice(@game, @painter.stroke)
   pub live past = replay(@settled)
   pub var marks = Marks()
   var double_clicks = DoubleClicks()
@@ -51,7 +51,7 @@ pub helper play(atoll: Atoll) {
   pub live can_redo = @saved.can_redo
   pub live tally = @scoring.tally
   pub live has_star = @scoring.has_star
-  pub live notice = @adviser.notice
+  pub live notice = @adviser.notice(@game, @painter.stroke)
   pub live is_erasing = @held.is_erasing
   pub live is_pencil_on = @held.is_pencil_on
   pub live held_age = @held.held_age
@@ -91,9 +91,9 @@ pub helper play(atoll: Atoll) {
   // Choosing the number that's already in the log takes it out.
   fn log_sinking(age: Int, sinking: Sinking) {
     choose_age(age)
-    var next = @game
-    next.write_log(age, if next.log[age - 1] == sinking { none } else { sinking })
-    move_to(next)
+    entry = if @game.log[age - 1] == sinking { none } else { some(sinking) }
+    @game.write_log(age, entry)
+    record()
   }
 
   pub fn toggle_pencil(age: Int, sinking: Sinking) {
@@ -129,33 +129,38 @@ pub helper play(atoll: Atoll) {
     // If this pointer is still making a stroke, its release was missed.
     end_stroke(pointer)
     forget_last_press()
-    @adviser.report(@painter.begin(pointer, @held.brush, @game, square))
+    brush = @held.brush
+    @adviser.report(@painter.begin(edit @game, pointer, brush, square))
   }
 
   pub fn extend_stroke(pointer: Int, square: Square) {
-    @adviser.report(@painter.extend(pointer, square))
+    // Editing the game makes the views check it again, which is too much for every mouse move.
+    if @painter.is_moved_by(pointer, square) {
+      @adviser.report(@painter.extend(edit @game, square))
+    }
   }
 
   pub fn end_stroke(pointer: Int) {
-    var ended = @painter.release(pointer) else return
-    @adviser.report(ended.finish())
-    move_to(ended.painted)
+    ended = @painter.release(pointer) else return
+    @adviser.report(ended.finish(edit @game))
+    record()
   }
 
   // The browser has taken the gesture for itself, as it does to scroll.
   pub fn cancel_stroke(pointer: Int) {
-    if @painter.release(pointer) is not none { @adviser.drop_remark() }
+    if @painter.release(pointer) is none { return }
+    @game = @saved.game()
+    @adviser.drop_remark()
   }
 
   // The keyboard paints and erases one block at a time.
   pub fn paint_block(place: Place) { change_block(place, @held.brush) }
   pub fn erase_block(place: Place) { change_block(place, :eraser) }
 
-  fn change_block(place: Place, used: Brush) {
+  fn change_block(place: Place, brush: Brush) {
     if not interrupt_to_paint() { return }
-    var next = @game
-    @adviser.report(used.apply(edit next, place))
-    move_to(next)
+    @adviser.report(brush.apply(edit @game, place))
+    record()
   }
 
   // A key has no press, and always acts.
@@ -172,20 +177,19 @@ pub helper play(atoll: Atoll) {
   pub fn fill() {
     if not interrupt_to_paint() { return }
     open_age = @settled + 1
-    var next = @game
-    if next.fill() is some(refusal) {
+    if @game.fill() is some(refusal) {
       @adviser.show_remark(words.fill_refusal_notice(refusal, open_age))
       return
     }
 
     @adviser.drop_hint()
-    if next.settled() < open_age and next.log[open_age - 1] is some(sinking) {
+    if @settled < open_age and @game.log[open_age - 1] is some(sinking) {
       @marks.rule_out(open_age, sinking)
       @scoring.count_miss(Miss { age: open_age, sinking })
       @adviser.show_remark(words.miss_notice(open_age, sinking))
     }
 
-    move_to(next)
+    record()
   }
 
   pub fn give_hint() {
@@ -201,9 +205,8 @@ pub helper play(atoll: Atoll) {
   pub fn undo() {
     interrupt()
     if not @can_undo { return }
-    before = @game
     @saved.undo()
-    finish_move(before)
+    finish_move(replace(edit @game, @saved.game()))
   }
 
   pub action redo() {
@@ -212,9 +215,8 @@ pub helper play(atoll: Atoll) {
     interrupt()
     if @saved.would_redo_clearing() and not await agrees_to_clear() { return }
     if not @can_redo { return }
-    before = @game
     @saved.redo()
-    finish_move(before)
+    finish_move(replace(edit @game, @saved.game()))
   }
 
   pub action start_over() {
@@ -228,12 +230,13 @@ pub helper play(atoll: Atoll) {
     choose_age(1)
     @marks = Marks()
     @adviser.drop_hint()
-    move_to(Game(@game.puzzle), is_cleared: true)
+    @game = Game(@game.puzzle)
+    record(is_cleared: true)
   }
 
   // A stroke keeps what it has painted. The replay ends afterward, since that stroke may have won.
   fn interrupt() {
-    if @painter.cut_short() is some(ended) { move_to(ended.painted) }
+    if @painter.cut_short() is not none { record() }
     @past.end()
     forget_last_press()
   }
@@ -250,10 +253,10 @@ pub helper play(atoll: Atoll) {
     @double_clicks.note_move()
   }
 
-  fn move_to(take next: Game, is_cleared: Bool = false) {
-    before = @saved.game
-    if next == before { return }
-    @saved.move_to(next, is_cleared)
+  fn record(is_cleared: Bool = false) {
+    before = @saved.game()
+    if @game == before { return }
+    @saved.move_to(@game, is_cleared)
     finish_move(before)
 
     // The wait lets the last age finish setting.
@@ -271,6 +274,7 @@ pub helper play(atoll: Atoll) {
     start_over.stop()
     redo.stop()
     _ = @painter.cut_short()
+    @game = @saved.game()
     @adviser.drop_hint()
     interrupt()
   }

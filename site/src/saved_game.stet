@@ -11,9 +11,10 @@ pub helper saved_game(atoll: Atoll, on.outside_change) {
 
   var steps = Steps(@notes.value.resume(setter.set(atoll)))
 
-  pub live game = @steps.game()
   pub live can_undo = @steps.can_undo()
   pub live can_redo = @steps.can_redo()
+
+  pub fn game() -> Game { @steps.game() }
 
   pub fn move_to(take next: Game, is_cleared: Bool) {
     @steps.move_to(next, is_cleared)
@@ -30,11 +31,11 @@ pub helper saved_game(atoll: Atoll, on.outside_change) {
 
   pub fn would_redo_clearing() -> Bool { @steps.would_redo_clearing() }
 
-  fn save() { @notes.set(Notes.of(@game)) }
+  fn save() { @notes.set(Notes.of(@steps.game())) }
 
   // Undo would erase the other tab's work, so its steps go.
   fn follow_other_tab() {
-    @steps = Steps(@notes.value.resume(@game.puzzle))
+    @steps = Steps(@notes.value.resume(@steps.game().puzzle))
     on.outside_change()
   }
 }

@@ -19,26 +19,24 @@ pub spec fn Brush.label(self) -> Int? {
   if self is :age(age) { age } else { none }
 }
 
-// A stroke paints its own copy of the game, which isn't a move until the stroke ends.
 pub data Stroke {
   // Which finger or mouse is making it.
   pointer: Int,
   brush: Brush,
+  // The game as it was when the stroke began.
   before: Game,
-  painted: Game,
   last: Square,
   has_moved: Bool = false,
 }
 
 // Paints as far as a square. A drag is expected to cross cores, settled rock and water, so this
 // only reports a block that would be out of order.
-pub fn Stroke.extend(edit self, to: Square) -> Refusal? {
+pub fn Stroke.extend(edit self, edit game: Game, to: Square) -> Refusal? {
   // A drag leaves the log alone, and no label but its brush's.
   claim @brush == old @brush and identical(@before, old @before)
-  claim @painted.log == (old @painted).log
+  claim game.log == (old game).log
   claim every place: Place {
-    @painted.label_at(place) == (old @painted).label_at(place)
-      or @painted.label_at(place) == @brush.label()
+    game.label_at(place) == (old game).label_at(place) or game.label_at(place) == @brush.label()
   }
 
   if to == @last { return none }
@@ -47,7 +45,7 @@ pub fn Stroke.extend(edit self, to: Square) -> Refusal? {
   var reported: Refusal? = none
   for square in line(from, to) {
     place = square.place() else continue
-    refusal = @brush.apply(edit @painted, place)
+    refusal = @brush.apply(edit game, place)
     if refusal is some(:younger_below(_) | :older_above(_)) { reported = refusal }
   }
 
@@ -55,20 +53,19 @@ pub fn Stroke.extend(edit self, to: Square) -> Refusal? {
 }
 
 // A tap on a block that already had the brush's age takes that age off.
-pub fn Stroke.finish(edit self) -> Refusal? {
+pub fn Stroke.finish(self, edit game: Game) -> Refusal? {
   claim if not @has_moved
       and @last.place() is some(tapped)
       and @brush is :age(age)
       and @before.label_at(tapped) == age {
-    @painted.differs_only_at(tapped, old @painted)
-      and (result is not none or @painted.label_at(tapped) is none)
+    game.differs_only_at(tapped, old game) and (result is not none or game.label_at(tapped) is none)
   } else {
-    identical(@painted, old @painted)
+    identical(game, old game)
   }
 
   place = try @last.place()
   if @has_moved or @brush != :age(try @before.age_at(place)) { return none }
-  @painted.erase(place)
+  game.erase(place)
 }
 
 // The squares on a straight line, with both ends. A fast drag jumps several blocks at a time.

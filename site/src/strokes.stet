@@ -8,17 +8,18 @@ pub helper strokes() {
 
   pub fn is_held_by_another(pointer: Int) -> Bool { @stroke is some(it) and it.pointer != pointer }
 
-  pub fn begin(pointer: Int, brush: Brush, game: Game, square: Square) -> Refusal? {
-    var painted = game
-    refusal = if square.place() is some(place) { brush.apply(edit painted, place) } else { none }
-    @stroke = Stroke { pointer, brush, before: game, painted, last: square }
-    refusal
+  pub fn begin(edit game: Game, pointer: Int, brush: Brush, square: Square) -> Refusal? {
+    @stroke = Stroke { pointer, brush, before: game, last: square }
+    brush.apply(edit game, try square.place())
   }
 
-  pub fn extend(pointer: Int, square: Square) -> Refusal? {
+  pub fn is_moved_by(pointer: Int, square: Square) -> Bool {
+    @stroke is some(it) and it.pointer == pointer and it.last != square
+  }
+
+  pub fn extend(edit game: Game, square: Square) -> Refusal? {
     var moved = @stroke else return none
-    if moved.pointer != pointer or moved.last == square { return none }
-    refusal = moved.extend(square)
+    refusal = moved.extend(edit game, square)
     @stroke = moved
     refusal
   }
