@@ -4,12 +4,20 @@ import ./examples { first_game, settle }
 import ./layout { place_name }
 import ./level { Atoll }
 import ./player {
-  date_cores, expect_labels, fill_age, labels, paint, point_at, settled_ages, status, tally,
+  block, date_cores, expect_labels, fill_age, labels, paint, point_at, settled_ages, status, tally,
   work_shown,
 }
 import ./setter
 
 with test_tabs
+
+test "the example in README.md plays as it's told" {
+  tab = open_tab("/?atoll=easy-1")
+  expect tab.name_of(block("I2")) == "I2: age 1, coral, in a core"
+  expect tab.name_of(block("C1")) == "C1: undated, coral, in a core"
+  fill_age(tab, 1)
+  expect tab.count(css(".block.set")) == 11 and status(tab).starts_with("Age 1 is settled.")
+}
 
 test "dating the cores and filling settles one age at a time, up to a win" {
   set_time_limit(2m)
